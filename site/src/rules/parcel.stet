@@ -1,0 +1,108 @@
+// A message on its way, in one piece or in several.
+import ./ids { CountryId, TownId }
+import ./wrapping { Change, Wrapping }
+
+// Thickness is measured in letters, and so is the width of a road.
+pub const wrapper_thickness = 3
+
+// `pace` is how many paces the piece has gone along its road.
+pub data Piece { letters: List<u8>, wrapping: Wrapping, pace: Int = 0 }
+
+pub fn Piece.thickness(self) -> Int { @letters.size + wrapper_thickness * @wrapping.layers.size }
+
+pub fn Piece.fits(self, width: Int) -> Bool { @thickness() <= width }
+
+// How many letters can go down a road of this width inside this many wrappers.
+pub fn room(width: Int, wrappers: Int) -> Int { width - wrapper_thickness * wrappers }
+
+// `message` is a record of what was sent. What's delivered is put together from the pieces.
+pub type Parcel { pub readonly message: List<u8>, pub readonly pieces: List<Piece> }
+  // Every letter is in exactly one piece, and they're in order.
+  claim letters_in(@pieces) == @message
+  claim @pieces.size >= 1
+
+spec fn letters_in(pieces: [Piece]) -> [u8] { pieces.flat_map(piece => piece.letters) }
+
+pub fn Parcel.new(message: [u8], destination: TownId) -> Parcel {
+  claim result.message == message and result.is_whole()
+
+  Parcel { message, pieces: [Piece { letters: message, wrapping: Wrapping(destination) }] }
+}
+
+pub fn Parcel.is_whole(self) -> Bool { @pieces.size == 1 }
+
+// Puts one wrapper on a piece or takes one off, as Wrapping.adjust does.
+pub fn Parcel.adjust(
+  edit self,
+  index: Int,
+  countries: [CountryId],
+  address: pure fn(CountryId, TownId) -> TownId,
+) -> Change? {
+  claim @message == old @message and @pieces.size == old @pieces.size
+
+  @pieces[index].wrapping.adjust(countries, address)
+}
+
+// Moves a piece one pace, unless it's too thick for the road or wrongly wrapped for where it is.
+pub fn Parcel.advance(edit self, index: Int, width: Int, countries: [CountryId]) -> ignorable Bool {
+  spec before = old @pieces[index]
+  claim result == (before.thickness() <= width and before.wrapping.suits(countries))
+  claim @pieces[index].pace == before.pace + (if result { 1 } else { 0 })
+  claim @message == old @message and @pieces.size == old @pieces.size
+
+  edit piece = @pieces[index]
+  if not piece.fits(width) or not piece.wrapping.suits(countries) { return false }
+  piece.pace += 1
+  true
+}
+
+// Cuts as many letters as will fit from the front of a piece that's too thick, and wraps them
+// separately. What's left may still be too thick, and is then split again.
+pub fn Parcel.split(edit self, index: Int, width: Int) -> ignorable Bool {
+  spec before = old @pieces[index]
+  claim result == (before.thickness() > width and room(width, before.wrapping.layers.size) > 0)
+  claim if not result { identical(self, old self) }
+  claim if result {
+    @pieces.size == old @pieces.size + 1
+      and @pieces[index].thickness() == width
+      and @pieces[index].letters.size > 0
+      and @pieces[index + 1].letters.size > 0
+      and @pieces[index].wrapping == before.wrapping
+      and @pieces[index + 1].wrapping == before.wrapping
+  }
+
+  claim @message == old @message
+
+  piece = copy @pieces[index]
+  cut = room(width, piece.wrapping.layers.size)
+  if piece.fits(width) or cut <= 0 { return false }
+
+  @pieces[index] = Piece { ..piece, letters: piece.letters[..cut] }
+  @pieces.insert(index + 1, Piece { ..piece, letters: piece.letters[cut..] })
+  true
+}
+
+// Joins the pieces again, once they have all gone this many paces.
+pub fn Parcel.rejoin(edit self, paces: Int) -> ignorable Bool {
+  claim result == every piece in old @pieces { piece.pace >= paces }
+  claim if not result { identical(self, old self) }
+  claim if result {
+    @is_whole() and @pieces[0].wrapping == old @pieces[0].wrapping
+  }
+
+  claim @message == old @message
+
+  if @pieces.any(piece => piece.pace < paces) { return false }
+  letters = @pieces.flat_map(piece => piece.letters)
+  @pieces = [Piece { letters, wrapping: copy @pieces[0].wrapping }]
+  true
+}
+
+// What the receiver reads. A parcel can be opened only when it's whole and has no wrappers left.
+pub fn Parcel.open(self) -> List<u8>? {
+  claim (result is not none) == (@is_whole() and @pieces[0].wrapping.layers.is_empty())
+  claim if result is some(letters) { letters == @message }
+
+  [piece] = @pieces else return none
+  if piece.wrapping.layers.is_empty() { piece.letters } else { none }
+}
