@@ -1,0 +1,104 @@
+// The closed curve around a country.
+import math { tau }
+import shading { Vec2, direction, noise }
+import ./segment { Segment }
+
+pub const corner_count = 96
+
+pub type Outline { pub readonly edges: List<Segment> }
+
+// Closes a hand-drawn stroke and smooths it. Where it crosses itself, the larger loop is kept.
+pub fn Outline.from_stroke(stroke: [Vec2]) -> Outline {
+  corners = spread_evenly(rounded(spread_evenly(untangled(stroke), corner_count / 2)), corner_count)
+
+  // Smoothing can pull two close parts of the curve across each other.
+  Outline { edges: edges_of(untangled(corners)) }
+}
+
+// A smooth curve that lies just inside these few corners.
+pub fn Outline.through(corners: [Vec2]) -> Outline { Outline.from_stroke(rounded(corners)) }
+
+// A slightly uneven circle.
+pub fn Outline.around(center: Vec2, radius: F32) -> Outline {
+  Outline.through(List.filled_by(12, k => {
+    spoke = direction(F32(k) / 12 * tau)
+    center + spoke * (radius * (0.9 + 0.25 * noise(center + spoke)))
+  }))
+}
+
+pub fn Outline.area(self) -> F32 { area_of(@edges) }
+
+pub fn Outline.contains(self, point: Vec2) -> Bool {
+  @edges.count(edge => edge.is_right_of(point)) % 2 == 1
+}
+
+pub fn Outline.passes_near(self, point: Vec2, distance: F32) -> Bool {
+  @edges.any(edge => edge.distance_to(point) < distance)
+}
+
+// The fractions of the way along a line at which it crosses the outline, in no order.
+pub fn Outline.crossings(self, line: Segment) -> List<F32> {
+  @edges.filter_map(edge => line.crossing(edge))
+}
+
+pub fn Outline.crosses(self, other: Outline) -> Bool {
+  @edges.any(edge => not other.crossings(edge).is_empty())
+}
+
+fn edges_of(corners: [Vec2]) -> List<Segment> {
+  List.filled_by(corners.size, k => Segment {
+    from: corners[k],
+    to: corners[(k + 1) % corners.size],
+  })
+}
+
+fn area_of(edges: [Segment]) -> F32 { edges.sum(edge => edge.from.cross(edge.to)).abs() / 2 }
+
+fn untangled(stroke: [Vec2]) -> List<Vec2> {
+  var corners = stroke.list()
+  while first_knot(edges_of(corners)) is some((early, late, knot)) {
+    between = corners[early + 1..=late].list() + [knot]
+    beyond = corners[late + 1..].list() + corners[..=early] + [knot]
+    corners = if area_of(edges_of(between)) > area_of(edges_of(beyond)) { between } else { beyond }
+  }
+
+  corners
+}
+
+// Two edges that aren't neighbors and cross, and the point where they do.
+fn first_knot(edges: [Segment]) -> (Int, Int, Vec2)? {
+  for early, edge in edges {
+    end = if early == 0 { edges.size - 1 } else { edges.size }
+    for late in early + 2..end {
+      if edge.crossing(edges[late]) is some(fraction) { return (early, late, edge.at(fraction)) }
+    }
+  }
+
+  none
+}
+
+// Cuts off every corner, three times over.
+fn rounded(corners: [Vec2]) -> List<Vec2> {
+  var curve = corners.list()
+  for _ in 0..3 {
+    curve = edges_of(curve).flat_map(edge => [edge.at(0.25), edge.at(0.75)])
+  }
+
+  curve
+}
+
+fn spread_evenly(corners: [Vec2], count: Int) -> List<Vec2> {
+  edges = edges_of(corners)
+  spacing = edges.sum(edge => edge.length()) / F32(count)
+  var points = List<Vec2>(), ahead: F32 = 0
+  for edge in edges {
+    while ahead < edge.length() and points.size < count {
+      points.push(edge.at(ahead / edge.length()))
+      ahead += spacing
+    }
+
+    ahead -= edge.length()
+  }
+
+  points
+}
