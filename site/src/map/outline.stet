@@ -3,7 +3,7 @@ import math { tau }
 import shading { Vec2, direction, noise }
 import ./segment { Segment }
 
-pub const corner_count = 96
+const corner_count = 96
 
 pub type Outline { pub readonly edges: List<Segment> }
 
@@ -43,6 +43,11 @@ pub fn Outline.crossings(self, line: Segment) -> List<F32> {
 
 pub fn Outline.crosses(self, other: Outline) -> Bool {
   @edges.any(edge => not other.crossings(edge).is_empty())
+}
+
+// Whether a smaller outline, which doesn't cross this one, is inside it.
+pub fn Outline.surrounds(self, other: Outline) -> Bool {
+  @area() > other.area() and other.edges.first() is some(edge) and @contains(edge.from)
 }
 
 fn edges_of(corners: [Vec2]) -> List<Segment> {

@@ -1,0 +1,162 @@
+// What has been drawn: countries, towns and roads.
+import shading { Vec2 }
+import ../rules/ids { CountryId, RoadId, TownId }
+import ./kinds { Gauge, Hue, town_names }
+import ./outline { Outline }
+import ./segment { Segment }
+
+pub const deepest_nesting = 6
+const most_countries = 30
+const smallest_area: F32 = 4000
+pub const town_spacing: F32 = 130
+
+// A road may come no nearer than this to the middle of a town that it doesn't stop at.
+const town_clearance: F32 = 50
+
+pub data Country { outline: Outline, hue: Hue }
+pub data Town { name: Text, at: Vec2 }
+pub data Road { from: TownId, to: TownId, gauge: Gauge }
+
+pub fn Road.touches(self, town: TownId) -> Bool { @from == town or @to == town }
+
+pub table Refusal    | reason: Str {
+  too_small          | "Draw a larger loop to make a country."
+  borders_cross      | "Borders can't cross. Draw inside a country, beside it or all the way around it."
+  too_deep           | "Countries nest no more than six deep."
+  too_many_countries | "The map has no room for more countries."
+  too_many_towns     | "The map has no room for more towns."
+  too_close          | "That's too close to another town."
+  town_in_the_way    | "A road can't run through a town without stopping."
+  last_town          | "The map needs at least one town."
+}
+
+pub type Atlas {
+  pub readonly countries: Map<CountryId, Country> = Map(),
+  pub readonly towns: Map<TownId, Town> = Map(),
+  pub readonly roads: Map<RoadId, Road> = Map(),
+  last_id: Int = 0,
+}
+
+pub fn Atlas.new() -> Atlas { Atlas {} }
+
+// The countries around a point, from the largest to the smallest.
+pub fn Atlas.countries_at(self, point: Vec2) -> List<CountryId> {
+  @countries.keys()
+    .filter(id => @countries[id].outline.contains(point))
+    .sorted_by(id => -@countries[id].outline.area().to_int_clamped())
+}
+
+pub fn Atlas.line_of(self, road: Road) -> Segment {
+  Segment { from: @towns[road.from].at, to: @towns[road.to].at }
+}
+
+pub fn Atlas.nearest_town(self, point: Vec2) -> TownId? {
+  @towns.keys().min_by(id => (@towns[id].at - point).length().to_int_clamped())
+}
+
+pub fn Atlas.add_country(edit self, take outline: Outline) -> ignorable CountryId {
+  if outline.area() < smallest_area { fail Refusal.too_small }
+  if @countries.size >= most_countries { fail Refusal.too_many_countries }
+  if @countries.any((_, other) => other.outline.crosses(outline)) { fail Refusal.borders_cross }
+  if @deepest_within(outline) >= deepest_nesting { fail Refusal.too_deep }
+
+  id = CountryId(@new_id())
+  hue = @hue_for(outline)
+  @countries[id] = Country { outline, hue }
+  id
+}
+
+// How deeply the present countries nest, anywhere inside an outline that crosses none of them.
+fn Atlas.deepest_within(self, outline: Outline) -> Int {
+  var deepest = @countries_around(outline)
+  for _, inner in @countries {
+    if outline.surrounds(inner.outline) {
+      deepest = max(deepest, @countries_around(inner.outline) + 1)
+    }
+  }
+
+  deepest
+}
+
+fn Atlas.countries_around(self, outline: Outline) -> Int {
+  @countries.count((_, outer) => outer.outline.surrounds(outline))
+}
+
+// The least used color, avoiding those that a parcel could wear at the same time.
+pub fn Atlas.hue_for(self, outline: Outline) -> Hue {
+  others = @countries.values()
+  nested =
+    others.filter(other => other.outline.surrounds(outline) or outline.surrounds(other.outline))
+  Hue.all.sorted_by(
+    hue => (nested.count(other => other.hue == hue), others.count(other => other.hue == hue))
+  )[0]
+}
+
+pub fn Atlas.add_town(edit self, at: Vec2) -> ignorable TownId {
+  name = town_names.first_where(unused => @towns.all((_, town) => town.name != unused))
+    else fail Refusal.too_many_towns
+  @check_site(at, none)
+
+  id = TownId(@new_id())
+  @towns[id] = Town { name, at }
+  id
+}
+
+pub fn Atlas.move_town(edit self, id: TownId, to: Vec2) {
+  @check_site(to, id)
+  for _, road in @roads {
+    if not road.touches(id) { continue }
+    far_end = if road.from == id { road.to } else { road.from }
+    @check_way(road, Segment { from: to, to: @towns[far_end].at })
+  }
+
+  @towns[id].at = to
+}
+
+// Joins two towns, or changes the width of the road that already does.
+pub fn Atlas.add_road(edit self, road: Road) -> ignorable RoadId {
+  if road.from == road.to { fail Refusal.too_close }
+  @check_way(road, @line_of(road))
+
+  twin =
+    @roads.keys().first_where(id => @roads[id].touches(road.from) and @roads[id].touches(road.to))
+  id = twin else RoadId(@new_id())
+  @roads[id] = road
+  id
+}
+
+pub fn Atlas.remove_country(edit self, id: CountryId) {
+  @countries.retain((other, _) => other != id)
+}
+
+pub fn Atlas.remove_road(edit self, id: RoadId) { @roads.retain((other, _) => other != id) }
+
+// One town always stays, so that parcels have somewhere to go.
+pub fn Atlas.remove_town(edit self, id: TownId) {
+  if @towns.size <= 1 { fail Refusal.last_town }
+  @roads.retain((_, road) => not road.touches(id))
+  @towns.retain((other, _) => other != id)
+}
+
+fn Atlas.check_site(self, at: Vec2, moving: TownId?) {
+  for id, town in @towns {
+    if id != moving and (town.at - at).length() < town_spacing { fail Refusal.too_close }
+  }
+
+  for _, road in @roads {
+    if moving is some(id) and road.touches(id) { continue }
+    if @line_of(road).distance_to(at) < town_clearance { fail Refusal.town_in_the_way }
+  }
+}
+
+fn Atlas.check_way(self, road: Road, line: Segment) {
+  for id, town in @towns {
+    if road.touches(id) { continue }
+    if line.distance_to(town.at) < town_clearance { fail Refusal.town_in_the_way }
+  }
+}
+
+fn Atlas.new_id(edit self) -> Int {
+  @last_id += 1
+  @last_id
+}
