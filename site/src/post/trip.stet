@@ -1,0 +1,151 @@
+// One parcel's journey from its sender to its receiver, a tick at a time.
+import ../map/network { Network }
+import ../map/way { Way }
+import ../rules/ids { CountryId, TownId }
+import ../rules/parcel { Parcel }
+import ../rules/wrapping { Change, Wrapping }
+import ./sizes
+
+// Each of a town's chores takes this many ticks, so that there's time to see it.
+const chore_ticks = 26
+
+pub type TripId = distinct Int
+
+pub type Stage =
+  | in_town
+  | stranded
+  | queuing(next: TownId)
+  | crossing(next: TownId)
+  | opening
+  | delivered
+
+// A junction that reads a parcel sees the wrapper of `country`, or the contents if that's none.
+pub type Event =
+  | changed(piece: Int, change: Change)
+  | was_read(junction: TownId, country: CountryId?, label: TownId, next: TownId)
+  | split(piece: Int, thickness: Int, width: Int)
+  | rejoined(town: TownId, pieces: Int)
+  | delivered(town: TownId, letters: List<u8>)
+
+// `town` is where the parcel is, or the town that it last left. `queued_at` is the tick at which it
+// joined the line for its present road.
+pub type Trip {
+  pub readonly id: TripId,
+  pub readonly parcel: Parcel,
+  pub readonly origin: TownId,
+  pub readonly town: TownId,
+  pub readonly stage: Stage = :in_town,
+  pub readonly queued_at: Int = 0,
+  pub readonly events: List<Event> = [],
+  effort: Int = 0,
+}
+
+pub fn Trip.new(id: TripId, message: [u8], from: TownId, to: TownId) -> Trip {
+  Trip { id, parcel: Parcel(message, to), origin: from, town: from }
+}
+
+// The wrapping of the parcel, or of its leading piece.
+pub fn Trip.wrapping(self) -> read Wrapping { @parcel.pieces[0].wrapping }
+
+// How far the last piece has gone along the road.
+pub fn Trip.tail(self) -> Int { @parcel.pieces[@parcel.pieces.size - 1].pace }
+
+pub fn Trip.set_out(edit self) {
+  if @stage is :queuing(next) { @stage = :crossing(next) }
+}
+
+// `ahead` is the pace of the nearest piece in front on the same road, if there is one.
+pub fn Trip.step(edit self, network: Network, tick: Int, ahead: Int?) {
+  match @stage {
+    :in_town => if @finishes_chore() { @sort(network, tick) }
+    :crossing(next) => @cross(network, next, ahead)
+    :opening => if @finishes_chore() { @unpack(network) }
+    :queuing(_) | :stranded | :delivered => {}
+  }
+}
+
+fn Trip.finishes_chore(edit self) -> Bool {
+  @effort = (@effort + 1) % chore_ticks
+  @effort == 0
+}
+
+// A town first sees that the parcel is wrapped for where it stands, and then reads the outside.
+fn Trip.sort(edit self, network: Network, tick: Int) {
+  if @adjust(0, network.countries_of(@town), network, @town) { return }
+
+  label = @wrapping().label()
+  if label == @town {
+    @stage = :opening
+  } else if network.next_town(@town, label) is some(next) {
+    @events.push(:was_read(@town, @wrapping().layers.last()?.country, label, next))
+    (@stage, @queued_at) = (:queuing(next), tick)
+  } else {
+    @stage = :stranded
+  }
+}
+
+fn Trip.cross(edit self, network: Network, next: TownId, ahead: Int?) {
+  way = network.way(@town, next) else panic("a parcel is called back when its road goes")
+  if @tail() >= way.paces { return @arrive(next, way) }
+
+  var in_front = ahead
+  for index in 0..@parcel.pieces.size {
+    pace = @parcel.pieces[index].pace
+    if pace >= way.paces { continue }
+
+    countries = way.countries_at(pace)
+    _ = @adjust(index, countries, network, next)
+    if in_front is not some(other) or other - pace > sizes.headway(way.width) {
+      @parcel.advance(index, way.width, countries)
+    }
+
+    in_front = @parcel.pieces[index].pace
+  }
+
+  @split_if_stuck(way)
+}
+
+// A piece that still has wrappers to shed isn't stuck, since it may fit without them.
+fn Trip.split_if_stuck(edit self, way: Way) {
+  index = @parcel.pieces.find_where(
+    piece => piece.pace < way.paces
+      and not piece.fits(way.width)
+      and piece.wrapping.suits(way.countries_at(piece.pace))
+  ) else return
+  thickness = @parcel.pieces[index].thickness()
+  if @finishes_chore() and @parcel.split(index, way.width) {
+    @events.push(:split(index, thickness, way.width))
+  }
+}
+
+fn Trip.arrive(edit self, town: TownId, way: Way) {
+  pieces = @parcel.pieces.size
+  if pieces > 1 and not @finishes_chore() { return }
+  if not @parcel.rejoin(way.paces) { return }
+  if pieces > 1 { @events.push(:rejoined(town, pieces)) }
+  (@town, @stage) = (town, :in_town)
+}
+
+fn Trip.unpack(edit self, network: Network) {
+  if @adjust(0, [], network, @town) { return }
+  letters = @parcel.open() else panic("a parcel in a town is whole, and this one is now bare")
+  @events.push(:delivered(@town, letters))
+  @stage = :delivered
+}
+
+// Puts on or takes off one wrapper, if that's needed. `junction` is the next town to read it.
+fn Trip.adjust(
+  edit self,
+  index: Int,
+  countries: [CountryId],
+  network: Network,
+  junction: TownId,
+) -> Bool {
+  change = @parcel.adjust(
+    index,
+    countries,
+    (country, beneath) => network.label_for(country, junction, beneath),
+  ) else return false
+  @events.push(:changed(index, change))
+  true
+}
