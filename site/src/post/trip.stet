@@ -50,6 +50,11 @@ pub fn Trip.wrapping(self) -> read Wrapping { @parcel.pieces[0].wrapping }
 // How far the last piece has gone along the road.
 pub fn Trip.tail(self) -> Int { @parcel.pieces[@parcel.pieces.size - 1].pace }
 
+// Whether any piece is still between two towns.
+pub fn Trip.is_on_road(self, network: Network) -> Bool {
+  @stage is :crossing(next) and network.way(@town, next) is some(way) and @tail() < way.paces
+}
+
 pub fn Trip.set_out(edit self) {
   if @stage is :queuing(next) { @stage = :crossing(next) }
 }

@@ -1,0 +1,87 @@
+// All the parcels on the map. A road is a single track, so the two directions take turns.
+import ../map/network { Network }
+import ../rules/ids { TownId }
+import ./sizes
+import ./trip { Trip, TripId }
+
+// A parcel may go before one at the far end that has waited longer, but by no more ticks than this.
+// That lets several cross together, and still gives everyone a turn.
+const longest_head_start = 240
+
+// Parcels leave this many more paces between them than pieces do, so that they can be told apart.
+const parcel_gap = 10
+
+pub type Traffic {
+  pub readonly trips: List<Trip> = [],
+  pub readonly sent: Int = 0,
+  pub readonly delivered: Int = 0,
+  pub readonly tick: Int = 0,
+}
+  // No parcel is dropped or copied.
+  claim @sent == @delivered + @trips.size
+
+pub fn Traffic.new() -> Traffic { Traffic {} }
+
+pub fn Traffic.send(edit self, message: [u8], from: TownId, to: TownId) -> ignorable TripId {
+  id = TripId(@sent)
+  @trips.push(Trip(id, message, from, to))
+  @sent += 1
+  id
+}
+
+// Moves everything on by a tick, and returns the trips that have just ended.
+pub fn Traffic.step(edit self, network: Network) -> ignorable List<Trip> {
+  claim @delivered == old @delivered + result.size and @sent == old @sent
+  claim every trip in result { trip.stage is :delivered }
+
+  @tick += 1
+  move_all(edit @trips, network, @tick)
+
+  ended = @trips.filter(trip => trip.stage is :delivered)
+  @trips.retain(trip => trip.stage is not :delivered)
+  @delivered += ended.size
+  ended
+}
+
+// One direction of a road: the pace of its hindmost piece, and when its oldest waiting parcel came.
+data Flow { tail: Int? = none, queued_since: Int? = none }
+
+type Flows = Map<(TownId, TownId), Flow>
+
+fn move_all(edit trips: [Trip], network: Network, tick: Int) {
+  // Parcels enter a road in the order that they queued, so this also puts leaders before followers.
+  trips.sort_by(trip => trip.queued_at)
+
+  var before: Flows = Map()
+  for trip in trips { note(edit before, trip, network) }
+  for edit trip in trips { admit(edit trip, edit before, network) }
+
+  var ahead: Flows = Map()
+  for edit trip in trips {
+    in_front = if trip.stage is :crossing(next) { ahead.get((trip.town, next))?.tail } else { none }
+    trip.step(network, tick, in_front)
+    note(edit ahead, trip, network)
+  }
+}
+
+fn note(edit flows: Flows, trip: Trip, network: Network) {
+  :crossing(next) | :queuing(next) = trip.stage else return
+  edit flow = flows.get_or_insert((trip.town, next), Flow {})
+  if trip.is_on_road(network) { flow.tail = trip.tail() }
+  if trip.stage is :queuing(_) and flow.queued_since is none { flow.queued_since = trip.queued_at }
+}
+
+// Lets a waiting parcel onto its road, if that's clear and it's this direction's turn.
+fn admit(edit trip: Trip, edit flows: Flows, network: Network) {
+  :queuing(next) = trip.stage else return
+  way = network.way(trip.town, next) else panic("a parcel leaves the queue when its road goes")
+
+  oncoming = flows.get((next, trip.town)) else Flow {}
+  if oncoming.tail is not none { return }
+  if oncoming.queued_since is some(since) and trip.queued_at - since > longest_head_start { return }
+
+  edit flow = flows.get_or_insert((trip.town, next), Flow {})
+  if flow.tail is some(tail) and tail < sizes.headway(way.width) + parcel_gap { return }
+  flow.tail = 0
+  trip.set_out()
+}
