@@ -57,7 +57,7 @@ pub fn Network.way(self, from: TownId, to: TownId) -> read Way? {
 
 // Where a junction sends a parcel. It's told one label, and nothing else about the parcel.
 pub fn Network.next_town(self, junction: TownId, label: TownId) -> TownId? {
-  @junctions[junction].signposts.get(label)
+  (try @junctions.get(junction)).signposts.get(label)
 }
 
 // The towns on the shortest route, with both ends. It's empty if there's no route.

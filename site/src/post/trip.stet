@@ -154,3 +154,27 @@ fn Trip.adjust(
   @events.push(:changed(index, change))
   true
 }
+
+// Carries on in a map that has changed. `heir` gives the town that takes over from one that has
+// gone, or else the same town. If the road has gone, its pieces go back to the town they left.
+pub fn Trip.adapt(edit self, network: Network, heir: pure fn(TownId) -> TownId) {
+  destination = heir(@wrapping().destination)
+  var junction = heir(@town)
+  if @stage is :crossing(next) and network.way(@town, next) is not none {
+    junction = next
+  } else if not @can_keep_waiting(network, destination) {
+    pieces = @parcel.pieces.size
+    if @parcel.rejoin(0) and pieces > 1 { @events.push(:rejoined(junction, pieces)) }
+    (@town, @stage) = (junction, :in_town)
+  }
+
+  @parcel.relabel(destination, (country, beneath) => network.label_for(country, junction, beneath))
+}
+
+fn Trip.can_keep_waiting(self, network: Network, destination: TownId) -> Bool {
+  match @stage {
+    :queuing(next) => network.next_town(@town, destination) == next
+    :opening => @town == destination
+    else => false
+  }
+}

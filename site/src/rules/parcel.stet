@@ -43,6 +43,16 @@ pub fn Parcel.adjust(
   @pieces[index].wrapping.adjust(countries, address)
 }
 
+pub fn Parcel.relabel(
+  edit self,
+  destination: TownId,
+  address: pure fn(CountryId, TownId) -> TownId,
+) {
+  claim @message == old @message and @pieces.size == old @pieces.size
+
+  for edit piece in @pieces { piece.wrapping.relabel(destination, address) }
+}
+
 // Moves a piece one pace, unless it's too thick for the road or wrongly wrapped for where it is.
 pub fn Parcel.advance(edit self, index: Int, width: Int, countries: [CountryId]) -> ignorable Bool {
   spec before = old @pieces[index]

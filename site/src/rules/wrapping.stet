@@ -64,3 +64,20 @@ pub fn Wrapping.adjust(
   @layers.push(wrapper)
   :wrapped(wrapper)
 }
+
+// Rewrites the labels after the map has changed. Every wrapper stays where it is.
+pub fn Wrapping.relabel(
+  edit self,
+  destination: TownId,
+  address: pure fn(CountryId, TownId) -> TownId,
+) {
+  claim @destination == destination and @layers.size == old @layers.size
+  claim every depth in 0..@layers.size { @layers[depth].country == old @layers[depth].country }
+
+  @destination = destination
+  var beneath = destination
+  for edit layer in @layers {
+    layer.label = address(layer.country, beneath)
+    beneath = layer.label
+  }
+}

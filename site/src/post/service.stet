@@ -1,0 +1,35 @@
+// A map together with the post that runs on it. Changing the one keeps the other in step.
+import ../map/atlas { Atlas }
+import ../map/network { Network }
+import ../rules/ids { TownId }
+import ./traffic { Traffic }
+import ./trip { Trip, TripId }
+
+pub type Service {
+  pub readonly atlas: Atlas,
+  pub readonly network: Network,
+  pub readonly traffic: Traffic,
+}
+
+pub fn Service.new(take atlas: Atlas) -> Service {
+  Service { network: Network(atlas), atlas, traffic: Traffic() }
+}
+
+pub fn Service.send(edit self, message: [u8], from: TownId, to: TownId) -> ignorable TripId {
+  @traffic.send(message, from, to)
+}
+
+// Returns the trips that have just ended.
+pub fn Service.step(edit self) -> ignorable List<Trip> { @traffic.step(@network) }
+
+// Replaces the map. The parcels in a town that has gone, or bound for it, pass to the nearest.
+pub fn Service.redraw(edit self, take atlas: Atlas) {
+  require atlas.towns.size > 0
+
+  former = replace(edit @atlas, atlas)
+  @network = Network(@atlas)
+  @traffic.adapt(@network, town => {
+    if @atlas.towns.has(town) { return town }
+    @atlas.nearest_town(former.towns[town].at) else panic("there's at least one town")
+  })
+}
