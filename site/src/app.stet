@@ -25,7 +25,7 @@ task find_gpu {
 task play {
   run while @has_gpu == true and @screen is some(canvas)
 
-  var artist = Painter(), last_frame = await Window.next_frame()
+  var artist = Painter(state.current), last_frame = await Window.next_frame()
   loop {
     now = await Window.next_frame()
     state.pass_time((now - last_frame) / 1000.0)

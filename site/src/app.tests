@@ -26,3 +26,17 @@ test "the picture comes back after the GPU has been lost" {
   develop(tab)
   expect is_like(color_at(tab, 370.0, 330.0), 0xfdcbbb)
 }
+
+test "roads have their own widths, and a gate stands wherever one crosses a border" {
+  set_time_limit(2m)
+  tab = open_world()
+  develop(tab)
+  expect is_like(color_at(tab, 1450.0, 220.0), 0x1f2438)
+
+  // A highway covers a point 16 from its middle, and a tunnel covers only nearer ones.
+  expect is_like(color_at(tab, 1452.0, 332.0), 0x343b54)
+  expect is_like(color_at(tab, 450.0, 1016.0), 0x343b54)
+  expect color_at(tab, 450.0, 1026.0).r > 120
+
+  expect is_like(color_at(tab, 1426.0, 405.0), 0xf272b6)
+}

@@ -1,21 +1,33 @@
 // Draws the whole picture, from the ground up.
 import browser
-import graphics { Frame, Sampler, Texture }
+import gpu
+import graphics { Frame, RenderPass, Sampler, Texture }
 import shading { Camera2d, black, transparent }
 import ../world { World }
 import ./land
 import ./paint { Lens }
+import ./roads { Gate }
+import ./towns { Square }
 
 // The land as it was last painted, and the view and the edition of the map that it shows.
 data Backdrop { texture: Texture, lens: Lens, edition: Int }
 
+// The things that stand still on one edition of the map.
+data Fixtures { gates: gpu.Buffer<Gate>, edition: Int }
+
+fn Fixtures.new(world: World) -> Fixtures {
+  Fixtures { gates: gpu.Buffer.of(roads.gates_of(world.service.atlas)), edition: world.edition }
+}
+
 // A painter holds all that's kept on the GPU, so a new one is all it takes to recover from its
 // loss.
-pub type Painter { backdrop: Backdrop? = none }
+pub type Painter { fixtures: Fixtures, backdrop: Backdrop? = none }
 
-pub fn Painter.new() -> Painter { Painter {} }
+pub fn Painter.new(world: World) -> Painter { Painter { fixtures: Fixtures(world) } }
 
 pub fn Painter.draw(edit self, canvas: HTMLCanvasElement, world: World, camera: Camera2d) {
+  if @fixtures.edition != world.edition { @fixtures = Fixtures(world) }
+
   var frame = Frame.new(canvas)
   lens = Lens { camera, pixel: camera.size.y / F32(frame.height) }
   backdrop = @land(edit frame, world, lens)
@@ -23,7 +35,19 @@ pub fn Painter.draw(edit self, canvas: HTMLCanvasElement, world: World, camera: 
   frame.render_to_screen(black, (edit pass) => {
     pass.camera = camera
     pass.fill(pixel => land.show(pixel, backdrop, time))
+    @draw_network(edit pass, world, lens)
   })
+}
+
+fn Painter.draw_network(self, edit pass: RenderPass, world: World, lens: Lens) {
+  strips = gpu.Buffer.of(roads.strips_of(world.service))
+  squares = gpu.Buffer.of(world.service.atlas.towns.values()
+    .map(town => Square { at: town.at, radius: towns.empty_radius }))
+  roads.draw_curbs(edit pass, strips, lens)
+  towns.draw_curbs(edit pass, squares, lens)
+  roads.draw_surfaces(edit pass, strips, lens)
+  roads.draw_gates(edit pass, @fixtures.gates, lens)
+  towns.draw_surfaces(edit pass, squares, lens)
 }
 
 fn Painter.land(edit self, edit frame: Frame, world: World, lens: Lens) -> Texture {
