@@ -4,6 +4,7 @@ import gpu
 import graphics { Frame, RenderPass, Sampler, Texture }
 import shading { Camera2d, black, transparent }
 import ../world { World }
+import ./beads
 import ./land
 import ./paint { Lens }
 import ./roads { Gate }
@@ -36,13 +37,17 @@ pub fn Painter.draw(edit self, canvas: HTMLCanvasElement, world: World, camera: 
     pass.camera = camera
     pass.fill(pixel => land.show(pixel, backdrop, time))
     @draw_network(edit pass, world, lens)
+    beads.draw(edit pass, world, lens)
   })
 }
 
 fn Painter.draw_network(self, edit pass: RenderPass, world: World, lens: Lens) {
   strips = gpu.Buffer.of(roads.strips_of(world.service))
-  squares = gpu.Buffer.of(world.service.atlas.towns.values()
-    .map(town => Square { at: town.at, radius: towns.empty_radius }))
+  squares = gpu.Buffer.of(world.service.atlas.towns.map((id, town) => Square {
+    at: town.at,
+    radius: world.flock.square_radius(id),
+  }))
+
   roads.draw_curbs(edit pass, strips, lens)
   towns.draw_curbs(edit pass, squares, lens)
   roads.draw_surfaces(edit pass, strips, lens)

@@ -4,8 +4,6 @@ import graphics { RenderPass }
 import shading { Quad, Vec2, abs, smoothstep, transparent, vec2 }
 import ./paint { Lens, asphalt, chalk, ink, over, shadow }
 
-pub const empty_radius: F32 = 40
-
 pub data Square { at: Vec2, radius: F32 }
 
 pub fn draw_curbs(edit pass: RenderPass, squares: gpu.Buffer<Square>, lens: Lens) {

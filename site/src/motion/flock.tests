@@ -1,0 +1,37 @@
+import ../map/samples { Valley }
+
+test "there's a bead for every piece, and it never jumps" {
+  valley = Valley(:tunnel)
+  var service = Service(valley.atlas), flock = Flock()
+  id = service.send("MARIGOLD", valley.towns[0], valley.towns[4])
+  var leader = valley.atlas.towns[valley.towns[0]].at, most_beads = 0
+  while service.step().is_empty() {
+    flock.step(service)
+    beads = flock.strands[id].beads
+    expect beads.size == service.traffic.trips[0].parcel.pieces.size
+    expect (beads[0].at - leader).length() < 15
+    (leader, most_beads) = (beads[0].at, max(most_beads, beads.size))
+  }
+
+  expect most_beads == 5
+  expect (leader - valley.atlas.towns[valley.towns[4]].at).length() < 10
+}
+
+test "a crowd spreads out, and its square grows to hold it" {
+  var valley = Valley(:lane)
+  valley.atlas.remove_town(valley.towns[3])
+  var service = Service(valley.atlas), flock = Flock()
+  for _ in 0..6 { service.send("STRANDED", valley.towns[2], valley.towns[4]) }
+  for _ in 0..300 {
+    service.step()
+    flock.step(service)
+  }
+
+  bodies = flock.bodies()
+  for k, body in bodies {
+    expect body.at.length() + body.radius < flock.square_radius(valley.towns[2])
+    for other in bodies[..k] {
+      expect (body.at - other.at).length() > body.radius + other.radius - 1
+    }
+  }
+}
