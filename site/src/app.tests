@@ -33,10 +33,10 @@ test "roads have their own widths, and a gate stands wherever one crosses a bord
   develop(tab)
   expect is_like(color_at(tab, 1450.0, 220.0), 0x1f2438)
 
-  // A highway covers a point 16 from its middle, and a tunnel covers only nearer ones.
-  expect is_like(color_at(tab, 1452.0, 332.0), 0x343b54)
+  // A highway covers a point 24 from its middle, and a tunnel covers only nearer ones.
+  expect is_like(color_at(tab, 1460.0, 333.0), 0x343b54)
   expect is_like(color_at(tab, 450.0, 1016.0), 0x343b54)
-  expect color_at(tab, 450.0, 1026.0).r > 120
+  expect color_at(tab, 450.0, 1034.0).r > 120
 
   expect is_like(color_at(tab, 1426.0, 405.0), 0xf272b6)
 }
@@ -49,5 +49,9 @@ test "beads appear in the squares by themselves" {
   squares = [
     (250.0, 600.0), (570.0, 510.0), (820.0, 250.0), (470.0, 820.0), (830.0, 700.0), (1090.0, 460.0),
   ]
-  expect squares.any(((x, y)) => is_like(color_at(tab, x, y), 0xfffcf2))
+  expect squares.any(
+    ((x, y)) => [-24.0, -12.0, 0.0, 12.0, 24.0].any(
+      aside => is_like(color_at(tab, x + aside, y), 0xfffcf2)
+    )
+  )
 }

@@ -5,13 +5,13 @@ import ./kinds { Gauge, Hue, town_names }
 import ./outline { Outline }
 import ./segment { Segment }
 
-pub const deepest_nesting = 6
+pub const deepest_nesting = 5
 const most_countries = 30
 const smallest_area: F32 = 4000
-pub const town_spacing: F32 = 130
+pub const town_spacing: F32 = 150
 
 // A road may come no nearer than this to the middle of a town that it doesn't stop at.
-const town_clearance: F32 = 50
+const town_clearance: F32 = 70
 
 pub data Country { outline: Outline, hue: Hue }
 pub data Town { name: Text, at: Vec2 }
@@ -22,7 +22,7 @@ pub fn Road.touches(self, town: TownId) -> Bool { @from == town or @to == town }
 pub table Refusal    | reason: Str {
   too_small          | "Draw a larger loop to make a country."
   borders_cross      | "Borders can't cross. Draw inside a country, beside it or all the way around it."
-  too_deep           | "Countries nest no more than six deep."
+  too_deep           | "Countries nest no more than five deep."
   too_many_countries | "The map has no room for more countries."
   too_many_towns     | "The map has no room for more towns."
   too_close          | "That's too close to another town."

@@ -20,9 +20,9 @@ test "a border that crosses another, or holds nothing, is refused" {
   expect atlas.add_country(Outline.from_stroke([])) fails Refusal.too_small
 }
 
-test "a seventh layer is refused inside, between or around six others" {
+test "a sixth layer is refused inside, between or around five others" {
   var atlas = Atlas()
-  for k in 1..=6 { atlas.add_country(ring(F32(k) * 100)) }
+  for k in 1..=5 { atlas.add_country(ring(F32(k) * 100)) }
   expect atlas.add_country(ring(each(50, 350, 700))) fails Refusal.too_deep
 }
 

@@ -16,10 +16,10 @@ pub table Hue | title: Str  | hex: u32 {
 
 // `width` is the thickest parcel that the road takes.
 pub table Gauge | title: Str | width: Int {
-  tunnel        | "Tunnel"   | 8
-  lane          | "Lane"     | 12
-  street        | "Street"   | 16
-  highway       | "Highway"  | 22
+  tunnel        | "Tunnel"   | 12
+  lane          | "Lane"     | 18
+  street        | "Street"   | 23
+  highway       | "Highway"  | 28
 }
 
 pub const town_names: List<Text> = [

@@ -97,7 +97,7 @@ fn long_road() -> Plan {
 
 // Three roads spiral in through five borders, and meet in the middle.
 fn onion() -> Plan {
-  gauges: [Gauge; _] = [:highway, :street, :lane, :tunnel, :lane]
+  gauges: [Gauge; _] = [:highway, :street, :lane, :tunnel, :tunnel]
   var plan = Plan { borders: [], towns: [on_onion(0, 0)], roads: [] }
   for layer in 0..5 {
     plan.borders.push(List.filled_by(12, k => on_onion(590 - F32(layer) * 118, F32(k) / 12)))

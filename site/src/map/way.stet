@@ -8,7 +8,7 @@ import ./segment { Segment }
 pub const pace_length: F32 = 1.25
 
 // A way begins and ends this far from the middle of its towns.
-const mouth_distance: F32 = 30
+const mouth_distance: F32 = 42
 
 // A stretch begins at the pace `start`, and goes on to the next border.
 pub data Stretch { start: Int, countries: List<CountryId> }

@@ -5,8 +5,8 @@ import ../post/trip { TripId }
 import ../rules/ids { TownId }
 import ./strand { Strand }
 
-pub const smallest_square: F32 = 40
-pub const largest_square: F32 = 62
+pub const smallest_square: F32 = 46
+pub const largest_square: F32 = 80
 
 // `squares` has each town square's radius, which grows to hold its crowd.
 pub type Flock {
@@ -77,7 +77,7 @@ fn Flock.fit_squares(edit self, service: Service) {
   }
 
   @squares = Map.of(service.network.towns(), town => {
-    needed = clamp(1.2 * sqrt(crowds.get(town) else 0) + 10, smallest_square, largest_square)
+    needed = clamp(1.3 * sqrt(crowds.get(town) else 0) + 10, smallest_square, largest_square)
     (town, @square_radius(town) + (needed - @square_radius(town)) * 0.06)
   })
 }

@@ -3,7 +3,7 @@ import random { Rng }
 import ../rules/ids { TownId }
 import ./service { Service }
 
-const ticks_between_letters = 6
+const ticks_between_letters = 4
 
 // Stranded parcels load no road, so without this they could pile up for ever.
 const most_parcels = 250

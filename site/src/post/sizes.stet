@@ -2,8 +2,8 @@
 // fits a road just when it looks as if it does.
 import ../map/way { pace_length }
 
-const radius_per_letter: F32 = 1
-const bare_radius: F32 = 3.5
+const radius_per_letter: F32 = 0.95
+const bare_radius: F32 = 3
 
 pub fn radius_of(thickness: F32) -> F32 { bare_radius + radius_per_letter * thickness }
 

@@ -10,7 +10,7 @@ fn expect_no_collision(traffic: Traffic, network: Network) {
     for other in moving[k + 1..] {
       expect not (leader.stage == :crossing(other.town) and other.stage == :crossing(leader.town))
       if other.town == leader.town and other.stage == leader.stage {
-        expect leader.tail() - other.parcel.pieces[0].pace >= 18
+        expect leader.tail() - other.parcel.pieces[0].pace >= 23
       }
     }
   }

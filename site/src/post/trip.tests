@@ -30,15 +30,15 @@ test "a parcel is wrapped on the way in and unwrapped on the way out" {
 }
 
 test "a parcel splits at the border that makes it too thick, and rejoins at the next town" {
-  expect story(:lane, "MARIGOLD", 0, 2) == [
-    "Ashby reads Cowes", "+saffron", "Brill reads Cowes", "+teal", "14 > 12", "Cowes joins 2",
-    "-teal", "-saffron", "Cowes gets MARIGOLD",
+  expect story(:lane, "MARMALADE", 0, 2) == [
+    "Ashby reads Cowes", "+saffron", "Brill reads Cowes", "+teal", "19 > 18", "Cowes joins 2",
+    "-teal", "-saffron", "Cowes gets MARMALADE",
   ]
 }
 
 test "a parcel that starts inside is wrapped first, and each piece sheds its own wrapper" {
   expect story(:tunnel, "HELLO", 2, 3) == [
-    "+saffron", "+teal", "Cowes reads Dent", "11 > 8", "9 > 8", "-teal", "-teal", "-teal",
+    "+saffron", "+teal", "Cowes reads Dent", "15 > 12", "13 > 12", "-teal", "-teal", "-teal",
     "Dent joins 3", "-saffron", "Dent gets HELLO",
   ]
 }

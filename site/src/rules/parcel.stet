@@ -3,7 +3,7 @@ import ./ids { CountryId, TownId }
 import ./wrapping { Change, Wrapping }
 
 // Thickness is measured in letters, and so is the width of a road.
-pub const wrapper_thickness = 3
+pub const wrapper_thickness = 5
 
 // `pace` is how many paces the piece has gone along its road.
 pub data Piece { letters: List<u8>, wrapping: Wrapping, pace: Int = 0 }
