@@ -41,17 +41,14 @@ test "roads have their own widths, and a gate stands wherever one crosses a bord
   expect is_like(color_at(tab, 1426.0, 405.0), 0xf272b6)
 }
 
-test "beads appear in the squares by themselves" {
+test "beads appear in Saffron's squares by themselves, with its stripe" {
   set_time_limit(2m)
   tab = open_world()
   wait(6s)
   develop(tab)
-  squares = [
-    (250.0, 600.0), (570.0, 510.0), (820.0, 250.0), (470.0, 820.0), (830.0, 700.0), (1090.0, 460.0),
-  ]
+  squares = [(250.0, 600.0), (570.0, 510.0), (820.0, 250.0), (470.0, 820.0)]
+  offsets = List.filled_by(15, k => F64(k - 7) * 4.0)
   expect squares.any(
-    ((x, y)) => [-24.0, -12.0, 0.0, 12.0, 24.0].any(
-      aside => is_like(color_at(tab, x + aside, y), 0xfffcf2)
-    )
+    ((x, y)) => offsets.any(aside => is_like(color_at(tab, x + aside, y), 0xf5b31b))
   )
 }

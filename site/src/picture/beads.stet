@@ -1,7 +1,7 @@
 // A piece is a bead with its letters in the middle, and a stripe for each wrapper. The pieces of
 // one parcel are strung on a thread.
 import gpu
-import graphics { RenderPass }
+import graphics { RenderPass, Texture }
 import shading { Quad, Rgb, Rgba, Vec2, abs, fract, sin, smoothstep, transparent, vec2 }
 import ../map/atlas { Atlas, deepest_nesting }
 import ../map/segment { Segment }
@@ -9,6 +9,7 @@ import ../motion/strand { Bead }
 import ../post/sizes
 import ../rules/parcel { Piece, wrapper_thickness }
 import ../world { World }
+import ./lettering { Inscription }
 import ./paint { Lens, chalk, color_of, ink, over, shadow }
 
 const stripe_width = sizes.radius_of(wrapper_thickness) - sizes.radius_of(0)
@@ -17,6 +18,7 @@ const stripe_width = sizes.radius_of(wrapper_thickness) - sizes.radius_of(0)
 data Marble {
   at: Vec2,
   core: F32,
+  inscription: Inscription,
   radius: F32,
   stripes: [Rgb; deepest_nesting],
   heading: Vec2,
@@ -30,6 +32,7 @@ fn Marble.new(bead: Bead, piece: Piece, atlas: Atlas, time: F32) -> Marble {
   Marble {
     at: bead.at,
     core: sizes.radius_of(bead.letters),
+    inscription: Inscription(piece.letters),
     radius: bead.radius(),
     stripes,
     heading: bead.heading,
@@ -37,7 +40,7 @@ fn Marble.new(bead: Bead, piece: Piece, atlas: Atlas, time: F32) -> Marble {
   }
 }
 
-pub fn draw(edit pass: RenderPass, world: World, lens: Lens) {
+pub fn draw(edit pass: RenderPass, world: World, font: Texture, lens: Lens) {
   var marbles = List<Marble>(), threads = List<Segment>()
   for trip in world.service.traffic.trips {
     strand = world.flock.strands.get(trip.id) else continue
@@ -63,14 +66,17 @@ pub fn draw(edit pass: RenderPass, world: World, lens: Lens) {
     gpu.Buffer.of(marbles),
     :premultiplied,
     marble => Quad.square(marble.at, marble.radius * 1.2 + 6),
-    (pixel, marble) => marble.color_at(pixel.position_2d() - marble.at, lens),
+    (pixel, marble) => marble.color_at(pixel.position_2d() - marble.at, font, lens),
   )
 }
 
-fn Marble.color_at(self, offset: Vec2, lens: Lens) -> Rgba {
+fn Marble.color_at(self, offset: Vec2, font: Texture, lens: Lens) -> Rgba {
   distance =
     vec2(offset.dot(@heading) * (1 + @squeeze), offset.cross(@heading) * (1 - @squeeze)).length()
-  body = @stripe_at(distance, lens).mix(chalk, lens.cover(distance - @core))
+
+  // Thin strokes look faint when they're blended as amounts of light, so the ink is strengthened.
+  contents = ink.mix(chalk, (1 - @inscription.ink_at(offset, @core, font, lens)).powi(2))
+  body = @stripe_at(distance, lens).mix(contents, lens.cover(distance - @core))
 
   // The light comes from the upper left.
   slope = offset / @radius

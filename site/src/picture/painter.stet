@@ -6,6 +6,7 @@ import shading { Camera2d, black, transparent }
 import ../world { World }
 import ./beads
 import ./land
+import ./lettering
 import ./paint { Lens }
 import ./roads { Gate }
 import ./towns { Square }
@@ -22,9 +23,11 @@ fn Fixtures.new(world: World) -> Fixtures {
 
 // A painter holds all that's kept on the GPU, so a new one is all it takes to recover from its
 // loss.
-pub type Painter { fixtures: Fixtures, backdrop: Backdrop? = none }
+pub type Painter { font: Texture, fixtures: Fixtures, backdrop: Backdrop? = none }
 
-pub fn Painter.new(world: World) -> Painter { Painter { fixtures: Fixtures(world) } }
+pub fn Painter.new(world: World) -> Painter {
+  Painter { font: lettering.new_font(), fixtures: Fixtures(world) }
+}
 
 pub fn Painter.draw(edit self, canvas: HTMLCanvasElement, world: World, camera: Camera2d) {
   if @fixtures.edition != world.edition { @fixtures = Fixtures(world) }
@@ -37,7 +40,7 @@ pub fn Painter.draw(edit self, canvas: HTMLCanvasElement, world: World, camera: 
     pass.camera = camera
     pass.fill(pixel => land.show(pixel, backdrop, time))
     @draw_network(edit pass, world, lens)
-    beads.draw(edit pass, world, lens)
+    beads.draw(edit pass, world, @font, lens)
   })
 }
 
