@@ -3,6 +3,7 @@ import shading { Vec2, clamp, sqrt }
 import ../post/service { Service }
 import ../post/trip { TripId }
 import ../rules/ids { TownId }
+import ./flourishes { Flourish }
 import ./strand { Strand }
 
 pub const smallest_square: F32 = 46
@@ -11,6 +12,7 @@ pub const largest_square: F32 = 80
 // `squares` has each town square's radius, which grows to hold its crowd.
 pub type Flock {
   pub readonly strands: Map<TripId, Strand> = Map(),
+  pub readonly flourishes: List<Flourish> = [],
   squares: Map<TownId, F32> = Map(),
 }
 
@@ -24,12 +26,17 @@ pub fn Flock.step(edit self, service: Service) {
   for trip in service.traffic.trips {
     if not @strands.has(trip.id) { @strands[trip.id] = Strand(trip, service) }
     edit strand = @strands[trip.id]
-    while trip.events.get(strand.events_seen) is some(event) { strand.witness(event) }
+    while trip.events.get(strand.events_seen) is some(event) {
+      if Flourish.of(event, strand.beads, service) is some(sign) { @flourishes.push(sign) }
+      strand.witness(event)
+    }
+
     strand.follow(trip, service)
   }
 
   @jostle()
   @fit_squares(service)
+  flourishes.fade(edit @flourishes)
 }
 
 data Body { trip: TripId, piece: Int, at: Vec2, radius: F32 }

@@ -1,4 +1,5 @@
 import ../map/samples { Valley }
+import ../rules/ids { CountryId }
 
 test "there's a bead for every piece, and it never jumps" {
   valley = Valley(:tunnel)
@@ -34,4 +35,19 @@ test "a crowd spreads out, and its square grows to hold it" {
       expect (body.at - other.at).length() > body.radius + other.radius - 1
     }
   }
+}
+
+test "a junction signals in the color of the outermost wrapper, and that one peels off first" {
+  valley = Valley(:highway)
+  var service = Service(valley.atlas), flock = Flock(), seen = List<(flourishes.Kind, CountryId?)>()
+  service.send("HI", valley.towns[2], valley.towns[3])
+  while service.step().is_empty() {
+    flock.flourishes.clear()
+    flock.step(service)
+    seen.append(flock.flourishes.map(sign => (sign.kind, sign.country)))
+  }
+
+  Valley { towns, outer, inner, .. } = valley
+  expect seen
+    == [(:wrap, outer), (:wrap, inner), (:signal(towns[2]), inner), (:peel, inner), (:peel, outer)]
 }

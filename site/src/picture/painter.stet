@@ -4,6 +4,7 @@ import gpu
 import graphics { Frame, RenderPass, Sampler, Texture }
 import shading { Camera2d, black, transparent }
 import ../world { World }
+import ./arcs
 import ./beads
 import ./land
 import ./lettering
@@ -40,6 +41,7 @@ pub fn Painter.draw(edit self, canvas: HTMLCanvasElement, world: World, camera: 
     pass.camera = camera
     pass.fill(pixel => land.show(pixel, backdrop, time))
     @draw_network(edit pass, world, lens)
+    arcs.draw(edit pass, arcs.flourishes_in(world), lens)
     beads.draw(edit pass, world, @font, lens)
   })
 }
