@@ -2,6 +2,7 @@
 import browser
 import gpu
 import graphics
+import ./page/labels { Labels }
 import ./page/state
 import ./page/viewport
 import ./picture/painter { Painter }
@@ -43,6 +44,7 @@ view Page() {
       aria-label="A map of countries within countries, where striped beads travel between towns."
       on.mount={@screen = element}
     ></canvas>
+    if @has_gpu == true { <Labels/> }
     if @has_gpu == false {
       <p class="alert no-gpu">"This page needs a browser that has WebGPU."</p>
     }

@@ -1,4 +1,4 @@
-import test_tabs { open_tab, wait }
+import test_tabs { becomes_true, css, open_tab, wait }
 import ./page/driver { color_at, develop, is_like, open_world }
 
 with test_tabs
@@ -51,4 +51,14 @@ test "beads appear in Saffron's squares by themselves, with its stripe" {
   expect squares.any(
     ((x, y)) => offsets.any(aside => is_like(color_at(tab, x + aside, y), 0xf5b31b))
   )
+}
+
+test "places are named where they stand, and opened messages are shown" {
+  set_time_limit(2m)
+  tab = open_world()
+  expect tab.count(css(".town")) == 15
+  expect tab.texts(css(".country"))[..3] == ["Saffron", "Teal", "Coral"]
+  name = tab.bounding_box(css(".town", text: "Hythe"))
+  expect name.x < 100.0 < name.x + name.width and 555.0 < name.y < 575.0
+  expect becomes_true(20s, () => tab.count(css(".delivery")) > 0)
 }

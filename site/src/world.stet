@@ -1,28 +1,44 @@
 // Everything that moves: the post, the people who use it, and the beads that stand for its parcels.
 import random { Rng }
+import shading { Vec2 }
 import ./map/atlas { Atlas }
 import ./motion/flock { Flock }
 import ./post/senders
 import ./post/service { Service }
+import ./post/trip { Trip, TripId }
 
 pub const ticks_per_second = 60
+const delivery_ticks: F32 = 110
+
+// A message that has just been opened floats over its town, while `age` goes from 0 to 1.
+pub data Delivery { trip: TripId, text: Text, at: Vec2, age: F32 = 0 }
 
 // `edition` goes up whenever the map changes.
 pub type World {
   pub readonly service: Service,
   pub readonly flock: Flock = Flock(),
+  pub readonly deliveries: List<Delivery> = [],
   pub readonly edition: Int = 0,
-  rng: Rng,
+  rng: Rng = random.new(1),
 }
 
-pub fn World.new(take atlas: Atlas) -> World {
-  World { service: Service(atlas), rng: random.new(1) }
-}
+pub fn World.new(take atlas: Atlas) -> World { World { service: Service(atlas) } }
 
 pub fn World.seconds(self) -> F32 { F32(@service.traffic.tick) / ticks_per_second }
 
 pub fn World.step(edit self, bustle: Int) {
   senders.write_letters(edit @service, edit @rng, bustle)
-  for trip in @service.step() { @flock.forget(trip.id) }
+  for trip in @service.step() { @finish(trip) }
   @flock.step(@service)
+
+  for edit delivery in @deliveries { delivery.age += 1 / delivery_ticks }
+  @deliveries.retain(delivery => delivery.age < 1)
+}
+
+fn World.finish(edit self, trip: Trip) {
+  @flock.forget(trip.id)
+  if trip.events.last() is some(:delivered(town, letters)) {
+    at = @service.atlas.towns[town].at
+    @deliveries.push(Delivery { trip: trip.id, text: letters.utf8_lossy(), at })
+  }
 }

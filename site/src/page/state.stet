@@ -3,6 +3,7 @@ import ../map/presets { Preset }
 import ../world { World, ticks_per_second }
 
 pub var current = World(Preset.two_empires.atlas())
+pub live edition = @current.edition
 
 // The part of a tick that has passed and hasn't been stepped yet.
 var unspent = 0.25
