@@ -16,6 +16,10 @@ test "the countries lie on one another, on an island in the sea" {
   expect is_like(color_at(tab, 800.0, 130.0), 0xfdeaa0)
   expect is_like(color_at(tab, 400.0, 470.0), 0xa4ead8)
   expect is_like(color_at(tab, 370.0, 330.0), 0xfdcbbb)
+
+  (roof, tree) = (color_at(tab, 818.0, 616.0), color_at(tab, 626.0, 134.0))
+  expect is_like(roof, 0xc8744e)
+  expect tree.r < 110 and tree.g > tree.b + 15
 }
 
 test "the picture comes back after the GPU has been lost" {

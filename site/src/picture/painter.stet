@@ -10,16 +10,21 @@ import ./land
 import ./lettering
 import ./paint { Lens }
 import ./roads { Gate }
+import ./scenery { Prop }
 import ./towns { Square }
 
 // The land as it was last painted, and the view and the edition of the map that it shows.
 data Backdrop { texture: Texture, lens: Lens, edition: Int }
 
 // The things that stand still on one edition of the map.
-data Fixtures { gates: gpu.Buffer<Gate>, edition: Int }
+data Fixtures { gates: gpu.Buffer<Gate>, props: gpu.Buffer<Prop>, edition: Int }
 
 fn Fixtures.new(world: World) -> Fixtures {
-  Fixtures { gates: gpu.Buffer.of(roads.gates_of(world.service.atlas)), edition: world.edition }
+  Fixtures {
+    gates: gpu.Buffer.of(roads.gates_of(world.service.atlas)),
+    props: gpu.Buffer.of(scenery.props_of(world.service.atlas)),
+    edition: world.edition,
+  }
 }
 
 // A painter holds all that's kept on the GPU, so a new one is all it takes to recover from its
@@ -40,6 +45,7 @@ pub fn Painter.draw(edit self, canvas: HTMLCanvasElement, world: World, camera: 
   frame.render_to_screen(black, (edit pass) => {
     pass.camera = camera
     pass.fill(pixel => land.show(pixel, backdrop, time))
+    scenery.draw(edit pass, @fixtures.props, lens)
     @draw_network(edit pass, world, lens)
     arcs.draw(edit pass, arcs.flourishes_in(world), lens)
     beads.draw(edit pass, world, @font, lens)
