@@ -13,3 +13,21 @@
 html, body { margin: 0; height: 100%; overflow: hidden; background: #174a63; }
 canvas { position: fixed; inset: 0; width: 100%; height: 100%; touch-action: none; }
 .no-gpu { position: fixed; top: 45%; left: 50%; translate: -50%; }
+
+.panel {
+  padding: 14px; border-radius: 14px; background: var(--chalk); color: var(--ink);
+  box-shadow: 0 4px 18px #0b1f2e59; pointer-events: auto;
+}
+
+.sidebar {
+  position: fixed; inset: 0 auto 0 0; width: 312px; padding: 12px; box-sizing: border-box;
+  display: flex; flex-direction: column; gap: 10px; pointer-events: none;
+}
+
+.sidebar .panel { display: flex; flex-direction: column; gap: 9px; }
+.sidebar :is(h1, h2, p) { margin: 0; }
+h1 { font: 700 23px/1.1 var(--font-heading); }
+.lede, .tally { font-size: 13px; line-height: 1.35; font-variant-numeric: tabular-nums; }
+.controls, .controls label { display: flex; align-items: center; gap: 8px; min-width: 0; }
+.controls > button { min-width: 76px; }
+.controls > :last-child, .controls input, .controls .segmented button { flex: 1; min-width: 0; }

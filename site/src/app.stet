@@ -2,7 +2,9 @@
 import browser
 import gpu
 import graphics
+import ./page/hand
 import ./page/labels { Labels }
+import ./page/sidebar { Sidebar }
 import ./page/state
 import ./page/viewport
 import ./picture/painter { Painter }
@@ -43,8 +45,16 @@ view Page() {
       role="img"
       aria-label="A map of countries within countries, where striped beads travel between towns."
       on.mount={@screen = element}
+      on.pointerdown={hand.press(event)}
+      on.pointermove={hand.move(event)}
+      on.pointerup={hand.lift(event)}
+      on.pointercancel={hand.cancel(event)}
+      on.wheel={hand.turn_wheel(event)}
     ></canvas>
-    if @has_gpu == true { <Labels/> }
+    if @has_gpu == true {
+      <Labels/>
+      <Sidebar/>
+    }
     if @has_gpu == false {
       <p class="alert no-gpu">"This page needs a browser that has WebGPU."</p>
     }

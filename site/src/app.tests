@@ -1,5 +1,5 @@
 import test_tabs { becomes_true, css, open_tab, wait }
-import ./page/driver { color_at, develop, is_like, open_world }
+import ./page/driver { color_at, develop, is_like, open_quiet, open_world }
 
 with test_tabs
 
@@ -11,7 +11,7 @@ test "the countries lie on one another, on an island in the sea" {
   set_time_limit(2m)
   tab = open_world()
   develop(tab)
-  expect is_like(color_at(tab, 1700.0, -60.0), 0x174a63)
+  expect is_like(color_at(tab, 1690.0, -60.0), 0x174a63)
   expect is_like(color_at(tab, 940.0, 700.0), 0xf7eed9)
   expect is_like(color_at(tab, 800.0, 130.0), 0xfdeaa0)
   expect is_like(color_at(tab, 400.0, 470.0), 0xa4ead8)
@@ -33,7 +33,7 @@ test "the picture comes back after the GPU has been lost" {
 
 test "roads have their own widths, and a gate stands wherever one crosses a border" {
   set_time_limit(2m)
-  tab = open_world()
+  tab = open_quiet("Two empires")
   develop(tab)
   expect is_like(color_at(tab, 1450.0, 220.0), 0x1f2438)
 
@@ -63,6 +63,6 @@ test "places are named where they stand, and opened messages are shown" {
   expect tab.count(css(".town")) == 15
   expect tab.texts(css(".country"))[..3] == ["Saffron", "Teal", "Coral"]
   name = tab.bounding_box(css(".town", text: "Hythe"))
-  expect name.x < 100.0 < name.x + name.width and 555.0 < name.y < 575.0
+  expect name.x < 385.0 < name.x + name.width and 555.0 < name.y < 575.0
   expect becomes_true(20s, () => tab.count(css(".delivery")) > 0)
 }

@@ -8,6 +8,7 @@ import ./post/service { Service }
 import ./post/trip { Trip, TripId }
 
 pub const ticks_per_second = 60
+const warm_up_ticks = 8 * ticks_per_second
 const delivery_ticks: F32 = 110
 
 // A message that has just been opened floats over its town, while `age` goes from 0 to 1.
@@ -22,7 +23,17 @@ pub type World {
   rng: Rng = random.new(1),
 }
 
-pub fn World.new(take atlas: Atlas) -> World { World { service: Service(atlas) } }
+// The post has already been running for a while, so that the first picture isn't empty.
+pub fn World.new(take atlas: Atlas, bustle: Int) -> World {
+  var world = World { service: Service(atlas) }
+  for _ in 0..warm_up_ticks { world.step(bustle) }
+
+  world
+}
+
+pub fn World.start_over(edit self, take atlas: Atlas, bustle: Int) {
+  self = World { ..World(atlas, bustle), edition: @edition + 1 }
+}
 
 pub fn World.seconds(self) -> F32 { F32(@service.traffic.tick) / ticks_per_second }
 

@@ -5,10 +5,10 @@ import test_tabs { BrowserTab, TestColor, css, open_blank_tab, wait }
 pub fn open_world() -> BrowserTab {
   tab = open_blank_tab()
   tab.add_gpu()
-  tab.resize(900, 620)
+  tab.resize(1180, 680)
   tab.set_frame_rate(10)
-  tab.visit("/")
   tab.set_gpu_drawing(false)
+  tab.visit("/")
   wait(300ms)
   tab
 }
@@ -16,16 +16,16 @@ pub fn open_world() -> BrowserTab {
 // Draws the picture, so that its colors can be read. The page keeps the land that it painted while
 // drawing was off, so the pixels change size for a frame, to make it paint that again.
 pub fn develop(tab: BrowserTab) {
-  tab.resize(900, 620, pixel_ratio: 2.0)
+  tab.resize(1180, 680, pixel_ratio: 2.0)
   wait(100ms)
   tab.set_gpu_drawing(true)
-  tab.resize(900, 620)
+  tab.resize(1180, 680)
   wait(100ms)
   tab.set_gpu_drawing(false)
 }
 
 // In a window of this size, the map is drawn at half scale.
-fn on_screen(x: F64, y: F64) -> (F64, F64) { (45.0 + x / 2.0, 35.0 + y / 2.0) }
+fn on_screen(x: F64, y: F64) -> (F64, F64) { (330.0 + x / 2.0, 35.0 + y / 2.0) }
 
 pub fn color_at(tab: BrowserTab, x: F64, y: F64) -> TestColor {
   (across, down) = on_screen(x, y)
@@ -35,4 +35,29 @@ pub fn color_at(tab: BrowserTab, x: F64, y: F64) -> TestColor {
 pub fn is_like(color: TestColor, hex: Int) -> Bool {
   differences = [color.r - (hex >> 16), color.g - ((hex >> 8) & 255), color.b - (hex & 255)]
   differences.all(difference => difference.abs() <= 14)
+}
+
+pub fn point_at(tab: BrowserTab, x: F64, y: F64) {
+  (across, down) = on_screen(x, y)
+  tab.point_at(css("canvas"), across, down)
+}
+
+// Presses at the first place, and lets go at the last. With just one place, that's a click.
+pub fn stroke(tab: BrowserTab, places: [(F64, F64)]) {
+  for k, (x, y) in places {
+    point_at(tab, x, y)
+    if k == 0 { tab.pointer_down() }
+  }
+
+  tab.pointer_up()
+}
+
+// A ready-made map with no traffic. "Open country" has just Ashby at (350, 540) and Brill at
+// (1250, 540), with a lane between them.
+pub fn open_quiet(map: Str) -> BrowserTab {
+  tab = open_world()
+  tab.type("Traffic", "0")
+  tab.click("Maps")
+  tab.click(map)
+  tab
 }

@@ -1,21 +1,37 @@
 // Which part of the map the window shows.
 import shading { Camera2d, Vec2, vec2 }
-import extra/gestures { Placement }
+import extra/gestures { Motion, Placement }
 
 // Every ready-made map lies within a rectangle of this size, around this middle.
-const map_width = 1800.0
+const map_width = 1760.0
 const map_height = 1240.0
-const map_middle_x = 810.0
+const map_middle_x = 820.0
 const map_middle_y = 550.0
+
+// The room that style.css gives the controls. In a narrow window the sidebar goes along the top.
+const narrow_window = 800.0
+const sidebar_width = 300.0
+const toolbar_height = 60.0
 
 var width = 1.0
 var height = 1.0
 
-pub live placement = fitted(@width, @height)
+// Until someone pans or zooms, the map is fitted to the window.
+var chosen: Placement? = none
+
+pub live placement = @chosen else fitted(@width, @height)
 
 pub fn resize(new_width: Int, new_height: Int) {
   (@width, @height) = (F64(max(new_width, 1)), F64(max(new_height, 1)))
 }
+
+pub fn follow(motion: Motion) {
+  var moved = @placement
+  moved.follow(motion, min_scale: fitted(@width, @height).scale / 2.0, max_scale: 4.0)
+  @chosen = moved
+}
+
+pub fn show_all() { @chosen = none }
 
 pub fn point_under(x: F64, y: F64) -> Vec2 {
   (across, down) = @placement.point_under(x, y)
@@ -27,7 +43,13 @@ pub fn camera() -> Camera2d {
   Camera2d { top_left, size: point_under(@width, @height) - top_left }
 }
 
-fn fitted(across: F64, down: F64) -> Placement {
-  scale = min(across / map_width, down / map_height)
-  Placement { x: across / 2.0 - map_middle_x * scale, y: down / 2.0 - map_middle_y * scale, scale }
+fn fitted(right: F64, window_height: F64) -> Placement {
+  left = if right > narrow_window { sidebar_width } else { 0.0 }
+  bottom = max(window_height - toolbar_height, 1.0)
+  scale = min((right - left) / map_width, bottom / map_height)
+  Placement {
+    x: (left + right) / 2.0 - map_middle_x * scale,
+    y: bottom / 2.0 - map_middle_y * scale,
+    scale,
+  }
 }
