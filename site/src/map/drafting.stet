@@ -1,0 +1,73 @@
+// How a stroke of the pointer changes the map. A stroke of just one point is a tap.
+import shading { Vec2 }
+import ../rules/ids { RoadId, TownId }
+import ./atlas { Atlas, Refusal, Road, town_spacing }
+import ./kinds { Gauge }
+import ./outline { Outline }
+
+// How near to the middle of each thing the pointer has to be, to touch it.
+const town_reach: F32 = 54
+const road_reach: F32 = 30
+const border_reach: F32 = 14
+
+// A tap makes a round country, with the first of these radii that there's room for.
+const tap_radii: List<F32> = [110, 170, 230, 290, 350, 80, 55]
+
+pub fn town_at(atlas: Atlas, point: Vec2, reach: F32 = town_reach) -> TownId? {
+  id = try atlas.nearest_town(point)
+  if (atlas.towns[id].at - point).length() < reach { id } else { none }
+}
+
+fn road_at(atlas: Atlas, point: Vec2) -> RoadId? {
+  atlas.roads.keys()
+    .last_where(id => atlas.line_of(atlas.roads[id]).distance_to(point) < road_reach)
+}
+
+pub fn draw_country(edit atlas: Atlas, stroke: [Vec2]) {
+  [tap] = stroke else {
+    atlas.add_country(Outline.from_stroke(stroke))
+    return
+  }
+
+  center = town_at(atlas, tap).map(id => atlas.towns[id].at) else tap
+  for radius in tap_radii {
+    atlas.add_country(Outline.around(center, radius)) catch :borders_cross { continue }
+    return
+  }
+
+  fail Refusal.borders_cross
+}
+
+// A drag lays a road, and founds a town at each end that has none. A tap changes a road's width, or
+// else founds a town.
+pub fn draw_road(edit atlas: Atlas, stroke: [Vec2], gauge: Gauge) {
+  if stroke is [tap] and town_at(atlas, tap) is none and road_at(atlas, tap) is some(id) {
+    atlas.add_road(Road { ..atlas.roads[id], gauge })
+    return
+  }
+
+  from = settle(edit atlas, stroke[0])
+  to = settle(edit atlas, stroke[stroke.size - 1])
+  if from != to { atlas.add_road(Road { from, to, gauge }) }
+}
+
+// Where a road that's drawn to this point would really end.
+pub fn road_end(atlas: Atlas, point: Vec2) -> Vec2 {
+  town_at(atlas, point, reach: town_spacing).map(id => atlas.towns[id].at) else point
+}
+
+fn settle(edit atlas: Atlas, point: Vec2) -> TownId {
+  town_at(atlas, point, reach: town_spacing) else atlas.add_town(point)
+}
+
+// Removes the topmost thing at a point.
+pub fn erase(edit atlas: Atlas, point: Vec2) {
+  if town_at(atlas, point) is some(town) { return atlas.remove_town(town) }
+  if road_at(atlas, point) is some(road) { return atlas.remove_road(road) }
+
+  bordered = atlas.countries.keys()
+    .first_where(id => atlas.countries[id].outline.passes_near(point, border_reach))
+  if (bordered else atlas.countries_at(point).last()) is some(country) {
+    atlas.remove_country(country)
+  }
+}

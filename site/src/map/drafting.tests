@@ -1,0 +1,33 @@
+import shading { vec2 }
+import ./samples { Valley }
+
+test "each tap on a town puts one more country around it, up to five" {
+  var atlas = Atlas()
+  atlas.add_town(vec2(0, 0))
+  for taps in 1..=5 {
+    draw_country(edit atlas, [vec2(F32(taps) * 5, 0)])
+    expect atlas.countries_at(vec2(0, 0)).size == taps
+  }
+
+  expect draw_country(edit atlas, [vec2(0, 0)]) fails Refusal.too_deep
+}
+
+test "a road snaps to a town that's near, and founds one where there's none" {
+  var atlas = Atlas()
+  draw_road(edit atlas, [vec2(0, 0), vec2(400, 0)], :lane)
+  draw_road(edit atlas, [vec2(430, 60), vec2(400, 400)], :tunnel)
+  expect atlas.towns.values().map(town => town.at) == [vec2(0, 0), vec2(400, 0), vec2(400, 400)]
+
+  draw_road(edit atlas, [vec2(200, 10)], :highway)
+  expect atlas.roads.values().map(road => road.gauge) == [:highway, :tunnel]
+}
+
+test "erasing takes a road before the countries under it, and the smallest of those first" {
+  var valley = Valley(:lane)
+  erase(edit valley.atlas, vec2(90, 0))
+  expect valley.atlas.roads.size == 3 and valley.atlas.countries.size == 2
+  erase(edit valley.atlas, vec2(90, 0))
+  expect valley.atlas.countries.keys() == [valley.outer]
+  erase(edit valley.atlas, vec2(10, 0))
+  expect not valley.atlas.towns.has(valley.towns[2])
+}
