@@ -31,3 +31,17 @@ h1 { font: 700 23px/1.1 var(--font-heading); }
 .controls, .controls label { display: flex; align-items: center; gap: 8px; min-width: 0; }
 .controls > button { min-width: 76px; }
 .controls > :last-child, .controls input, .controls .segmented button { flex: 1; min-width: 0; }
+
+canvas { cursor: crosshair; }
+canvas.looking { cursor: grab; }
+
+.toolbar {
+  position: fixed; inset: auto 0 10px 300px; pointer-events: none;
+  display: flex; flex-direction: column; align-items: center; gap: 6px;
+}
+
+.toolbar .panel { display: flex; align-items: center; gap: 2px; padding: 5px; }
+.tool[aria-pressed="true"] { background: var(--ink); color: var(--chalk); }
+.gauge { width: 20px; border-radius: 2px; background: currentColor; }
+.hint { margin: 0 8px; padding: 2px 12px; border-radius: 12px; font-size: 13px; text-align: center; background: #10293ae0; color: var(--chalk); }
+.toasts { --toasts-inset: 1rem 1rem auto auto; }

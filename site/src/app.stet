@@ -2,10 +2,13 @@
 import browser
 import gpu
 import graphics
+import widgets/toasts { ToastList }
+import widgets/tooltips { Tooltips }
 import ./page/hand
 import ./page/labels { Labels }
 import ./page/sidebar { Sidebar }
 import ./page/state
+import ./page/toolbar { Toolbar }
 import ./page/viewport
 import ./picture/painter { Painter }
 
@@ -42,6 +45,7 @@ task play {
 view Page() {
   <main class="light">
     <canvas
+      class.looking={hand.tool == :look}
       role="img"
       aria-label="A map of countries within countries, where striped beads travel between towns."
       on.mount={@screen = element}
@@ -54,9 +58,12 @@ view Page() {
     if @has_gpu == true {
       <Labels/>
       <Sidebar/>
+      <Toolbar/>
     }
     if @has_gpu == false {
       <p class="alert no-gpu">"This page needs a browser that has WebGPU."</p>
     }
+    <ToastList/>
+    <Tooltips/>
   </main>
 }

@@ -35,6 +35,14 @@ pub fn World.start_over(edit self, take atlas: Atlas, bustle: Int) {
   self = World { ..World(atlas, bustle), edition: @edition + 1 }
 }
 
+pub fn World.redraw(edit self, take atlas: Atlas) {
+  @service.redraw(atlas)
+  @edition += 1
+
+  // Pieces may have been called back, and their beads have to match even if time is paused.
+  @flock.step(@service)
+}
+
 pub fn World.seconds(self) -> F32 { F32(@service.traffic.tick) / ticks_per_second }
 
 pub fn World.step(edit self, bustle: Int) {

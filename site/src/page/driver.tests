@@ -14,9 +14,9 @@ pub fn open_world() -> BrowserTab {
 }
 
 // Draws the picture, so that its colors can be read. The page keeps the land that it painted while
-// drawing was off, so the pixels change size for a frame, to make it paint that again.
+// drawing was off, so the window changes size for a frame, to make it paint that again.
 pub fn develop(tab: BrowserTab) {
-  tab.resize(1180, 680, pixel_ratio: 2.0)
+  tab.resize(1181, 680)
   wait(100ms)
   tab.set_gpu_drawing(true)
   tab.resize(1180, 680)

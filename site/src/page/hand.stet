@@ -1,20 +1,80 @@
-// What the pointer does on the map.
+// The tool that's in hand, and what the pointer does with it.
+import shading { Vec2 }
 import extra/gestures { Pointers }
+import ../map/drafting
+import ../map/kinds { Gauge }
+import ../rules/ids { TownId }
+import ./state
 import ./viewport
 
-var pointers = Pointers()
-
-pub fn press(event: PointerEvent) { @pointers.press(event) }
-
-pub fn move(event: PointerEvent) {
-  if @pointers.move(event) is some(motion) { viewport.follow(motion) }
+pub table Tool | title: Str | hint: Str {
+  look         | "Look"     | "Drag a town to move it. Drag the map to pan, and scroll or pinch to zoom."
+  country      | "Country"  | "Draw a loop inside, beside or around the others, or just tap."
+  road         | "Road"     | "Drag to lay a road, with a town at each end. Tap a road to give it this width."
+  erase        | "Erase"    | "Tap a town, a road or a country."
 }
 
-pub fn lift(event: PointerEvent) { @pointers.lift(event) }
+pub var tool = Tool.look
+pub var gauge = Gauge.tunnel
 
-pub fn cancel(event: PointerEvent) { @pointers.cancel(event) }
+type Drag = panning | moving(town: TownId, has_moved: Bool) | drawing(stroke: List<Vec2>)
+
+var pointers = Pointers()
+var drag: Drag? = none
+
+pub fn pick_up(chosen: Tool) { (@tool, @drag) = (chosen, none) }
+
+pub fn set_gauge(chosen: Gauge) { @gauge = chosen }
+
+// A second finger or another mouse button pans, whatever the tool.
+pub fn press(event: PointerEvent) {
+  @pointers.press(event)
+  point = viewport.point_under(event.x, event.y)
+  @drag = if @pointers.count() > 1 or event.button != 0 {
+    :panning
+  } else if @tool != :look {
+    :drawing([point])
+  } else if drafting.town_at(state.current.service.atlas, point) is some(town) {
+    :moving(town, false)
+  } else {
+    :panning
+  }
+}
+
+pub fn move(event: PointerEvent) {
+  motion = @pointers.move(event) else return
+  point = viewport.point_under(event.x, event.y)
+  match @drag {
+    some(:panning) => viewport.follow(motion)
+    some(:moving(town, has_moved)) => {
+      if state.move_town(town, point, is_new_step: not has_moved) { @drag = :moving(town, true) }
+    }
+    some(:drawing(stroke)) => @drag = :drawing(stroke + [point])
+    none => {}
+  }
+}
+
+pub fn lift(event: PointerEvent) {
+  @pointers.lift(event)
+  if @drag is some(:drawing(stroke)) { use_tool(stroke) }
+  if @pointers.count() == 0 { @drag = none }
+}
+
+pub fn cancel(event: PointerEvent) {
+  @pointers.cancel(event)
+  @drag = none
+}
 
 pub fn turn_wheel(event: PointerEvent) {
   event.prevent_default()
   viewport.follow(gestures.wheel(event, always_zooms: true))
+}
+
+fn use_tool(stroke: [Vec2]) {
+  match @tool {
+    :look => {}
+    :country => state.change_map((edit atlas) => drafting.draw_country(edit atlas, stroke))
+    :road => state.change_map((edit atlas) => drafting.draw_road(edit atlas, stroke, @gauge))
+    :erase => state.change_map((edit atlas) => drafting.erase(edit atlas, stroke[0]))
+  }
 }

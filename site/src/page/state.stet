@@ -1,5 +1,10 @@
-// The one world that the page shows, and its clock.
+// The one world that the page shows, with its clock and its history.
+import shading { Vec2 }
+import extra/undo { History }
+import widgets/toasts
+import ../map/atlas { Atlas, Refusal }
 import ../map/presets { Preset }
+import ../rules/ids { TownId }
 import ../world { World, ticks_per_second }
 import ./viewport
 
@@ -13,6 +18,7 @@ pub table Speed | title: Str | rate: F64 {
 
 pub var current = World(Preset.two_empires.atlas(), usual_bustle)
 pub live edition = @current.edition
+pub var history = History<Atlas>.new(max_steps: 100)
 
 pub var speed = Speed.steady
 pub var is_paused = false
@@ -39,6 +45,46 @@ pub fn pass_time(seconds: F64) {
 }
 
 pub fn load(preset: Preset) {
+  @history.record(@current.service.atlas)
   @current.start_over(preset.atlas(), @bustle)
   viewport.show_all()
+}
+
+// Makes the whole of a change, or else none of it, and says why.
+pub fn change_map(change: fn(edit Atlas) fails Refusal) {
+  var atlas = copy @current.service.atlas
+  @history.change(edit atlas, change) catch refusal {
+    return toasts.show(refusal.reason, kind: :warning)
+  }
+
+  closed_before = closed_roads()
+  @current.redraw(atlas)
+  if closed_roads() > closed_before {
+    toasts.show(
+      "A road has closed, since the wrappers alone would fill it. Widen it to open it again."
+    )
+  }
+}
+
+fn closed_roads() -> Int {
+  @current.service.atlas.roads.count((_, road) => @current.service.is_closed(road))
+}
+
+// A town that's dragged stays behind where it may not go, and the whole drag is undone as one step.
+pub fn move_town(town: TownId, to: Vec2, is_new_step: Bool) -> Bool {
+  var atlas = copy @current.service.atlas
+  atlas.move_town(town, to) catch _ { return false }
+  if is_new_step { @history.record(@current.service.atlas) }
+  @current.redraw(atlas)
+  true
+}
+
+pub fn undo_change() {
+  var atlas = copy @current.service.atlas
+  if @history.undo(edit atlas) { @current.redraw(atlas) }
+}
+
+pub fn redo_change() {
+  var atlas = copy @current.service.atlas
+  if @history.redo(edit atlas) { @current.redraw(atlas) }
 }

@@ -20,7 +20,7 @@ pub fn Strip.new(line: Segment, gauge: Gauge, is_closed: Bool) -> Strip {
 
 pub fn strips_of(service: Service) -> List<Strip> {
   service.atlas.roads.values().map(road => {
-    Strip(service.atlas.line_of(road), road.gauge, service.network.way(road.from, road.to) is none)
+    Strip(service.atlas.line_of(road), road.gauge, service.is_closed(road))
   })
 }
 

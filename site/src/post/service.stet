@@ -1,5 +1,5 @@
 // A map together with the post that runs on it. Changing the one keeps the other in step.
-import ../map/atlas { Atlas }
+import ../map/atlas { Atlas, Road }
 import ../map/network { Network }
 import ../rules/ids { TownId }
 import ./traffic { Traffic }
@@ -33,3 +33,6 @@ pub fn Service.redraw(edit self, take atlas: Atlas) {
     @atlas.nearest_town(former.towns[town].at) else panic("there's at least one town")
   })
 }
+
+// Whether the wrappers alone would fill this road somewhere.
+pub fn Service.is_closed(self, road: Road) -> Bool { @network.way(road.from, road.to) is none }

@@ -1,0 +1,50 @@
+import test_tabs { css }
+import ./driver { color_at, develop, is_like, open_quiet, stroke }
+
+with test_tabs
+
+test "a loop becomes a country, one that crosses it is refused, and Undo takes it back" {
+  set_time_limit(2m)
+  tab = open_quiet("Open country")
+  tab.click("Country")
+  stroke(tab, [(900.0, 300.0), (1500.0, 300.0), (1500.0, 800.0), (900.0, 800.0)])
+  stroke(tab, [(700.0, 200.0), (1100.0, 200.0), (1100.0, 400.0), (700.0, 400.0)])
+  expect tab.texts(css(".country")) == ["Saffron"]
+  expect tab.has_text(css(".toast"), "Borders can't cross.")
+  develop(tab)
+  expect is_like(color_at(tab, 1012.0, 400.0), 0xfdeaa0)  // This is between the printed dots.
+
+  tab.click("Undo")
+  expect tab.count(css(".country")) == 0 and tab.count(css(".town")) == 2
+  tab.click("Redo")
+  expect tab.count(css(".country")) == 1
+}
+
+test "a road founds a town, which can be dragged and erased" {
+  set_time_limit(2m)
+  tab = open_quiet("Open country")
+  tab.click("Road")
+  stroke(tab, [(350.0, 540.0), (700.0, 150.0)])
+  cowes = css(".town", text: "Cowes")
+  founded_at = tab.bounding_box(cowes).x
+
+  tab.click("Look")
+  stroke(tab, [(700.0, 150.0), (900.0, 150.0), (1100.0, 150.0)])
+  expect tab.bounding_box(cowes).x > founded_at + 150.0
+  tab.click("Undo")
+  expect tab.bounding_box(cowes).x == founded_at
+
+  tab.click("Erase")
+  stroke(tab, [(700.0, 150.0)])
+  expect tab.texts(css(".town")) == ["Ashby", "Brill"]
+}
+
+test "a tunnel that's three countries deep is closed, and shows it" {
+  set_time_limit(2m)
+  tab = open_quiet("One long road")
+  tab.click("Road")
+  stroke(tab, [(1110.0, 540.0)])
+  expect tab.has_text(css(".toast"), "A road has closed")
+  develop(tab)
+  expect [1100.0, 1106.0, 1112.0, 1118.0].any(x => is_like(color_at(tab, x, 540.0), 0xe8483c))
+}
