@@ -38,7 +38,7 @@ task play {
     last_frame = now
     graphics.resize_to_display(canvas)
     viewport.resize(canvas.client_width, canvas.client_height)
-    artist.draw(canvas, state.current, viewport.camera())
+    artist.draw(canvas, state.current, viewport.camera(), hand.sketch)
   }
 }
 

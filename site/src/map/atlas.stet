@@ -57,13 +57,17 @@ pub fn Atlas.nearest_town(self, point: Vec2) -> TownId? {
 pub fn Atlas.add_country(edit self, take outline: Outline) -> ignorable CountryId {
   if outline.area() < smallest_area { fail Refusal.too_small }
   if @countries.size >= most_countries { fail Refusal.too_many_countries }
-  if @countries.any((_, other) => other.outline.crosses(outline)) { fail Refusal.borders_cross }
+  if @is_crossed_by(outline) { fail Refusal.borders_cross }
   if @deepest_within(outline) >= deepest_nesting { fail Refusal.too_deep }
 
   id = CountryId(@new_id())
   hue = @hue_for(outline)
   @countries[id] = Country { outline, hue }
   id
+}
+
+pub fn Atlas.is_crossed_by(self, outline: Outline) -> Bool {
+  @countries.any((_, other) => other.outline.crosses(outline))
 }
 
 // How deeply the present countries nest, anywhere inside an outline that crosses none of them.

@@ -3,9 +3,14 @@ import shading { Vec2 }
 import extra/gestures { Pointers }
 import ../map/drafting
 import ../map/kinds { Gauge }
+import ../picture/lines { Line }
+import ../picture/sketches
 import ../rules/ids { TownId }
 import ./state
 import ./viewport
+
+// Smaller moves than this add nothing to a stroke but work.
+const shortest_move: F32 = 10
 
 pub table Tool | title: Str | hint: Str {
   look         | "Look"     | "Drag a town to move it. Drag the map to pan, and scroll or pinch to zoom."
@@ -21,6 +26,17 @@ type Drag = panning | moving(town: TownId, has_moved: Bool) | drawing(stroke: Li
 
 var pointers = Pointers()
 var drag: Drag? = none
+
+pub live sketch = sketch_of(@drag)
+
+fn sketch_of(held: Drag?) -> List<Line> {
+  some(:drawing(stroke)) = held else return []
+  match @tool {
+    :country => sketches.border(state.current.service.atlas, stroke)
+    :road => sketches.road(state.current.service.atlas, stroke, @gauge)
+    :look | :erase => []
+  }
+}
 
 pub fn pick_up(chosen: Tool) { (@tool, @drag) = (chosen, none) }
 
@@ -49,7 +65,11 @@ pub fn move(event: PointerEvent) {
     some(:moving(town, has_moved)) => {
       if state.move_town(town, point, is_new_step: not has_moved) { @drag = :moving(town, true) }
     }
-    some(:drawing(stroke)) => @drag = :drawing(stroke + [point])
+    some(:drawing(stroke)) => {
+      if (point - stroke[stroke.size - 1]).length() >= shortest_move {
+        @drag = :drawing(stroke + [point])
+      }
+    }
     none => {}
   }
 }

@@ -1,5 +1,5 @@
 import test_tabs { css }
-import ./driver { color_at, develop, is_like, open_quiet, stroke }
+import ./driver { color_at, develop, is_like, open_quiet, point_at, stroke }
 
 with test_tabs
 
@@ -47,4 +47,15 @@ test "a tunnel that's three countries deep is closed, and shows it" {
   expect tab.has_text(css(".toast"), "A road has closed")
   develop(tab)
   expect [1100.0, 1106.0, 1112.0, 1118.0].any(x => is_like(color_at(tab, x, 540.0), 0xe8483c))
+}
+
+test "a border shows its color while it's being drawn" {
+  set_time_limit(2m)
+  tab = open_quiet("Open country")
+  tab.click("Country")
+  point_at(tab, 600.0, 200.0)
+  tab.pointer_down()
+  point_at(tab, 1000.0, 200.0)
+  develop(tab)
+  expect is_like(color_at(tab, 800.0, 200.0), 0xf5b31b)
 }

@@ -2,14 +2,14 @@
 // one parcel are strung on a thread.
 import gpu
 import graphics { RenderPass, Texture }
-import shading { Quad, Rgb, Rgba, Vec2, abs, fract, sin, smoothstep, transparent, vec2 }
+import shading { Quad, Rgb, Rgba, Vec2, abs, fract, sin, smoothstep, vec2 }
 import ../map/atlas { Atlas, deepest_nesting }
-import ../map/segment { Segment }
 import ../motion/strand { Bead }
 import ../post/sizes
 import ../rules/parcel { Piece, wrapper_thickness }
 import ../world { World }
 import ./lettering { Inscription }
+import ./lines { Line }
 import ./paint { Lens, chalk, color_of, ink, over, shadow }
 
 const stripe_width = sizes.radius_of(wrapper_thickness) - sizes.radius_of(0)
@@ -41,27 +41,17 @@ fn Marble.new(bead: Bead, piece: Piece, atlas: Atlas, time: F32) -> Marble {
 }
 
 pub fn draw(edit pass: RenderPass, world: World, font: Texture, lens: Lens) {
-  var marbles = List<Marble>(), threads = List<Segment>()
+  var marbles = List<Marble>(), threads = List<Line>()
   for trip in world.service.traffic.trips {
     strand = world.flock.strands.get(trip.id) else continue
     for k, piece in trip.parcel.pieces {
       marbles.push(Marble(strand.beads[k], piece, world.service.atlas, world.seconds()))
-      if k > 0 {
-        threads.push(Segment { from: strand.beads[k - 1].at, to: strand.beads[k].at })
-      }
     }
+
+    threads.append(lines.through(strand.beads.map(bead => bead.at), 1.1, chalk))
   }
 
-  pass.draw_quads(
-    gpu.Buffer.of(threads),
-    :premultiplied,
-    thread => Quad.stroke(thread.from, thread.to, 4),
-    (pixel, thread) => over(
-      transparent,
-      chalk,
-      lens.cover(thread.distance_to(pixel.position_2d()) - 1.1),
-    ),
-  )
+  lines.draw(edit pass, threads, lens)
   pass.draw_quads(
     gpu.Buffer.of(marbles),
     :premultiplied,

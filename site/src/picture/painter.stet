@@ -8,6 +8,7 @@ import ./arcs
 import ./beads
 import ./land
 import ./lettering
+import ./lines { Line }
 import ./paint { Lens }
 import ./roads { Gate }
 import ./scenery { Prop }
@@ -35,7 +36,7 @@ pub fn Painter.new(world: World) -> Painter {
   Painter { font: lettering.new_font(), fixtures: Fixtures(world) }
 }
 
-pub fn Painter.draw(edit self, canvas: HTMLCanvasElement, world: World, camera: Camera2d) {
+pub fn Painter.draw(edit self, canvas: HTMLCanvasElement, world: World, camera: Camera2d, sketch: [Line]) {
   if @fixtures.edition != world.edition { @fixtures = Fixtures(world) }
 
   var frame = Frame.new(canvas)
@@ -49,6 +50,7 @@ pub fn Painter.draw(edit self, canvas: HTMLCanvasElement, world: World, camera: 
     @draw_network(edit pass, world, lens)
     arcs.draw(edit pass, arcs.flourishes_in(world), lens)
     beads.draw(edit pass, world, @font, lens)
+    lines.draw(edit pass, sketch, lens)
   })
 }
 

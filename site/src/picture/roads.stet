@@ -24,7 +24,7 @@ pub fn strips_of(service: Service) -> List<Strip> {
   })
 }
 
-fn half_width(gauge: Gauge) -> F32 { sizes.radius_of(F32(gauge.width)) + 1.5 }
+pub fn half_width(gauge: Gauge) -> F32 { sizes.radius_of(F32(gauge.width)) + 1.5 }
 
 // The curbs of all the roads and towns go down before any surface, so that they join up.
 pub fn draw_curbs(edit pass: RenderPass, strips: gpu.Buffer<Strip>, lens: Lens) {

@@ -1,0 +1,26 @@
+// What a stroke looks like while it's still being drawn.
+import shading { Vec2, srgb }
+import ../map/atlas { Atlas }
+import ../map/drafting { road_end }
+import ../map/kinds { Gauge }
+import ../map/outline { Outline }
+import ../map/segment { Segment }
+import ./lines { Line }
+import ./paint { asphalt, chalk }
+import ./roads
+
+const refused = srgb(0x8d8496)
+
+// A border has the color that its country will get, or is gray while it crosses another.
+pub fn border(atlas: Atlas, stroke: [Vec2]) -> List<Line> {
+  outline = Outline.from_stroke(stroke)
+  color = if atlas.is_crossed_by(outline) { refused } else { srgb(atlas.hue_for(outline).hex) }
+  closing = Segment { from: stroke[stroke.size - 1], to: stroke[0] }
+  lines.through(stroke, 6, chalk) + lines.through(stroke, 3.5, color)
+    + [Line { segment: closing, radius: 2, color, opacity: 0.6 }]
+}
+
+pub fn road(atlas: Atlas, stroke: [Vec2], gauge: Gauge) -> List<Line> {
+  segment = Segment { from: road_end(atlas, stroke[0]), to: road_end(atlas, stroke[stroke.size - 1]) }
+  [Line { segment, radius: roads.half_width(gauge), color: asphalt, opacity: 0.7 }]
+}
