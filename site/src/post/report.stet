@@ -1,0 +1,93 @@
+// One parcel's state and story, in words.
+import ../map/atlas { Atlas }
+import ../map/kinds { Hue }
+import ../rules/ids { CountryId, TownId }
+import ./service { Service }
+import ./trip { Event, Trip }
+
+// A hue is none if its country has been erased.
+pub data Layer { hue: Hue?, label: Text }
+pub data PieceReport { letters: Text, hues: List<Hue?>, thickness: Int }
+
+// `layers` and `hues` run from the outermost in, and `story` from the newest back. `width` is that
+// of the road that the parcel is on or waiting for.
+pub data Report {
+  message: Text,
+  destination: Text,
+  status: Text,
+  layers: List<Layer>,
+  pieces: List<PieceReport>,
+  width: Int?,
+  story: List<Text>,
+}
+
+pub fn Report.new(trip: Trip, service: Service) -> Report {
+  atlas = service.atlas
+  Report {
+    message: trip.parcel.message.utf8_lossy(),
+    destination: name_of(atlas, trip.wrapping().destination),
+    status: status_of(trip, service),
+    layers: trip.wrapping().layers.reversed().map(layer => Layer {
+      hue: hue_of(atlas, layer.country),
+      label: name_of(atlas, layer.label),
+    }),
+    pieces: trip.parcel.pieces.map(piece => PieceReport {
+      letters: piece.letters.utf8_lossy(),
+      hues: piece.wrapping.layers.reversed().map(layer => hue_of(atlas, layer.country)),
+      thickness: piece.thickness(),
+    }),
+    width: if trip.stage is :queuing(next) | :crossing(next) {
+      service.network.way(trip.town, next)?.width
+    } else {
+      none
+    },
+    story: trip.events.filter_map(event => tell(event, atlas)).reversed()
+      + ["Posted in {name_of(atlas, trip.origin)}."],
+  }
+}
+
+fn status_of(trip: Trip, service: Service) -> Text {
+  here = name_of(service.atlas, trip.town)
+  match trip.stage {
+    :in_town => "Being sorted in {here}"
+    :stranded => "Stuck in {here}, with no road onward"
+    :queuing(next) => "Waiting for the road to {name_of(service.atlas, next)}"
+    :crossing(next) => progress_of(trip, next, service)
+    :opening => "Being unwrapped in {here}"
+    :delivered => "Delivered to {here}"
+  }
+}
+
+fn progress_of(trip: Trip, next: TownId, service: Service) -> Text {
+  way = service.network.way(trip.town, next)
+    else panic("a parcel is called back when its road goes")
+  (pieces, there) = (trip.parcel.pieces[..], name_of(service.atlas, next))
+  arrived = pieces.count(piece => piece.pace >= way.paces)
+  if pieces.any(piece => not piece.fits(way.width)) { return "Too thick for the road to {there}" }
+  if arrived > 0 and pieces.size > 1 { return "{arrived} of {pieces.size} pieces in {there}" }
+  "On the road to {there}"
+}
+
+// The pieces all cross the same borders, so only the first one's wrappers are told of.
+fn tell(event: Event, atlas: Atlas) -> Text? {
+  match event {
+    :changed(0, :wrapped(wrapper)) => "Put on {wrapper_of(atlas, wrapper.country)}."
+    :changed(0, :unwrapped(wrapper)) => "Took off {wrapper_of(atlas, wrapper.country)}."
+    :changed(_, _) => none
+    :was_read(junction, country, label, _) => {
+      outside = country.map(id => wrapper_of(atlas, id)) else "the bare parcel"
+      "{name_of(atlas, junction)} read {outside}: to {name_of(atlas, label)}."
+    }
+    :split(_, thickness, width) => "Split, since {thickness} won't fit in {width}."
+    :rejoined(town, pieces) => "{pieces} pieces rejoined in {name_of(atlas, town)}."
+    :delivered(town, letters) => "{name_of(atlas, town)} opened “{letters.utf8_lossy()}”."
+  }
+}
+
+fn name_of(atlas: Atlas, town: TownId) -> Text { atlas.towns.get(town)?.name else "a lost town" }
+
+fn hue_of(atlas: Atlas, country: CountryId) -> Hue? { atlas.countries.get(country)?.hue }
+
+fn wrapper_of(atlas: Atlas, country: CountryId) -> Text {
+  "{hue_of(atlas, country)?.title else "a lost country"}'s wrapper"
+}
