@@ -5,6 +5,7 @@ import ./map/atlas { Atlas }
 import ./motion/flock { Flock }
 import ./post/senders
 import ./post/service { Service }
+import ./post/spotlight { Spotlight }
 import ./post/trip { Trip, TripId }
 
 pub const ticks_per_second = 60
@@ -20,6 +21,7 @@ pub type World {
   pub readonly flock: Flock = Flock(),
   pub readonly deliveries: List<Delivery> = [],
   pub readonly edition: Int = 0,
+  spotlight: Spotlight = Spotlight(),
   rng: Rng = random.new(1),
 }
 
@@ -43,11 +45,19 @@ pub fn World.redraw(edit self, take atlas: Atlas) {
   @flock.step(@service)
 }
 
+pub fn World.followed(self) -> read Trip? { @spotlight.trip(@service) }
+
+pub fn World.follow_bead_at(edit self, point: Vec2) {
+  if @flock.trip_near(point) is some(id) { @spotlight = Spotlight.on(id) }
+}
+
 pub fn World.seconds(self) -> F32 { F32(@service.traffic.tick) / ticks_per_second }
 
 pub fn World.step(edit self, bustle: Int) {
   senders.write_letters(edit @service, edit @rng, bustle)
-  for trip in @service.step() { @finish(trip) }
+  ended = @service.step()
+  for trip in ended { @finish(trip) }
+  @spotlight.step(@service, ended)
   @flock.step(@service)
 
   for edit delivery in @deliveries { delivery.age += 1 / delivery_ticks }

@@ -20,6 +20,12 @@ pub fn Flock.new() -> Flock { Flock {} }
 
 pub fn Flock.square_radius(self, town: TownId) -> F32 { @squares.get(town) else smallest_square }
 
+// A moving bead is hard to hit, so a near miss counts.
+pub fn Flock.trip_near(self, point: Vec2) -> TripId? {
+  near = @bodies().filter(body => (body.at - point).length() < body.radius + 25)
+  near.min_by(body => (body.at - point).length().to_int_clamped())?.trip
+}
+
 pub fn Flock.forget(edit self, trip: TripId) { _ = @strands.swap_remove(trip) }
 
 pub fn Flock.step(edit self, service: Service) {

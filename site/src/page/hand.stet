@@ -13,7 +13,7 @@ import ./viewport
 const shortest_move: F32 = 10
 
 pub table Tool | title: Str | hint: Str {
-  look         | "Look"     | "Drag a town to move it. Drag the map to pan, and scroll or pinch to zoom."
+  look         | "Look"     | "Tap a bead to follow it. Drag a town or the map, and scroll or pinch to zoom."
   country      | "Country"  | "Draw a loop inside, beside or around the others, or just tap."
   road         | "Road"     | "Drag to lay a road, with a town at each end. Tap a road to give it this width."
   erase        | "Erase"    | "Tap a town, a road or a country."
@@ -75,7 +75,8 @@ pub fn move(event: PointerEvent) {
 }
 
 pub fn lift(event: PointerEvent) {
-  @pointers.lift(event)
+  is_tap = @pointers.lift(event)
+  if is_tap and @tool == :look { state.follow_bead_at(viewport.point_under(event.x, event.y)) }
   if @drag is some(:drawing(stroke)) { use_tool(stroke) }
   if @pointers.count() == 0 { @drag = none }
 }

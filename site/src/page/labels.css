@@ -12,3 +12,10 @@ span { position: absolute; translate: -50% -50%; white-space: pre; color: var(--
   padding: 1px 9px; border-radius: 12px 12px 12px 2px; background: white;
   box-shadow: 0 2px 6px #1f243866; font: 700 17px/24px var(--letters);
 }
+
+.pin {
+  translate: -50% -100%; padding: 1px 10px; border: 2px solid var(--ink); border-radius: 8px;
+  background: #fff27a; font: 700 18px/26px var(--letters);
+}
+
+.pin::after { content: ""; position: absolute; top: 100%; left: calc(50% - 8px); border: 8px solid transparent; border-top-color: var(--ink); }

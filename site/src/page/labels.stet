@@ -52,6 +52,7 @@ pub view Labels() {
       </span>
     }
     <Deliveries/>
+    <Pin/>
   </div>
 }
 
@@ -60,10 +61,20 @@ view Deliveries() {
     <span
       class="delivery"
       style.left="{delivery.at.x}px"
-      style.top="{delivery.at.y - 20 - 70 * delivery.age.sqrt()}px"
+      style.top="{delivery.at.y - 20 - 100 * delivery.age}px"
       style.opacity="{min(4 - 4 * delivery.age, 1)}"
     >
       {delivery.text}
     </span>
   }
+}
+
+// A flag over the parcel that's being followed.
+view Pin() {
+  trip = state.current.followed() else return
+  strand = state.current.flock.strands.get(trip.id) else return
+  bead = strand.beads[0]
+  <span class="pin" style.left="{bead.at.x}px" style.top="{bead.at.y - bead.radius() - 18}px">
+    {trip.parcel.message.utf8_lossy()}
+  </span>
 }

@@ -2,6 +2,7 @@
 import icons { Icon }
 import widgets/menus { Menu, MenuItem }
 import ../map/presets { Preset }
+import ./card { Card }
 import ./state { Speed }
 
 pub view Sidebar() {
@@ -32,6 +33,7 @@ pub view Sidebar() {
       </div>
       <Tally/>
     </section>
+    <Card/>
   </aside>
 }
 

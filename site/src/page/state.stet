@@ -33,6 +33,8 @@ pub fn toggle_pause() { @is_paused = not @is_paused }
 
 pub fn set_bustle(level: Int) { @bustle = level }
 
+pub fn follow_bead_at(point: Vec2) { @current.follow_bead_at(point) }
+
 // A hidden tab gets no frames, so a long gap counts as a short one.
 pub fn pass_time(seconds: F64) {
   if @is_paused { return }

@@ -6,6 +6,7 @@ import shading { Camera2d, black, transparent }
 import ../world { World }
 import ./arcs
 import ./beads
+import ./highlight
 import ./land
 import ./lettering
 import ./lines { Line }
@@ -48,8 +49,10 @@ pub fn Painter.draw(edit self, canvas: HTMLCanvasElement, world: World, camera: 
     pass.fill(pixel => land.show(pixel, backdrop, time))
     scenery.draw(edit pass, @fixtures.props, lens)
     @draw_network(edit pass, world, lens)
+    highlight.draw_route(edit pass, world, lens)
     arcs.draw(edit pass, arcs.flourishes_in(world), lens)
     beads.draw(edit pass, world, @font, lens)
+    highlight.draw_halos(edit pass, world, lens)
     lines.draw(edit pass, sketch, lens)
   })
 }

@@ -1,0 +1,19 @@
+.parcel { min-height: 0; overflow-y: auto; }
+h2 { font: 700 15px/1.3 var(--font-heading); }
+
+.layer { padding: 0 6px 6px; border-radius: 10px; color: #10131f; }
+.contents { padding-bottom: 0; background: white; box-shadow: inset 0 0 0 1px #1f243840; }
+.contents b { font-family: var(--letters); white-space: pre; }
+.address { display: flex; justify-content: space-between; gap: 8px; padding: 3px 4px; font-size: 13px; }
+.parcel > .layer > .address b::after { content: " · junctions read this"; font: italic 11px var(--font-sans); }
+.parcel > .contents > .address b::after { content: none; }
+
+.pieces { display: flex; flex: none; flex-wrap: wrap; justify-content: center; align-items: end; gap: 4px 6px; min-height: 72px; }
+figure { margin: 0; display: grid; justify-items: center; }
+circle { stroke: #1f243880; stroke-width: 0.6; }
+figcaption { margin: 0; color: var(--ink); font: 700 12px/18px var(--letters); white-space: pre; }
+.fit { font-size: 12px; text-align: center; }
+
+.story { margin: 0; padding: 8px 0 0; min-height: 60px; max-height: 190px; overflow-y: auto; list-style: none; border-top: 1px solid var(--border); }
+.story li { margin: 0; font-size: 12.5px; line-height: 1.6; color: var(--muted-foreground); }
+.story li:first-child { color: var(--ink); font-weight: 600; }
