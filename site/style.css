@@ -45,3 +45,5 @@ canvas.looking { cursor: grab; }
 .gauge { width: 20px; border-radius: 2px; background: currentColor; }
 .hint { margin: 0 8px; padding: 2px 12px; border-radius: 12px; font-size: 13px; text-align: center; background: #10293ae0; color: var(--chalk); }
 .toasts { --toasts-inset: 1rem 1rem auto auto; }
+.toolbar .draft { gap: 8px; padding-left: 14px; }
+.draft input { width: 17ch; font: 700 16px var(--letters); text-transform: uppercase; }

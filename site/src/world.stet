@@ -3,10 +3,12 @@ import random { Rng }
 import shading { Vec2 }
 import ./map/atlas { Atlas }
 import ./motion/flock { Flock }
+import ./post/message { Message }
 import ./post/senders
 import ./post/service { Service }
 import ./post/spotlight { Spotlight }
 import ./post/trip { Trip, TripId }
+import ./rules/ids { TownId }
 
 pub const ticks_per_second = 60
 const warm_up_ticks = 8 * ticks_per_second
@@ -49,6 +51,10 @@ pub fn World.followed(self) -> read Trip? { @spotlight.trip(@service) }
 
 pub fn World.follow_bead_at(edit self, point: Vec2) {
   if @flock.trip_near(point) is some(id) { @spotlight = Spotlight.on(id) }
+}
+
+pub fn World.send_and_follow(edit self, text: Message, from: TownId, to: TownId) {
+  @spotlight = Spotlight.on(@service.send(text, from, to))
 }
 
 pub fn World.seconds(self) -> F32 { F32(@service.traffic.tick) / ticks_per_second }

@@ -18,6 +18,9 @@ pub fn town_at(atlas: Atlas, point: Vec2, reach: F32 = town_reach) -> TownId? {
   if (atlas.towns[id].at - point).length() < reach { id } else { none }
 }
 
+// A town that's so near that there's no room for another at this point.
+pub fn town_near(atlas: Atlas, point: Vec2) -> TownId? { town_at(atlas, point, reach: town_spacing) }
+
 fn road_at(atlas: Atlas, point: Vec2) -> RoadId? {
   atlas.roads.keys()
     .last_where(id => atlas.line_of(atlas.roads[id]).distance_to(point) < road_reach)
@@ -53,11 +56,11 @@ pub fn draw_road(edit atlas: Atlas, stroke: [Vec2], gauge: Gauge) {
 
 // Where a road that's drawn to this point would really end.
 pub fn road_end(atlas: Atlas, point: Vec2) -> Vec2 {
-  town_at(atlas, point, reach: town_spacing).map(id => atlas.towns[id].at) else point
+  town_near(atlas, point).map(id => atlas.towns[id].at) else point
 }
 
 fn settle(edit atlas: Atlas, point: Vec2) -> TownId {
-  town_at(atlas, point, reach: town_spacing) else atlas.add_town(point)
+  town_near(atlas, point) else atlas.add_town(point)
 }
 
 // Removes the topmost thing at a point.

@@ -71,6 +71,11 @@ pub fn Network.route(self, from: TownId, to: TownId) -> List<TownId> {
   towns
 }
 
+// The town that takes the most roads to reach. That's the same town, if no road leaves it.
+pub fn Network.farthest_from(self, from: TownId) -> TownId {
+  @towns().max_by(town => @route(from, town).size) else from
+}
+
 // The label that a country writes on its wrapper: the first town past its own border on the route
 // to the label beneath, or that label itself if the route ends inside the country.
 pub fn Network.label_for(self, country: CountryId, from: TownId, beneath: TownId) -> TownId {

@@ -44,6 +44,7 @@ view Nest(layers: [Layer], parcel: Report) {
 
 view Piece(piece: PieceReport) {
   radius = radius_of(F32(piece.thickness))
+
   <figure>
     <svg width={radius * 2 + 2} height={radius * 2 + 2} aria-hidden="true">
       for depth in 0..=piece.hues.size {

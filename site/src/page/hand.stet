@@ -1,10 +1,12 @@
 // The tool that's in hand, and what the pointer does with it.
 import shading { Vec2 }
 import extra/gestures { Pointers }
+import widgets/toasts
 import ../map/drafting
 import ../map/kinds { Gauge }
 import ../picture/lines { Line }
 import ../picture/sketches
+import ../post/message { longest_message, read_message }
 import ../rules/ids { TownId }
 import ./state
 import ./viewport
@@ -16,11 +18,13 @@ pub table Tool | title: Str | hint: Str {
   look         | "Look"     | "Tap a bead to follow it. Drag a town or the map, and scroll or pinch to zoom."
   country      | "Country"  | "Draw a loop inside, beside or around the others, or just tap."
   road         | "Road"     | "Drag to lay a road, with a town at each end. Tap a road to give it this width."
-  erase        | "Erase"    | "Tap a town, a road or a country."
+  send | "Send" | "Drag from one town to another, or tap a town to send as far as the roads go."
+  erase | "Erase"    | "Tap a town, a road or a country."
 }
 
 pub var tool = Tool.look
 pub var gauge = Gauge.tunnel
+pub var draft = "HELLO THERE"
 
 type Drag = panning | moving(town: TownId, has_moved: Bool) | drawing(stroke: List<Vec2>)
 
@@ -34,6 +38,7 @@ fn sketch_of(held: Drag?) -> List<Line> {
   match @tool {
     :country => sketches.border(state.current.service.atlas, stroke)
     :road => sketches.road(state.current.service.atlas, stroke, @gauge)
+    :send => sketches.letter(stroke)
     :look | :erase => []
   }
 }
@@ -41,6 +46,8 @@ fn sketch_of(held: Drag?) -> List<Line> {
 pub fn pick_up(chosen: Tool) { (@tool, @drag) = (chosen, none) }
 
 pub fn set_gauge(chosen: Gauge) { @gauge = chosen }
+
+pub fn set_draft(typed: Str) { @draft = typed }
 
 // A second finger or another mouse button pans, whatever the tool.
 pub fn press(event: PointerEvent) {
@@ -94,8 +101,20 @@ pub fn turn_wheel(event: PointerEvent) {
 fn use_tool(stroke: [Vec2]) {
   match @tool {
     :look => {}
+    :send => send_along(stroke)
     :country => state.change_map((edit atlas) => drafting.draw_country(edit atlas, stroke))
     :road => state.change_map((edit atlas) => drafting.draw_road(edit atlas, stroke, @gauge))
     :erase => state.change_map((edit atlas) => drafting.erase(edit atlas, stroke[0]))
   }
+}
+
+fn send_along(stroke: [Vec2]) {
+  text = read_message(@draft) else {
+    return toasts.show("Write 1 to {longest_message} letters, with no accents.", kind: :warning)
+  }
+
+  service = state.current.service
+  ends = [stroke[0], stroke[stroke.size - 1]].filter_map(end => drafting.town_near(service.atlas, end))
+  [from, to] = ends else return toasts.show("A parcel goes from a town to a town.", kind: :warning)
+  state.send(text, from, if to == from { service.network.farthest_from(from) } else { to })
 }

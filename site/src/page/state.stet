@@ -4,6 +4,7 @@ import extra/undo { History }
 import widgets/toasts
 import ../map/atlas { Atlas, Refusal }
 import ../map/presets { Preset }
+import ../post/message { Message }
 import ../rules/ids { TownId }
 import ../world { World, ticks_per_second }
 import ./viewport
@@ -34,6 +35,8 @@ pub fn toggle_pause() { @is_paused = not @is_paused }
 pub fn set_bustle(level: Int) { @bustle = level }
 
 pub fn follow_bead_at(point: Vec2) { @current.follow_bead_at(point) }
+
+pub fn send(text: Message, from: TownId, to: TownId) { @current.send_and_follow(text, from, to) }
 
 // A hidden tab gets no frames, so a long gap counts as a short one.
 pub fn pass_time(seconds: F64) {

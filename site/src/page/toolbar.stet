@@ -1,6 +1,7 @@
 // The tools along the bottom of the window, with the options of the one that's in hand.
 import icons { Drawing, Icon }
 import ../map/kinds { Gauge }
+import ../post/message { longest_message }
 import ./hand { Tool }
 import ./state
 import ./viewport
@@ -9,13 +10,15 @@ table icon_of(tool: Tool) -> Drawing {
   :look    => icons.hand
   :country => icons.lasso
   :road    => icons.route
-  :erase   => icons.eraser
+  :send => icons.send
+  :erase => icons.eraser
 }
 
 pub view Toolbar() {
   <div class="toolbar">
     <p class="hint">{hand.tool.hint}</p>
     if hand.tool == :road { <Gauges/> }
+    if hand.tool == :send { <Draft/> }
     <div class="panel" role="group" aria-label="Tools">
       for tool in Tool.all {
         <button class="ghost tool" aria-pressed={hand.tool == tool} on.click={hand.pick_up(tool)}>
@@ -55,4 +58,11 @@ view Gauges() {
       </button>
     }
   </div>
+}
+
+view Draft() {
+  <label class="panel draft">
+    "Message"
+    <input maxlength={longest_message} value={hand.draft} on.input={hand.set_draft(value)}/>
+  </label>
 }

@@ -1,14 +1,12 @@
 // Marks the parcel that's being followed, and the route that lies ahead of it.
 import graphics { RenderPass }
 import math { tau }
-import shading { Vec2, direction, sin, srgb }
+import shading { Vec2, direction, sin }
 import ../post/trip { Trip }
 import ../world { World }
 import ./arcs { Arc }
 import ./lines
-import ./paint { Lens, ink }
-
-const lamplight = srgb(0xfff27a)
+import ./paint { Lens, ink, lamplight }
 
 // This goes under the beads.
 pub fn draw_route(edit pass: RenderPass, world: World, lens: Lens) {

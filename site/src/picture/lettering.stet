@@ -2,9 +2,8 @@
 import browser
 import graphics { Sampler, Texture }
 import shading { Vec2, floor, log2, sqrt, vec2 }
+import ../post/message { longest_message }
 import ./paint { Lens }
-
-pub const longest_message = 12
 
 // The font is a picture of the ASCII characters, in a grid of cells.
 const grid_columns = 16

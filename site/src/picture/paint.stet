@@ -7,7 +7,8 @@ pub const paper = srgb(0xf7eed9)
 pub const chalk = srgb(0xfffcf2)
 pub const ink = srgb(0x1f2438)
 pub const asphalt = srgb(0x343b54)
-pub const shade = srgb(0x2a1c38)
+pub const lamplight = srgb(0xfff27a)
+const shade = srgb(0x2a1c38)
 
 // The part of the map that's in view, and the size of one pixel in the map's units.
 pub data Lens { camera: Camera2d, pixel: F32 }

@@ -6,7 +6,7 @@ import ../map/kinds { Gauge }
 import ../map/outline { Outline }
 import ../map/segment { Segment }
 import ./lines { Line }
-import ./paint { asphalt, chalk }
+import ./paint { asphalt, chalk, ink, lamplight }
 import ./roads
 
 const refused = srgb(0x8d8496)
@@ -23,4 +23,9 @@ pub fn border(atlas: Atlas, stroke: [Vec2]) -> List<Line> {
 pub fn road(atlas: Atlas, stroke: [Vec2], gauge: Gauge) -> List<Line> {
   segment = Segment { from: road_end(atlas, stroke[0]), to: road_end(atlas, stroke[stroke.size - 1]) }
   [Line { segment, radius: roads.half_width(gauge), color: asphalt, opacity: 0.7 }]
+}
+
+pub fn letter(stroke: [Vec2]) -> List<Line> {
+  ends = [stroke[0], stroke[stroke.size - 1]]
+  lines.through(ends, 5, ink) + lines.through(ends, 3, lamplight)
 }

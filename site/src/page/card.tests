@@ -1,0 +1,46 @@
+import test_tabs { BrowserTab, becomes_true, css }
+import ./driver { open_quiet, stroke }
+
+with test_tabs
+
+fn await_status(tab: BrowserTab, status: Str) {
+  expect becomes_true(30s, () => tab.texts(css(".parcel h2")) == [status])
+}
+
+test "a message of one's own is wrapped, split, rejoined and delivered, and the card tells of it" {
+  set_time_limit(3m)
+  tab = open_quiet("Two empires")
+  tab.click("Send")
+  tab.type("Message", "peaches")
+  stroke(tab, [(250.0, 600.0), (820.0, 250.0)])
+  await_status(tab, "Too thick for the road to Dent")
+  expect tab.texts(css(".fit")) == ["Thickness 17. The road takes 12."]
+  expect tab.texts(css(".address")) == ["Teal to Ely", "Saffron to Ely", "PEACHES to Ely"]
+  expect tab.texts(css(".pin")) == ["PEACHES"]
+
+  await_status(tab, "2 of 4 pieces in Dent")
+  expect tab.texts(css("figcaption")) == ["PE", "AC", "HE", "S"]
+
+  await_status(tab, "Delivered to Ely")
+  expect tab.texts(css(".delivery")) == ["PEACHES"]
+  expect tab.texts(css(".tally")) == ["0 on the way, 1 delivered"]
+  expect tab.texts(css(".story li"))[..5] == [
+    "Ely opened “PEACHES”.",
+    "Took off Saffron's wrapper.",
+    "Took off Teal's wrapper.",
+    "Dent read Teal's wrapper: to Ely.",
+    "4 pieces rejoined in Dent.",
+  ]
+}
+
+test "a message that can't be sent says why" {
+  set_time_limit(2m)
+  tab = open_quiet("Open country")
+  tab.click("Send")
+  stroke(tab, [(350.0, 540.0), (800.0, 700.0)])
+  expect tab.is_visible("A parcel goes from a town to a town.")
+  tab.type("Message", "")
+  stroke(tab, [(350.0, 540.0)])
+  expect tab.is_visible("Write 1 to 12 letters, with no accents.")
+  expect tab.texts(css(".tally")) == ["0 on the way, 0 delivered"]
+}
