@@ -47,3 +47,18 @@ canvas.looking { cursor: grab; }
 .toasts { --toasts-inset: 1rem 1rem auto auto; }
 .toolbar .draft { gap: 8px; padding-left: 14px; }
 .draft input { width: 17ch; font: 700 16px var(--letters); text-transform: uppercase; }
+
+.help { width: 40rem; background: var(--chalk); }
+.help h2 { outline: none; }
+
+/* In a narrow window, the sidebar shrinks to a strip along the top. */
+@media (max-width: 800px) {
+  .sidebar { inset: 0 0 auto; width: auto; max-height: 40%; padding: 6px; gap: 6px; }
+  .sidebar .panel { padding: 8px 10px; gap: 5px; }
+  h1 { font-size: 17px; }
+  .sidebar :is(.lede, .tally, .story, .pieces, .fit) { display: none !important; }
+  .toolbar { left: 0; }
+  .toolbar .panel { gap: 0; }
+  .tool { flex-direction: column; gap: 0; height: auto; padding: 4px 6px; font-size: 11px; }
+  .toolbar .icon { width: 32px; min-width: 0; }
+}

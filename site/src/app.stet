@@ -5,6 +5,7 @@ import graphics
 import widgets/toasts { ToastList }
 import widgets/tooltips { Tooltips }
 import ./page/hand
+import ./page/help { Help }
 import ./page/labels { Labels }
 import ./page/sidebar { Sidebar }
 import ./page/state
@@ -43,11 +44,13 @@ task play {
 }
 
 view Page() {
-  <main class="light">
+  <main class="light" on.keydown={help.press(event)}>
     <canvas
       class.looking={hand.tool == :look}
       role="img"
       aria-label="A map of countries within countries, where striped beads travel between towns."
+      tabindex="0"
+      on.keydown={viewport.press(event)}
       on.mount={@screen = element}
       on.pointerdown={hand.press(event)}
       on.pointermove={hand.move(event)}
@@ -63,6 +66,7 @@ view Page() {
     if @has_gpu == false {
       <p class="alert no-gpu">"This page needs a browser that has WebGPU."</p>
     }
+    <Help/>
     <ToastList/>
     <Tooltips/>
   </main>

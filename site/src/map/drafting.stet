@@ -19,7 +19,9 @@ pub fn town_at(atlas: Atlas, point: Vec2, reach: F32 = town_reach) -> TownId? {
 }
 
 // A town that's so near that there's no room for another at this point.
-pub fn town_near(atlas: Atlas, point: Vec2) -> TownId? { town_at(atlas, point, reach: town_spacing) }
+pub fn town_near(atlas: Atlas, point: Vec2) -> TownId? {
+  town_at(atlas, point, reach: town_spacing)
+}
 
 fn road_at(atlas: Atlas, point: Vec2) -> RoadId? {
   atlas.roads.keys()

@@ -18,8 +18,8 @@ pub table Tool | title: Str | hint: Str {
   look         | "Look"     | "Tap a bead to follow it. Drag a town or the map, and scroll or pinch to zoom."
   country      | "Country"  | "Draw a loop inside, beside or around the others, or just tap."
   road         | "Road"     | "Drag to lay a road, with a town at each end. Tap a road to give it this width."
-  send | "Send" | "Drag from one town to another, or tap a town to send as far as the roads go."
-  erase | "Erase"    | "Tap a town, a road or a country."
+  send         | "Send"     | "Drag from one town to another, or tap a town to send as far as the roads go."
+  erase        | "Erase"    | "Tap a town, a road or a country."
 }
 
 pub var tool = Tool.look
@@ -43,7 +43,9 @@ fn sketch_of(held: Drag?) -> List<Line> {
   }
 }
 
-pub fn pick_up(chosen: Tool) { (@tool, @drag) = (chosen, none) }
+pub fn pick_up(chosen: Tool) { @tool = chosen }
+
+pub fn let_go() { @drag = none }
 
 pub fn set_gauge(chosen: Gauge) { @gauge = chosen }
 
@@ -109,12 +111,14 @@ fn use_tool(stroke: [Vec2]) {
 }
 
 fn send_along(stroke: [Vec2]) {
-  text = read_message(@draft) else {
-    return toasts.show("Write 1 to {longest_message} letters, with no accents.", kind: :warning)
-  }
+  text = read_message(@draft) else return toasts.show(
+    "Write 1 to {longest_message} letters, with no accents.",
+    kind: :warning,
+  )
 
   service = state.current.service
-  ends = [stroke[0], stroke[stroke.size - 1]].filter_map(end => drafting.town_near(service.atlas, end))
+  ends =
+    [stroke[0], stroke[stroke.size - 1]].filter_map(end => drafting.town_near(service.atlas, end))
   [from, to] = ends else return toasts.show("A parcel goes from a town to a town.", kind: :warning)
   state.send(text, from, if to == from { service.network.farthest_from(from) } else { to })
 }

@@ -74,6 +74,7 @@ view Pin() {
   trip = state.current.followed() else return
   strand = state.current.flock.strands.get(trip.id) else return
   bead = strand.beads[0]
+
   <span class="pin" style.left="{bead.at.x}px" style.top="{bead.at.y - bead.radius() - 18}px">
     {trip.parcel.message.utf8_lossy()}
   </span>

@@ -33,3 +33,12 @@ test "dragging pans the map, and the wheel zooms it" {
   tab.scroll_by(css("canvas"), 0.0, -100.0)
   expect tab.bounding_box(ashby).width > before.width
 }
+
+test "the controls fit on a phone, and leave room for the map" {
+  set_time_limit(2m)
+  tab = open_world()
+  tab.resize(390, 800)
+  tools = tab.bounding_box(css(".toolbar .panel"))
+  expect tools.x >= 0.0 and tools.x + tools.width <= 390.0
+  expect tab.bounding_box(css(".sidebar")).height <= 320.0
+}

@@ -3,6 +3,7 @@ import icons { Drawing, Icon }
 import ../map/kinds { Gauge }
 import ../post/message { longest_message }
 import ./hand { Tool }
+import ./help
 import ./state
 import ./viewport
 
@@ -10,8 +11,8 @@ table icon_of(tool: Tool) -> Drawing {
   :look    => icons.hand
   :country => icons.lasso
   :road    => icons.route
-  :send => icons.send
-  :erase => icons.eraser
+  :send    => icons.send
+  :erase   => icons.eraser
 }
 
 pub view Toolbar() {
@@ -38,6 +39,7 @@ pub view Toolbar() {
         on.click={state.redo_change()}
       />
       <IconButton label="Reset the view" icon={icons.maximize} on.click={viewport.show_all()}/>
+      <IconButton label="What is this?" icon={icons.circle_question_mark} on.click={help.open()}/>
     </div>
   </div>
 }

@@ -31,6 +31,11 @@ pub fn follow(motion: Motion) {
   @chosen = moved
 }
 
+pub fn press(event: KeyEvent) {
+  if event.key == "0" { return show_all() }
+  if gestures.key(event, @width, @height) is some(motion) { follow(motion) }
+}
+
 pub fn show_all() { @chosen = none }
 
 pub fn point_under(x: F64, y: F64) -> Vec2 {

@@ -21,18 +21,26 @@ pub fn draw_route(edit pass: RenderPass, world: World, lens: Lens) {
     facing = direction(F32(k) / 8 * tau + world.seconds() / 2)
     Arc { center, radius, color: lamplight, facing, spread: 0.2 }
   })
+
   arcs.draw(edit pass, dashes, lens)
 }
 
 fn stops_ahead(trip: Trip, world: World) -> List<Vec2> {
   from = if trip.stage is :crossing(next) { next } else { trip.town }
-  world.service.network.route(from, trip.wrapping().destination).map(town => world.service.atlas.towns[town].at)
+  world.service.network.route(from, trip.wrapping().destination)
+    .map(town => world.service.atlas.towns[town].at)
 }
 
 pub fn draw_halos(edit pass: RenderPass, world: World, lens: Lens) {
   trip = world.followed() else return
   strand = world.flock.strands.get(trip.id) else return
   gap = 6 + sin(world.seconds() * 5)
-  halos = strand.beads.map(bead => Arc { center: bead.at, radius: bead.radius() + gap, color: lamplight, thickness: 3 })
+  halos = strand.beads.map(bead => Arc {
+    center: bead.at,
+    radius: bead.radius() + gap,
+    color: lamplight,
+    thickness: 3,
+  })
+
   arcs.draw(edit pass, halos.map(halo => Arc { ..halo, color: ink, thickness: 6 }) + halos, lens)
 }

@@ -8,7 +8,11 @@ import ./paint { Lens, over }
 pub data Line { segment: Segment, radius: F32, color: Rgb, opacity: F32 = 1 }
 
 pub fn through(points: [Vec2], radius: F32, color: Rgb) -> List<Line> {
-  List.filled_by(max(points.size - 1, 0), k => Line { segment: Segment { from: points[k], to: points[k + 1] }, radius, color })
+  List.filled_by(max(points.size - 1, 0), k => Line {
+    segment: Segment { from: points[k], to: points[k + 1] },
+    radius,
+    color,
+  })
 }
 
 pub fn draw(edit pass: RenderPass, lines: [Line], lens: Lens) {

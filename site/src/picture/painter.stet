@@ -37,7 +37,13 @@ pub fn Painter.new(world: World) -> Painter {
   Painter { font: lettering.new_font(), fixtures: Fixtures(world) }
 }
 
-pub fn Painter.draw(edit self, canvas: HTMLCanvasElement, world: World, camera: Camera2d, sketch: [Line]) {
+pub fn Painter.draw(
+  edit self,
+  canvas: HTMLCanvasElement,
+  world: World,
+  camera: Camera2d,
+  sketch: [Line],
+) {
   if @fixtures.edition != world.edition { @fixtures = Fixtures(world) }
 
   var frame = Frame.new(canvas)

@@ -16,12 +16,17 @@ pub fn border(atlas: Atlas, stroke: [Vec2]) -> List<Line> {
   outline = Outline.from_stroke(stroke)
   color = if atlas.is_crossed_by(outline) { refused } else { srgb(atlas.hue_for(outline).hex) }
   closing = Segment { from: stroke[stroke.size - 1], to: stroke[0] }
-  lines.through(stroke, 6, chalk) + lines.through(stroke, 3.5, color)
+  lines.through(stroke, 6, chalk)
+    + lines.through(stroke, 3.5, color)
     + [Line { segment: closing, radius: 2, color, opacity: 0.6 }]
 }
 
 pub fn road(atlas: Atlas, stroke: [Vec2], gauge: Gauge) -> List<Line> {
-  segment = Segment { from: road_end(atlas, stroke[0]), to: road_end(atlas, stroke[stroke.size - 1]) }
+  segment = Segment {
+    from: road_end(atlas, stroke[0]),
+    to: road_end(atlas, stroke[stroke.size - 1]),
+  }
+
   [Line { segment, radius: roads.half_width(gauge), color: asphalt, opacity: 0.7 }]
 }
 

@@ -3,7 +3,8 @@
 // With no wrappers on, even the longest message fits the narrowest road.
 pub const longest_message = 12
 
-pub type Message = Text where 1 <= it.size <= longest_message and it.bytes.all(letter => letter is ' '..='~')
+pub type Message = Text
+  where 1 <= it.size <= longest_message and it.bytes.all(letter => letter is ' '..='~')
 
 pub fn read_message(typed: Str) -> Message? { Message.of(typed.trim().upper_ascii()) }
 

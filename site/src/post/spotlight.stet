@@ -20,9 +20,11 @@ pub fn Spotlight.trip(self, service: Service) -> read Trip? {
 // Left to itself, the spotlight picks the parcel that has the most towns still to pass.
 pub fn Spotlight.step(edit self, service: Service, ended: [Trip]) {
   if ended.first_where(trip => trip.id == @id) is some(trip) { @finished = trip }
-  if @finished is some(_) { @encore -= 1 }
-  if @id is some(_) and @encore > 0 { return }
+  if @finished is not none { @encore -= 1 }
+  if @id is not none and @encore > 0 { return }
 
-  farthest = service.traffic.trips.max_by(trip => service.network.route(trip.town, trip.wrapping().destination).size)
+  farthest = service.traffic.trips.max_by(
+    trip => service.network.route(trip.town, trip.wrapping().destination).size
+  )
   if farthest is some(trip) { self = Spotlight { id: trip.id } }
 }

@@ -1,0 +1,17 @@
+import test_tabs { css }
+import ./driver { open_quiet }
+
+with test_tabs
+
+test "keys pick tools, undo and open the help, but not while a message is being typed" {
+  set_time_limit(2m)
+  tab = open_quiet("Open country")
+  tab.press("ctrl+z")
+  expect tab.count(css(".town")) == 15
+  tab.press("s")
+  tab.press_in("Message", "e")
+  expect tab.texts(css(".tool[aria-pressed=true]")) == ["Send"]
+  tab.click("Look")
+  tab.press("?")
+  expect tab.has_text(css("dialog"), "A letter is 1 thick, and a wrapper is 5.")
+}
