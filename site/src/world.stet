@@ -11,7 +11,7 @@ import ./post/trip { Trip, TripId }
 import ./rules/ids { TownId }
 
 pub const ticks_per_second = 60
-const warm_up_ticks = 8 * ticks_per_second
+const warm_up_ticks = 12 * ticks_per_second
 const delivery_ticks: F32 = 110
 
 // A message that has just been opened floats over its town, while `age` goes from 0 to 1.
@@ -32,6 +32,8 @@ pub fn World.new(take atlas: Atlas, bustle: Int) -> World {
   var world = World { service: Service(atlas) }
   for _ in 0..warm_up_ticks { world.step(bustle) }
 
+  // The spotlight chose its parcel when there was only one, so it chooses again.
+  world.spotlight = Spotlight()
   world
 }
 
@@ -74,6 +76,9 @@ fn World.finish(edit self, trip: Trip) {
   @flock.forget(trip.id)
   if trip.events.last() is some(:delivered(town, letters)) {
     at = @service.atlas.towns[town].at
+
+    // It takes the place of any message that it would overlap.
+    @deliveries.retain(earlier => earlier.at != at or earlier.age > 0.3)
     @deliveries.push(Delivery { trip: trip.id, text: letters.utf8_lossy(), at })
   }
 }

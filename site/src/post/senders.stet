@@ -1,9 +1,10 @@
 // The townspeople, who write to each other whenever the roads between them aren't too busy.
 import random { Rng }
+import ../map/network { Network }
 import ../rules/ids { TownId }
 import ./service { Service }
 
-const ticks_between_letters = 4
+const ticks_between_letters = 3
 
 // Stranded parcels load no road, so without this they could pile up for ever.
 const most_parcels = 250
@@ -20,11 +21,21 @@ pub fn write_letters(edit service: Service, edit rng: Rng, bustle: Int) {
   if service.traffic.tick % ticks_between_letters != 0 { return }
   if service.traffic.trips.size >= most_parcels { return }
 
-  [from, to] = rng.sample(service.network.towns(), 2) else return
+  from = rng.choice(service.network.towns()) else return
+  to = pen_pal(from, service.network, edit rng)
   roads = roads_on(service.network.route(from, to))
   loads = loads_in(service)
   if roads.is_empty() or roads.any(road => (loads.get(road) else 0) >= bustle) { return }
   service.send(messages[rng.below(messages.size)], from, to)
+}
+
+// The farthest of a few towns, since a long journey has more to show.
+fn pen_pal(from: TownId, network: Network, edit rng: Rng) -> TownId {
+  towns = network.towns()
+  List
+      .filled_by(3, _ => towns[rng.below(towns.size)])
+      .max_by(town => network.route(from, town).size)
+    else from
 }
 
 // How many parcels have yet to finish each road.

@@ -17,14 +17,19 @@ pub fn Spotlight.trip(self, service: Service) -> read Trip? {
   service.traffic.trips.first_where(trip => trip.id == @id)
 }
 
-// Left to itself, the spotlight picks the parcel that has the most towns still to pass.
+// Left to itself, the spotlight picks the parcel that has the most in store.
 pub fn Spotlight.step(edit self, service: Service, ended: [Trip]) {
   if ended.first_where(trip => trip.id == @id) is some(trip) { @finished = trip }
   if @finished is not none { @encore -= 1 }
   if @id is not none and @encore > 0 { return }
 
-  farthest = service.traffic.trips.max_by(
-    trip => service.network.route(trip.town, trip.wrapping().destination).size
-  )
-  if farthest is some(trip) { self = Spotlight { id: trip.id } }
+  if service.traffic.trips.max_by(trip => promise_of(trip, service)) is some(trip) {
+    self = Spotlight { id: trip.id }
+  }
+}
+
+// A long message that has many towns still to pass, deep inside their countries, will often split.
+fn promise_of(trip: Trip, service: Service) -> Int {
+  route = service.network.route(trip.town, trip.wrapping().destination)
+  trip.parcel.message.size * route.sum(town => 1 + service.network.countries_of(town).size)
 }
