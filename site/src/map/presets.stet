@@ -1,6 +1,6 @@
 // The maps that come ready drawn.
 import math { tau }
-import shading { Vec2, direction, vec2 }
+import shading { direction, vec2 }
 import ./atlas { Atlas, Road }
 import ./kinds { Gauge }
 import ./outline { Outline }
@@ -48,8 +48,8 @@ fn two_empires() -> Plan {
   Plan {
     borders: [
       [
-        (20, 120), (400, -20), (900, 70), (980, 330), (790, 540), (640, 720), (620, 930),
-        (300, 920), (20, 720),
+        (20, 120), (400, -20), (900, 70), (980, 330), (790, 540), (660, 720), (640, 900),
+        (440, 970), (260, 900), (20, 720),
       ],
       [(80, 170), (400, 50), (700, 110), (680, 350), (720, 570), (470, 690), (140, 740), (80, 470)],
       [(130, 210), (390, 120), (630, 140), (590, 340), (370, 410), (140, 440)],
@@ -60,6 +60,8 @@ fn two_empires() -> Plan {
       [(1260, 440), (1540, 380), (1560, 680), (1620, 1000), (1240, 1010), (1250, 700)],
       [(1310, 740), (1520, 710), (1560, 950), (1310, 970)],
       [(1010, 20), (1220, 0), (1250, 170), (1120, 260), (990, 190)],
+      [(350, 730), (530, 690), (600, 770), (560, 890), (370, 890)],
+      [(690, 930), (900, 900), (960, 1050), (810, 1150), (640, 1090)],
     ],
     towns: [
       (220, 300), (500, 220), (250, 600), (570, 510), (820, 250), (470, 820), (830, 700),
@@ -76,7 +78,7 @@ fn two_empires() -> Plan {
   }
 }
 
-// The road is the same width nearly all the way, so it's the wrappers that make parcels split.
+// One road runs in through three borders and out again, which makes a parcel easy to watch.
 fn long_road() -> Plan {
   Plan {
     borders: [
@@ -95,26 +97,25 @@ fn long_road() -> Plan {
   }
 }
 
-// Three roads spiral in through five borders, and meet in the middle.
+// Two roads spiral in through five borders, widening as they go, and meet in the middle.
 fn onion() -> Plan {
-  gauges: [Gauge; _] = [:highway, :street, :lane, :tunnel, :tunnel]
-  var plan = Plan { borders: [], towns: [on_onion(0, 0)], roads: [] }
-  for layer in 0..5 {
-    plan.borders.push(List.filled_by(12, k => on_onion(590 - F32(layer) * 118, F32(k) / 12)))
+  Plan {
+    borders: List.filled_by(5, layer => oval(565 - F32(layer) * 107)),
+    towns: [
+      (800, 540), (1090, 540), (800, 245), (330, 320), (130, 740), (700, 1060), (510, 540),
+      (800, 835), (1270, 760), (1470, 340), (1540, 50), (900, 30), (90, 1040),
+    ],
+    roads: [
+      (0, 1, :highway), (1, 2, :street), (2, 3, :lane), (3, 4, :tunnel), (4, 12, :tunnel),
+      (12, 5, :tunnel), (5, 8, :lane), (0, 6, :highway), (6, 7, :street), (7, 8, :lane),
+      (8, 9, :tunnel), (9, 10, :tunnel), (10, 11, :tunnel), (11, 3, :lane),
+    ],
   }
-
-  for arm in 0..3 {
-    for layer, gauge in gauges {
-      town = plan.towns.size
-      plan.towns.push(on_onion(170 + F32(layer) * 114, F32(arm) / 3 + F32(layer + 1).sqrt() * 0.3))
-      plan.roads.push((if layer == 0 { 0 } else { town - 1 }, town, gauge))
-    }
-  }
-
-  plan
 }
 
-fn on_onion(radius: F32, turns: F32) -> (F32, F32) {
-  spoke = direction(turns * tau) * radius
-  (800 + spoke.x * 1.35, 540 + spoke.y)
+fn oval(radius: F32) -> List<(F32, F32)> {
+  List.filled_by(12, k => {
+    spoke = direction(F32(k) / 12 * tau) * radius
+    (800 + spoke.x * 1.45, 540 + spoke.y)
+  })
 }
