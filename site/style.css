@@ -49,7 +49,9 @@ canvas.looking { cursor: grab; }
 .draft input { width: 17ch; font: 700 16px var(--letters); text-transform: uppercase; }
 
 .help { width: 40rem; background: var(--chalk); }
-.help h2 { outline: none; }
+.help h2 { outline: none; font: 700 20px var(--font-heading); }
+.help p { color: var(--ink); }
+.help dl { display: block; columns: 2 14rem; column-gap: 2rem; }
 
 /* In a narrow window, the sidebar shrinks to a strip along the top. */
 @media (max-width: 800px) {
@@ -59,6 +61,6 @@ canvas.looking { cursor: grab; }
   .sidebar :is(.lede, .tally, .story, .pieces, .fit) { display: none !important; }
   .toolbar { left: 0; }
   .toolbar .panel { gap: 0; }
-  .tool { flex-direction: column; gap: 0; height: auto; padding: 4px 6px; font-size: 11px; }
+  .tool { align-self: stretch; justify-content: end; flex-direction: column; gap: 0; height: auto; padding: 4px 6px; font-size: 11px; }
   .toolbar .icon { width: 32px; min-width: 0; }
 }

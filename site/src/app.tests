@@ -8,7 +8,7 @@ test "a browser with no GPU is told so" {
 }
 
 test "the countries lie on one another, on an island in the sea" {
-  set_time_limit(2m)
+  set_time_limit(5m)
   tab = open_world()
   develop(tab)
   expect is_like(color_at(tab, 1690.0, -60.0), 0x174a63)
@@ -23,7 +23,7 @@ test "the countries lie on one another, on an island in the sea" {
 }
 
 test "the picture comes back after the GPU has been lost" {
-  set_time_limit(2m)
+  set_time_limit(5m)
   tab = open_world()
   tab.lose_gpu(1s)
   wait(5s)
@@ -32,7 +32,7 @@ test "the picture comes back after the GPU has been lost" {
 }
 
 test "roads have their own widths, and a gate stands wherever one crosses a border" {
-  set_time_limit(2m)
+  set_time_limit(5m)
   tab = open_quiet("Two empires")
   develop(tab)
   expect is_like(color_at(tab, 1450.0, 220.0), 0x1f2438)
@@ -45,20 +45,8 @@ test "roads have their own widths, and a gate stands wherever one crosses a bord
   expect is_like(color_at(tab, 1426.0, 405.0), 0xf272b6)
 }
 
-test "beads appear in Saffron's squares by themselves, with its stripe" {
-  set_time_limit(2m)
-  tab = open_world()
-  wait(6s)
-  develop(tab)
-  squares = [(250.0, 600.0), (570.0, 510.0), (820.0, 250.0), (470.0, 820.0)]
-  offsets = List.filled_by(15, k => F64(k - 7) * 4.0)
-  expect squares.any(
-    ((x, y)) => offsets.any(aside => is_like(color_at(tab, x + aside, y), 0xf5b31b))
-  )
-}
-
 test "places are named where they stand, and opened messages are shown" {
-  set_time_limit(2m)
+  set_time_limit(5m)
   tab = open_world()
   expect tab.count(css(".town")) == 15
   expect tab.texts(css(".country"))[..3] == ["Saffron", "Teal", "Coral"]

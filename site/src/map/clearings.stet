@@ -17,7 +17,7 @@ pub fn clearance(atlas: Atlas, point: Vec2) -> F32 {
 
 // A town's name goes in a gap between its roads, and below it if there's a choice.
 pub fn for_town_name(atlas: Atlas, town: Town) -> Vec2 {
-  spots = List.filled_by(24, k => town.at + direction(F32(k) / 24 * tau) * vec2(98, 78))
+  spots = List.filled_by(24, k => town.at + direction(F32(k) / 24 * tau) * vec2(104, 82))
   best(spots, spot => min(clearance(atlas, spot), 56) + (spot.y - town.at.y) * 0.02)
 }
 

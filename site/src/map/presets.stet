@@ -60,8 +60,8 @@ fn two_empires() -> Plan {
       [(1260, 440), (1540, 380), (1560, 680), (1620, 1000), (1240, 1010), (1250, 700)],
       [(1310, 740), (1520, 710), (1560, 950), (1310, 970)],
       [(1010, 20), (1220, 0), (1250, 170), (1120, 260), (990, 190)],
-      [(350, 730), (530, 690), (600, 770), (560, 890), (370, 890)],
       [(690, 930), (900, 900), (960, 1050), (810, 1150), (640, 1090)],
+      [(350, 730), (530, 690), (600, 770), (560, 890), (370, 890)],
     ],
     towns: [
       (220, 300), (500, 220), (250, 600), (570, 510), (820, 250), (470, 820), (830, 700),
@@ -102,8 +102,8 @@ fn onion() -> Plan {
   Plan {
     borders: List.filled_by(5, layer => oval(565 - F32(layer) * 107)),
     towns: [
-      (800, 540), (1090, 540), (800, 245), (330, 320), (130, 740), (700, 1060), (510, 540),
-      (800, 835), (1270, 760), (1470, 340), (1540, 50), (900, 30), (90, 1040),
+      (800, 540), (1090, 540), (800, 245), (330, 320), (130, 740), (700, 1035), (510, 540),
+      (800, 835), (1270, 760), (1470, 340), (1540, 50), (900, 45), (90, 1040),
     ],
     roads: [
       (0, 1, :highway), (1, 2, :street), (2, 3, :lane), (3, 4, :tunnel), (4, 12, :tunnel),

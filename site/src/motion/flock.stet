@@ -7,7 +7,7 @@ import ./flourishes { Flourish }
 import ./strand { Strand }
 
 pub const smallest_square: F32 = 46
-pub const largest_square: F32 = 80
+pub const largest_square: F32 = 74
 
 // `squares` has each town square's radius, which grows to hold its crowd.
 pub type Flock {

@@ -8,8 +8,10 @@ h2 { font: 700 15px/1.3 var(--font-heading); }
 .parcel > .layer > .address b::after { content: " · junctions read this"; font: italic 11px var(--font-sans); }
 .parcel > .contents > .address b::after { content: none; }
 
-.pieces { display: flex; flex: none; flex-wrap: wrap; justify-content: center; align-items: end; gap: 4px 6px; min-height: 72px; }
-figure { margin: 0; display: grid; justify-items: center; }
+/* The road is drawn behind the pieces, to the same scale. */
+.pieces { position: relative; display: flex; flex: none; justify-content: safe center; gap: 4px; overflow-x: auto; }
+.road { position: absolute; top: 39px; inset-inline: 0; translate: 0 -50%; border-radius: 4px; background: #343b54; }
+figure { position: relative; margin: 0; display: grid; flex: none; gap: 0; justify-items: center; }
 circle { stroke: #1f243880; stroke-width: 0.6; }
 figcaption { margin: 0; color: var(--ink); font: 700 12px/18px var(--letters); white-space: pre; }
 .fit { font-size: 12px; text-align: center; }

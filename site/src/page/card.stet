@@ -15,6 +15,9 @@ pub view Card() {
       <h2>{parcel.status}</h2>
       <Nest layers={parcel.layers} parcel={parcel}/>
       <div class="pieces">
+        if parcel.width is some(width) {
+          <div class="road" style.height="{2 * radius_of(F32(width))}px"></div>
+        }
         for k, piece in parcel.pieces key k { <Piece piece={piece}/> }
       </div>
       <p class="fit">
@@ -46,7 +49,7 @@ view Piece(piece: PieceReport) {
   radius = radius_of(F32(piece.thickness))
 
   <figure>
-    <svg width={radius * 2 + 2} height={radius * 2 + 2} aria-hidden="true">
+    <svg width={radius * 2 + 2} height="78" aria-hidden="true">
       for depth in 0..=piece.hues.size {
         <circle
           cx="50%"

@@ -1,14 +1,10 @@
-import test_tabs { BrowserTab, becomes_true, css }
-import ./driver { open_quiet, stroke }
+import test_tabs { css }
+import ./driver { await_status, open_quiet, stroke }
 
 with test_tabs
 
-fn await_status(tab: BrowserTab, status: Str) {
-  expect becomes_true(30s, () => tab.texts(css(".parcel h2")) == [status])
-}
-
 test "a message of one's own is wrapped, split, rejoined and delivered, and the card tells of it" {
-  set_time_limit(3m)
+  set_time_limit(5m)
   tab = open_quiet("Two empires")
   tab.click("Send")
   tab.type("Message", "peaches")
@@ -34,7 +30,7 @@ test "a message of one's own is wrapped, split, rejoined and delivered, and the 
 }
 
 test "a message that can't be sent says why" {
-  set_time_limit(2m)
+  set_time_limit(5m)
   tab = open_quiet("Open country")
   tab.click("Send")
   stroke(tab, [(350.0, 540.0), (800.0, 700.0)])

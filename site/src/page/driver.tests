@@ -1,14 +1,16 @@
 // Steps that the page's tests share. They give places in the map's own units.
-import test_tabs { BrowserTab, TestColor, css, open_blank_tab, wait }
+import test_tabs { BrowserTab, TestColor, becomes_true, css, open_blank_tab, wait }
 
-// Drawing in software is slow, so it's turned on only by `develop`.
+// Drawing in software is slow. It's on while the page loads, in a small window, since the font's
+// mipmaps are drawn then. After that it's turned on only by `develop`.
 pub fn open_world() -> BrowserTab {
   tab = open_blank_tab()
   tab.add_gpu()
-  tab.resize(1180, 680)
+  tab.resize(320, 240)
   tab.set_frame_rate(10)
-  tab.set_gpu_drawing(false)
   tab.visit("/")
+  tab.set_gpu_drawing(false)
+  tab.resize(1180, 680)
   wait(300ms)
   tab
 }
@@ -60,4 +62,8 @@ pub fn open_quiet(map: Str) -> BrowserTab {
   tab.click("Maps")
   tab.click(map)
   tab
+}
+
+pub fn await_status(tab: BrowserTab, status: Str) {
+  expect becomes_true(30s, () => tab.texts(css(".parcel h2")) == [status])
 }

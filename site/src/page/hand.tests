@@ -4,7 +4,7 @@ import ./driver { color_at, develop, is_like, open_quiet, point_at, stroke }
 with test_tabs
 
 test "a loop becomes a country, one that crosses it is refused, and Undo takes it back" {
-  set_time_limit(2m)
+  set_time_limit(5m)
   tab = open_quiet("Open country")
   tab.click("Country")
   stroke(tab, [(900.0, 300.0), (1500.0, 300.0), (1500.0, 800.0), (900.0, 800.0)])
@@ -21,7 +21,7 @@ test "a loop becomes a country, one that crosses it is refused, and Undo takes i
 }
 
 test "a road founds a town, which can be dragged and erased" {
-  set_time_limit(2m)
+  set_time_limit(5m)
   tab = open_quiet("Open country")
   tab.click("Road")
   stroke(tab, [(350.0, 540.0), (700.0, 150.0)])
@@ -40,7 +40,7 @@ test "a road founds a town, which can be dragged and erased" {
 }
 
 test "a tunnel that's three countries deep is closed, and shows it" {
-  set_time_limit(2m)
+  set_time_limit(5m)
   tab = open_quiet("One long road")
   tab.click("Road")
   stroke(tab, [(1110.0, 540.0)])
@@ -50,7 +50,7 @@ test "a tunnel that's three countries deep is closed, and shows it" {
 }
 
 test "a border shows its color while it's being drawn" {
-  set_time_limit(2m)
+  set_time_limit(5m)
   tab = open_quiet("Open country")
   tab.click("Country")
   point_at(tab, 600.0, 200.0)

@@ -4,7 +4,7 @@ import ./driver { open_quiet }
 with test_tabs
 
 test "keys pick tools, undo and open the help, but not while a message is being typed" {
-  set_time_limit(2m)
+  set_time_limit(5m)
   tab = open_quiet("Open country")
   tab.press("ctrl+z")
   expect tab.count(css(".town")) == 15

@@ -1,7 +1,7 @@
 /* Lengths here are in the map's units, since the whole layer is scaled with it. */
 .labels { position: fixed; top: 0; left: 0; transform-origin: 0 0; pointer-events: none; user-select: none; }
 span { position: absolute; translate: -50% -50%; white-space: pre; color: var(--ink); }
-.town { font: italic 700 21px var(--font-heading); text-shadow: 0 0 3px var(--chalk), 0 0 3px var(--chalk), 0 0 5px var(--chalk); }
+.town { font: italic 700 21px var(--font-heading); -webkit-text-stroke: 5px #fffcf2d0; paint-order: stroke; }
 
 .country {
   padding: 0 10px; border: 4px solid; border-radius: 20px; background: var(--chalk);
@@ -10,7 +10,7 @@ span { position: absolute; translate: -50% -50%; white-space: pre; color: var(--
 
 .delivery {
   padding: 1px 9px; border-radius: 12px 12px 12px 2px; background: white;
-  box-shadow: 0 2px 6px #1f243866; font: 700 17px/24px var(--letters);
+  box-shadow: 0 2px 6px #1f243866; font: 700 15px/22px var(--letters);
 }
 
 .pin {

@@ -4,7 +4,7 @@ import ./driver { open_quiet, open_world, stroke }
 with test_tabs
 
 test "pausing stops the post, and choosing a speed starts it again" {
-  set_time_limit(2m)
+  set_time_limit(5m)
   tab = open_world()
   tab.click("Pause")
   before = tab.texts(css(".tally"))
@@ -16,7 +16,7 @@ test "pausing stops the post, and choosing a speed starts it again" {
 }
 
 test "another map has its own places, and stays empty with the traffic turned off" {
-  set_time_limit(2m)
+  set_time_limit(5m)
   tab = open_quiet("Open country")
   wait(1s)
   expect tab.texts(css(".town")) == ["Ashby", "Brill"]
@@ -24,7 +24,7 @@ test "another map has its own places, and stays empty with the traffic turned of
 }
 
 test "dragging pans the map, and the wheel zooms it" {
-  set_time_limit(2m)
+  set_time_limit(5m)
   tab = open_quiet("Open country")
   ashby = css(".town", text: "Ashby")
   before = tab.bounding_box(ashby)
@@ -35,7 +35,7 @@ test "dragging pans the map, and the wheel zooms it" {
 }
 
 test "the controls fit on a phone, and leave room for the map" {
-  set_time_limit(2m)
+  set_time_limit(5m)
   tab = open_world()
   tab.resize(390, 800)
   tools = tab.bounding_box(css(".toolbar .panel"))

@@ -11,6 +11,7 @@ const map_middle_y = 550.0
 // The room that style.css gives the controls. In a narrow window the sidebar goes along the top.
 const narrow_window = 800.0
 const sidebar_width = 300.0
+const top_strip_height = 220.0
 const toolbar_height = 60.0
 
 var width = 1.0
@@ -49,12 +50,17 @@ pub fn camera() -> Camera2d {
 }
 
 fn fitted(right: F64, window_height: F64) -> Placement {
-  left = if right > narrow_window { sidebar_width } else { 0.0 }
-  bottom = max(window_height - toolbar_height, 1.0)
-  scale = min((right - left) / map_width, bottom / map_height)
+  (left, top) = if right > narrow_window {
+    (sidebar_width, 0.0)
+  } else {
+    (0.0, min(top_strip_height, window_height / 3.0))
+  }
+
+  bottom = max(window_height - toolbar_height, top + 1.0)
+  scale = min((right - left) / map_width, (bottom - top) / map_height)
   Placement {
     x: (left + right) / 2.0 - map_middle_x * scale,
-    y: bottom / 2.0 - map_middle_y * scale,
+    y: (top + bottom) / 2.0 - map_middle_y * scale,
     scale,
   }
 }

@@ -8,9 +8,9 @@ import ./paint { Lens }
 // The font is a picture of the ASCII characters, in a grid of cells.
 const grid_columns = 16
 const grid_rows = 8
-const cell_width = 48
+const cell_width = 42
 const cell_height = 64
-const cell_shape: F32 = 0.75
+const cell_shape = F32(cell_width) / cell_height
 
 pub fn new_font() -> Texture {
   sheet = OffscreenCanvas(grid_columns * cell_width, grid_rows * cell_height)

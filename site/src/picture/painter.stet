@@ -55,10 +55,9 @@ pub fn Painter.draw(
     pass.fill(pixel => land.show(pixel, backdrop, time))
     scenery.draw(edit pass, @fixtures.props, lens)
     @draw_network(edit pass, world, lens)
-    highlight.draw_route(edit pass, world, lens)
+    highlight.draw(edit pass, world, lens)
     arcs.draw(edit pass, arcs.flourishes_in(world), lens)
     beads.draw(edit pass, world, @font, lens)
-    highlight.draw_halos(edit pass, world, lens)
     lines.draw(edit pass, sketch, lens)
   })
 }
