@@ -28,9 +28,24 @@ fn road_at(atlas: Atlas, point: Vec2) -> RoadId? {
     .last_where(id => atlas.line_of(atlas.roads[id]).distance_to(point) < road_reach)
 }
 
+// A hand is unsteady, so a loop gives way to the borders that it only grazes. That can push it over
+// another, so there are a few rounds.
+pub fn border_from(atlas: Atlas, stroke: [Vec2]) -> Outline {
+  var outline = Outline.from_stroke(stroke)
+  for _ in 0..3 {
+    for _, other in atlas.countries {
+      if outline.crosses(other.outline) { outline = outline.kept_clear_of(other.outline) }
+    }
+
+    if not atlas.is_crossed_by(outline) { break }
+  }
+
+  outline
+}
+
 pub fn draw_country(edit atlas: Atlas, stroke: [Vec2]) {
   [tap] = stroke else {
-    atlas.add_country(Outline.from_stroke(stroke))
+    atlas.add_country(border_from(atlas, stroke))
     return
   }
 

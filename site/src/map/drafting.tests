@@ -31,3 +31,32 @@ test "erasing takes a road before the countries under it, and the smallest of th
   erase(edit valley.atlas, vec2(10, 0))
   expect not valley.atlas.towns.has(valley.towns[2])
 }
+
+fn loop_around(x: F32, radius: F32) -> List<Vec2> {
+  Outline.around(vec2(x, 0), radius).edges.map(edge => edge.from)
+}
+
+test "a loop that grazes a border stays on its own side, and one that straddles it is refused" {
+  var atlas = Atlas()
+  draw_country(edit atlas, loop_around(0, 400))
+  for (x, depth) in [(F32(280), 2), (F32(-450), 1)] {
+    expect atlas.is_crossed_by(Outline.from_stroke(loop_around(x, 120)))
+    draw_country(edit atlas, loop_around(x, 120))
+    expect atlas.countries_at(vec2(x, 0)).size == depth
+  }
+
+  straddling = [vec2(-80, 200), vec2(80, 200), vec2(80, 600), vec2(-80, 600)]
+  expect draw_country(edit atlas, straddling) fails Refusal.borders_cross
+}
+
+test "whatever is scribbled, no two borders cross" (scribbles: [[(u8, u8); 5]; 3]) {
+  var atlas = Atlas()
+  for scribble in scribbles {
+    draw_country(edit atlas, scribble.map(((x, y)) => vec2(F32(x), F32(y)) * 4)) catch _ {}
+  }
+
+  countries = atlas.countries.values()
+  for k, country in countries {
+    expect not countries[..k].any(other => other.outline.crosses(country.outline))
+  }
+}

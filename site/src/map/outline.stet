@@ -5,6 +5,9 @@ import ./segment { Segment }
 
 const corner_count = 96
 
+// The gap that's left when one outline gives way to another.
+const elbow_room: F32 = 20
+
 pub type Outline { pub readonly edges: List<Segment> }
 
 // Closes a hand-drawn stroke and smooths it. Where it crosses itself, the larger loop is kept.
@@ -48,6 +51,25 @@ pub fn Outline.crosses(self, other: Outline) -> Bool {
 // Whether a smaller outline, which doesn't cross this one, is inside it.
 pub fn Outline.surrounds(self, other: Outline) -> Bool {
   @area() > other.area() and other.edges.first() is some(edge) and @contains(edge.from)
+}
+
+// Where up to a third of this outline strays over another, it's pushed back to its own side.
+pub fn Outline.kept_clear_of(self, other: Outline) -> Outline {
+  corners = @edges.map(edge => edge.from)
+  inside = corners.count(corner => other.contains(corner))
+  if 3 * min(inside, corners.size - inside) > corners.size { return self }
+
+  belongs_inside = 2 * inside > corners.size
+  Outline.from_stroke(corners.map(corner => other.push_aside(corner, belongs_inside)))
+}
+
+// The nearest point that's well inside the outline, or well outside it.
+fn Outline.push_aside(self, point: Vec2, is_inward: Bool) -> Vec2 {
+  edge = @edges.min_by(other => (other.distance_to(point) * 10).to_int_clamped()) else return point
+  border = edge.nearest_to(point)
+  away = (point - border).normalize_or_zero() * elbow_room
+  if @contains(point) != is_inward { return border - away }
+  if (point - border).length() < elbow_room { border + away } else { point }
 }
 
 fn edges_of(corners: [Vec2]) -> List<Segment> {

@@ -9,11 +9,12 @@ pub fn Segment.heading(self) -> Vec2 { (@to - @from).normalize_or_zero() }
 
 pub fn Segment.at(self, fraction: F32) -> Vec2 { @from.mix(@to, fraction) }
 
-pub fn Segment.distance_to(self, point: Vec2) -> F32 {
+pub fn Segment.nearest_to(self, point: Vec2) -> Vec2 {
   span = @to - @from
-  fraction = (point - @from).dot(span) / max(span.length_squared(), 0.0001)
-  (point - @at(saturate(fraction))).length()
+  @at(saturate((point - @from).dot(span) / max(span.length_squared(), 0.0001)))
 }
+
+pub fn Segment.distance_to(self, point: Vec2) -> F32 { (point - @nearest_to(point)).length() }
 
 // How far along this segment the other crosses it, from 0 to 1.
 pub fn Segment.crossing(self, other: Segment) -> F32? {

@@ -31,10 +31,17 @@ type Drag = panning | moving(town: TownId, has_moved: Bool) | drawing(stroke: Li
 var pointers = Pointers()
 var drag: Drag? = none
 
-pub live sketch = sketch_of(@drag)
+// What's being drawn. As a live value, it would be worked out again at every tick of the world.
+pub var sketch: List<Line> = []
 
-fn sketch_of(held: Drag?) -> List<Line> {
-  some(:drawing(stroke)) = held else return []
+fn extend(stroke: [Vec2], point: Vec2) {
+  if (point - stroke[stroke.size - 1]).length() < shortest_move { return }
+  longer = stroke.list() + [point]
+  @sketch = sketch_of(longer)
+  @drag = :drawing(longer)
+}
+
+fn sketch_of(stroke: [Vec2]) -> List<Line> {
   match @tool {
     :country => sketches.border(state.current.service.atlas, stroke)
     :road => sketches.road(state.current.service.atlas, stroke, @gauge)
@@ -45,7 +52,7 @@ fn sketch_of(held: Drag?) -> List<Line> {
 
 pub fn pick_up(chosen: Tool) { @tool = chosen }
 
-pub fn let_go() { @drag = none }
+pub fn let_go() { (@drag, @sketch) = (none, []) }
 
 pub fn set_gauge(chosen: Gauge) { @gauge = chosen }
 
@@ -54,6 +61,7 @@ pub fn set_draft(typed: Str) { @draft = typed }
 // A second finger or another mouse button pans, whatever the tool.
 pub fn press(event: PointerEvent) {
   @pointers.press(event)
+  let_go()
   point = viewport.point_under(event.x, event.y)
   @drag = if @pointers.count() > 1 or event.button != 0 {
     :panning
@@ -74,11 +82,7 @@ pub fn move(event: PointerEvent) {
     some(:moving(town, has_moved)) => {
       if state.move_town(town, point, is_new_step: not has_moved) { @drag = :moving(town, true) }
     }
-    some(:drawing(stroke)) => {
-      if (point - stroke[stroke.size - 1]).length() >= shortest_move {
-        @drag = :drawing(stroke + [point])
-      }
-    }
+    some(:drawing(stroke)) => extend(stroke, point)
     none => {}
   }
 }
@@ -87,12 +91,12 @@ pub fn lift(event: PointerEvent) {
   is_tap = @pointers.lift(event)
   if is_tap and @tool == :look { state.follow_bead_at(viewport.point_under(event.x, event.y)) }
   if @drag is some(:drawing(stroke)) { use_tool(stroke) }
-  if @pointers.count() == 0 { @drag = none }
+  if @pointers.count() == 0 { let_go() }
 }
 
 pub fn cancel(event: PointerEvent) {
   @pointers.cancel(event)
-  @drag = none
+  let_go()
 }
 
 pub fn turn_wheel(event: PointerEvent) {

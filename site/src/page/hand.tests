@@ -8,7 +8,7 @@ test "a loop becomes a country, one that crosses it is refused, and Undo takes i
   tab = open_quiet("Open country")
   tab.click("Country")
   stroke(tab, [(900.0, 300.0), (1500.0, 300.0), (1500.0, 800.0), (900.0, 800.0)])
-  stroke(tab, [(700.0, 200.0), (1100.0, 200.0), (1100.0, 400.0), (700.0, 400.0)])
+  stroke(tab, [(700.0, 600.0), (1100.0, 600.0), (1100.0, 400.0), (700.0, 400.0)])
   expect tab.texts(css(".country")) == ["Saffron"]
   expect tab.has_text(css(".toast"), "Borders can't cross.")
   develop(tab)

@@ -1,9 +1,8 @@
 // What a stroke looks like while it's still being drawn.
 import shading { Vec2, srgb }
 import ../map/atlas { Atlas }
-import ../map/drafting { road_end }
+import ../map/drafting { border_from, road_end }
 import ../map/kinds { Gauge }
-import ../map/outline { Outline }
 import ../map/segment { Segment }
 import ./lines { Line }
 import ./paint { asphalt, chalk, ink, lamplight }
@@ -13,7 +12,7 @@ const refused = srgb(0x8d8496)
 
 // A border has the color that its country will get, or is gray while it crosses another.
 pub fn border(atlas: Atlas, stroke: [Vec2]) -> List<Line> {
-  outline = Outline.from_stroke(stroke)
+  outline = border_from(atlas, stroke)
   color = if atlas.is_crossed_by(outline) { refused } else { srgb(atlas.hue_for(outline).hex) }
   closing = Segment { from: stroke[stroke.size - 1], to: stroke[0] }
   lines.through(stroke, 6, chalk)
