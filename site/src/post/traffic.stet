@@ -17,7 +17,7 @@ pub type Traffic {
   pub readonly delivered: Int = 0,
   pub readonly tick: Int = 0,
 }
-  // No parcel is dropped or copied.
+  // As many parcels are on their way as have been sent and not yet delivered.
   claim @sent == @delivered + @trips.size
 
 pub fn Traffic.new() -> Traffic { Traffic {} }

@@ -39,6 +39,14 @@ pub type Trip {
   pub readonly events: List<Event> = [],
   effort: Int = 0,
 }
+  // Nobody receives anything but the message that was sent, and nothing is split needlessly.
+  claim every event in @events {
+    match event {
+      :delivered(_, letters) => letters == @parcel.message
+      :split(_, thickness, width) => thickness > width
+      else => true
+    }
+  }
 
 pub fn Trip.new(id: TripId, message: [u8], from: TownId, to: TownId) -> Trip {
   Trip { id, parcel: Parcel(message, to), origin: from, town: from }

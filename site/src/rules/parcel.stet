@@ -8,7 +8,11 @@ pub const wrapper_thickness = 5
 // `pace` is how many paces the piece has gone along its road.
 pub data Piece { letters: List<u8>, wrapping: Wrapping, pace: Int = 0 }
 
-pub fn Piece.thickness(self) -> Int { @letters.size + wrapper_thickness * @wrapping.layers.size }
+pub fn Piece.thickness(self) -> Int {
+  claim result == @letters.size + 5 * @wrapping.layers.size
+
+  @letters.size + wrapper_thickness * @wrapping.layers.size
+}
 
 pub fn Piece.fits(self, width: Int) -> Bool { @thickness() <= width }
 
@@ -38,6 +42,14 @@ pub fn Parcel.adjust(
   countries: [CountryId],
   address: pure fn(CountryId, TownId) -> TownId,
 ) -> Change? {
+  spec before = old @pieces[index].wrapping.layers
+  claim match result {
+    some(:wrapped(wrapper)) => @pieces[index].wrapping.layers == before + [wrapper]
+    some(:unwrapped(wrapper)) => before == @pieces[index].wrapping.layers + [wrapper]
+    none => @pieces[index].wrapping.layers == before
+  }
+
+  claim every other in 0..@pieces.size { other == index or @pieces[other] == old @pieces[other] }
   claim @message == old @message and @pieces.size == old @pieces.size
 
   @pieces[index].wrapping.adjust(countries, address)
@@ -70,7 +82,7 @@ pub fn Parcel.advance(edit self, index: Int, width: Int, countries: [CountryId])
 // separately. What's left may still be too thick, and is then split again.
 pub fn Parcel.split(edit self, index: Int, width: Int) -> ignorable Bool {
   spec before = old @pieces[index]
-  claim result == (before.thickness() > width and room(width, before.wrapping.layers.size) > 0)
+  claim result == (before.thickness() > width and before.thickness() - before.letters.size < width)
   claim if not result { identical(self, old self) }
   claim if result {
     @pieces.size == old @pieces.size + 1
