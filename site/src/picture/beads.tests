@@ -49,7 +49,15 @@ test "a parcel goes on from the border as two beads, and its wrapper peels off a
   // A line along the road crosses each bead's stripe twice.
   along = List.filled_by(60, k => is_saffron(color_at(tab, 610.0 + F64(k) * 2.0, 540.0)))
   expect along.chunks_by(is_stripe => is_stripe).count(run => run[0]) == 4
+
+  // Its route is lit, and so is a dashed ring in the town that it's bound for.
   expect is_like(color_at(tab, 1000.0, 540.0), 0xfff27a)
+  expect [1.0, 1.2, 1.4, 1.6].any(
+    angle => is_like(
+      color_at(tab, 1250.0 + 40.0 * angle.cos(), 540.0 + 40.0 * angle.sin()),
+      0xfff27a,
+    )
+  )
 
   expect becomes_true(20s, () => tab.has_text(css(".story"), "Took off"))
   develop(tab)
@@ -65,4 +73,25 @@ test "a junction's rim lights up in the color of the wrapper that it reads" {
   develop(tab)
   expect is_like(color_at(tab, 1240.0, 493.0), 0xf5b31b)
   expect is_like(color_at(tab, 1298.0, 540.0), 0xfffcf2)
+}
+
+test "pieces are strung on a thread, and a tap on either follows their parcel" {
+  set_time_limit(5m)
+  tab = open_tunnel()
+  stroke(tab, [(350.0, 540.0)])
+  await_status(tab, "Too thick for the road to Brill")
+  wait(1500ms)
+  tab.click("Pause")
+
+  // A second parcel takes the halos away, since they would hide the thread.
+  stroke(tab, [(350.0, 540.0)])
+  expect tab.texts(css("figcaption")) == ["HELLO THERE"]
+  develop(tab)
+  along = List.filled_by(60, k => color_at(tab, 610.0 + F64(k) * 2.0, 540.0))
+  between_beads = along.chunks_by(is_saffron)[4]
+  expect between_beads.any(color => color.b > 120)
+
+  tab.click("Look")
+  stroke(tab, [(670.0, 540.0)])
+  expect tab.texts(css("figcaption")) == ["HELLO T", "HERE"]
 }
