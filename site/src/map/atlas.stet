@@ -86,14 +86,20 @@ fn Atlas.countries_around(self, outline: Outline) -> Int {
   @countries.count((_, outer) => outer.outline.surrounds(outline))
 }
 
-// The least used color, avoiding those that a parcel could wear at the same time.
+// An unused color, or else the one that's used farthest away. One that nests with it comes last.
 pub fn Atlas.hue_for(self, outline: Outline) -> Hue {
-  others = @countries.values()
-  nested =
-    others.filter(other => other.outline.surrounds(outline) or outline.surrounds(other.outline))
-  Hue.all.sorted_by(
-    hue => (nested.count(other => other.hue == hue), others.count(other => other.hue == hue))
-  )[0]
+  Hue.all.sorted_by(hue => -@distance_to_hue(outline, hue).to_int_clamped())[0]
+}
+
+fn Atlas.distance_to_hue(self, outline: Outline, hue: Hue) -> F32 {
+  var nearest: F32 = 1e9
+  for _, other in @countries {
+    if other.hue != hue { continue }
+    if other.outline.surrounds(outline) or outline.surrounds(other.outline) { return -1 }
+    nearest = min(nearest, (other.outline.middle() - outline.middle()).length())
+  }
+
+  nearest
 }
 
 pub fn Atlas.add_town(edit self, at: Vec2) -> ignorable TownId {

@@ -52,3 +52,13 @@ test "a town takes its roads with it, and the last town stays" {
   expect atlas.roads.size == 0
   expect atlas.remove_town(west) fails Refusal.last_town
 }
+
+test "a color is used again only when all are taken, and then far from its twin" {
+  var atlas = Atlas()
+  for k in 0..Hue.all.size {
+    atlas.add_country(Outline.around(vec2(F32(k) * 300, 0), 100))
+  }
+
+  expect atlas.countries.values().map(country => country.hue) == Hue.all
+  expect atlas.hue_for(Outline.around(vec2(0, 300), 100)) == :slate
+}

@@ -31,6 +31,13 @@ pub fn Outline.around(center: Vec2, radius: F32) -> Outline {
 
 pub fn Outline.area(self) -> F32 { area_of(@edges) }
 
+pub fn Outline.middle(self) -> Vec2 {
+  var middle = Vec2.zero()
+  for edge in @edges { middle += edge.from / F32(@edges.size) }
+
+  middle
+}
+
 pub fn Outline.contains(self, point: Vec2) -> Bool {
   @edges.count(edge => edge.is_right_of(point)) % 2 == 1
 }
