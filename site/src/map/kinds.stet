@@ -11,12 +11,12 @@ pub table Hue | title: Str  | hex: u32 {
   violet      | "Violet"    | 0x9a62e8
   tangerine   | "Tangerine" | 0xfa862a
   sky         | "Sky"       | 0x45c4f0
-  orchid | "Orchid" | 0xd84fdc
-  lime | "Lime" | 0xbcd62a
-  cherry | "Cherry" | 0xdb2f62
-  mint | "Mint" | 0x4fdc94
-  cocoa | "Cocoa" | 0xab7350
-  slate | "Slate" | 0x8497b8
+  orchid      | "Orchid"    | 0xd84fdc
+  lime        | "Lime"      | 0xbcd62a
+  cherry      | "Cherry"    | 0xdb2f62
+  mint        | "Mint"      | 0x4fdc94
+  cocoa       | "Cocoa"     | 0xab7350
+  slate       | "Slate"     | 0x8497b8
 }
 
 // `width` is the thickest parcel that the road takes.
