@@ -27,6 +27,10 @@ pub type Parcel { pub readonly message: List<u8>, pub readonly pieces: List<Piec
 
 spec fn letters_in(pieces: [Piece]) -> [u8] { pieces.flat_map(piece => piece.letters) }
 
+spec fn countries_on(piece: Piece) -> [CountryId] {
+  piece.wrapping.layers.map(layer => layer.country)
+}
+
 pub fn Parcel.new(message: [u8], destination: TownId) -> Parcel {
   claim result.message == message and result.is_whole()
 
@@ -61,6 +65,7 @@ pub fn Parcel.relabel(
   address: pure fn(CountryId, TownId) -> TownId,
 ) {
   claim @message == old @message and @pieces.size == old @pieces.size
+  claim every k in 0..@pieces.size { countries_on(@pieces[k]) == countries_on(old @pieces[k]) }
 
   for edit piece in @pieces { piece.wrapping.relabel(destination, address) }
 }
@@ -70,6 +75,7 @@ pub fn Parcel.advance(edit self, index: Int, width: Int, countries: [CountryId])
   spec before = old @pieces[index]
   claim result == (before.thickness() <= width and before.wrapping.suits(countries))
   claim @pieces[index].pace == before.pace + (if result { 1 } else { 0 })
+  claim every k in 0..@pieces.size { @pieces[k].wrapping == old @pieces[k].wrapping }
   claim @message == old @message and @pieces.size == old @pieces.size
 
   edit piece = @pieces[index]
@@ -91,6 +97,8 @@ pub fn Parcel.split(edit self, index: Int, width: Int) -> ignorable Bool {
       and @pieces[index + 1].letters.size > 0
       and @pieces[index].wrapping == before.wrapping
       and @pieces[index + 1].wrapping == before.wrapping
+      and @pieces[..index] == (old @pieces)[..index]
+      and @pieces[index + 2..] == (old @pieces)[index + 1..]
   }
 
   claim @message == old @message
