@@ -1,4 +1,4 @@
-import test_tabs { css }
+import test_tabs { css, wait }
 import ./driver { await_status, open_quiet, stroke }
 
 with test_tabs
@@ -27,6 +27,33 @@ test "a message of one's own is wrapped, split, rejoined and delivered, and the 
     "Dent read Teal's wrapper: to Ely.",
     "4 pieces rejoined in Dent.",
   ]
+}
+
+test "a waiting parcel's card follows a country that's drawn, undone, redone and erased" {
+  set_time_limit(5m)
+  tab = open_quiet("Open country")
+  tab.click("Send")
+  stroke(tab, [(1250.0, 540.0)])
+  wait(1s)
+  stroke(tab, [(350.0, 540.0)])
+  await_status(tab, "Waiting for the road to Brill")
+
+  tab.click("Country")
+  stroke(tab, [(350.0, 540.0)])
+  wait(1s)
+  expect tab.texts(css(".address")) == ["Saffron to Brill", "HELLO THERE to Brill"]
+  expect tab.texts(css(".story li"))[0] == "Put on Saffron's wrapper."
+  for (button, thickness) in [("Undo", 11), ("Redo", 16)] {
+    tab.click(button)
+    wait(1s)
+    expect tab.texts(css(".fit")) == ["Thickness {thickness}. The road takes 18."]
+  }
+
+  tab.click("Erase")
+  stroke(tab, [(350.0, 470.0)])
+  wait(1s)
+  expect tab.texts(css(".address")) == ["HELLO THERE to Brill"]
+  expect tab.texts(css(".parcel h2")) == ["Waiting for the road to Brill"]
 }
 
 test "a message that can't be sent says why" {

@@ -1,0 +1,198 @@
+// What becomes of parcels and pieces that are waiting in a town when the map changes.
+import shading { Vec2, vec2 }
+import ../map/drafting
+import ../map/presets { Preset }
+import ../rules/ids { TownId }
+import ../world { ticks_per_second }
+import ./report { Layer, Report }
+import ./service { Service }
+import ./trip { Trip, TripId }
+
+const in_line = "Waiting for the road to Brill"
+
+fn town(service: Service, name: Str) -> TownId {
+  service.network.towns().first_where(id => service.atlas.towns[id].name == name)
+    else panic("there's no such town")
+}
+
+fn post(edit service: Service, message: Str, from: Str, to: Str) -> ignorable TripId {
+  service.send(message, town(service, from), town(service, to))
+}
+
+fn surround(edit service: Service, name: Str) {
+  var atlas = copy service.atlas
+  drafting.draw_country(edit atlas, [service.atlas.towns[town(service, name)].at])
+  service.redraw(atlas)
+}
+
+fn erase(edit service: Service, title: Str) {
+  var atlas = copy service.atlas
+  for id, country in service.atlas.countries {
+    if country.hue.title == title { atlas.remove_country(id) }
+  }
+
+  service.redraw(atlas)
+}
+
+fn drag(edit service: Service, name: Str, offset: Vec2) {
+  var atlas = copy service.atlas
+  id = town(service, name)
+  atlas.move_town(id, service.atlas.towns[id].at + offset)
+  service.redraw(atlas)
+}
+
+fn pass_seconds(edit service: Service, seconds: Int) -> ignorable List<Trip> {
+  var ended = List<Trip>()
+  for _ in 0..seconds * ticks_per_second { ended.append(service.step()) }
+
+  ended
+}
+
+fn card(service: Service, id: TripId) -> Report {
+  trip =
+    service.traffic.trips.first_where(other => other.id == id) else panic("it's been delivered")
+  Report(trip, service)
+}
+
+fn thicknesses(service: Service, id: TripId) -> List<Int> {
+  card(service, id).pieces.map(piece => piece.thickness)
+}
+
+fn await_status(edit service: Service, id: TripId, status: Str) {
+  while card(service, id).status != status {
+    service.step()
+    expect service.traffic.tick < 5000
+  }
+}
+
+// Runs the post until it's all delivered, and gives one parcel's story from the start.
+fn whole_story(edit service: Service, id: TripId) -> List<Text> {
+  ended = pass_seconds(edit service, 60)
+  [trip] = ended.filter(other => other.id == id) else panic("it should be delivered once")
+  Report(trip, service).story.reversed()
+}
+
+// On Open country, a parcel from Brill takes the lane, and the one that's returned waits for it.
+fn wait_in_ashby(edit service: Service) -> TripId {
+  post(edit service, "HI", "Brill", "Ashby")
+  pass_seconds(edit service, 1)
+  id = post(edit service, "HELLO THERE", "Ashby", "Brill")
+  await_status(edit service, id, in_line)
+  id
+}
+
+test "a waiting parcel puts on a new country's wrapper, and takes it off when that's undone" {
+  var service = Service(Preset.blank.atlas())
+  id = wait_in_ashby(edit service)
+  surround(edit service, "Ashby")
+  pass_seconds(edit service, 2)
+  expect card(service, id).status == in_line and thicknesses(service, id) == [16]
+  expect card(service, id).layers == [Layer { hue: :saffron, label: "Brill" }]
+
+  service.redraw(Preset.blank.atlas())
+  pass_seconds(edit service, 2)
+  expect card(service, id).status == in_line and thicknesses(service, id) == [11]
+  expect whole_story(edit service, id) == [
+    "Posted in Ashby.",
+    "Ashby read the bare parcel: to Brill.",
+    "Put on a lost country's wrapper.",
+    "Took off a lost country's wrapper.",
+    "Brill opened “HELLO THERE”.",
+  ]
+}
+
+test "a waiting parcel sheds an erased country's wrapper, and then needs no splitting" {
+  var service = Service(Preset.blank.atlas())
+  for _ in 0..2 { surround(edit service, "Ashby") }
+  id = wait_in_ashby(edit service)
+  expect thicknesses(service, id) == [21]
+
+  erase(edit service, "Saffron")
+  pass_seconds(edit service, 2)
+  expect card(service, id).status == in_line and thicknesses(service, id) == [16]
+  expect card(service, id).layers == [Layer { hue: :teal, label: "Brill" }]
+  expect not whole_story(edit service, id).any(line => line.starts_with("Split"))
+}
+
+test "a larger country's wrapper goes on underneath, and the parcel is whole until it sets out" {
+  var service = Service(Preset.blank.atlas())
+  surround(edit service, "Ashby")
+  id = wait_in_ashby(edit service)
+  surround(edit service, "Ashby")
+  pass_seconds(edit service, 4)
+  expect card(service, id).status == in_line and thicknesses(service, id) == [21]
+  expect card(service, id).story[..3].reversed()
+    == ["Took off Saffron's wrapper.", "Put on Teal's wrapper.", "Put on Saffron's wrapper."]
+
+  await_status(edit service, id, "Too thick for the road to Brill")
+  expect thicknesses(service, id) == [21]
+  pass_seconds(edit service, 1)
+  expect card(service, id).pieces.map(piece => piece.letters) == ["HELLO TH", "ERE"]
+}
+
+test "a waiting parcel is wrapped when its town is dragged into a country, even in mid-drag" {
+  var atlas = Preset.blank.atlas()
+  drafting.draw_country(edit atlas, [vec2(350, 300)])
+  var service = Service(atlas)
+  id = wait_in_ashby(edit service)
+  drag(edit service, "Ashby", vec2(0, -210))
+  for _ in 0..ticks_per_second {
+    drag(edit service, "Ashby", vec2(0, -1))
+    service.step()
+  }
+
+  expect card(service, id).status == in_line
+  expect card(service, id).layers == [Layer { hue: :saffron, label: "Brill" }]
+}
+
+test "parcels that are wrapped while they wait keep their places in line" {
+  var service = Service(Preset.blank.atlas())
+  var line: List<TripId> = [wait_in_ashby(edit service)]
+  for message in ["ONE", "TWO"] {
+    id = post(edit service, message, "Ashby", "Brill")
+    await_status(edit service, id, in_line)
+    line.push(id)
+  }
+
+  surround(edit service, "Ashby")
+  pass_seconds(edit service, 1)
+  expect line.flat_map(id => thicknesses(service, id)) == [16, 8, 8]
+  for place, id in line {
+    expect line[place..].all(waiting => card(service, waiting).status == in_line)
+    await_status(edit service, id, "On the road to Brill")
+  }
+}
+
+test "a piece that's waiting for its fellows sheds an erased country's wrapper" {
+  var service = Service(Preset.two_empires.atlas())
+  id = post(edit service, "FEED THE CAT", "Cowes", "Dent")
+  await_status(edit service, id, "1 of 6 pieces in Dent")
+  expect thicknesses(service, id) == [12; 6]
+
+  erase(edit service, "Teal")
+  pass_seconds(edit service, 1)
+  expect thicknesses(service, id) == [7; 6]
+  expect card(service, id).story[0] == "Took off a lost country's wrapper."
+  expect whole_story(edit service, id).last() == "Dent opened “FEED THE CAT”."
+}
+
+// On Open country, a tunnel leaves Saffron. "HELLO T" has reached Brill, and waits there for
+// "HERE".
+fn wait_in_brill(edit service: Service) -> TripId {
+  var atlas = copy service.atlas
+  drafting.draw_road(edit atlas, [vec2(800, 540)], :tunnel)
+  service.redraw(atlas)
+  surround(edit service, "Ashby")
+  id = post(edit service, "HELLO THERE", "Ashby", "Brill")
+  await_status(edit service, id, "1 of 2 pieces in Brill")
+  id
+}
+
+test "a piece that has finished its road isn't split, or called too thick, however it grows" {
+  var service = Service(Preset.blank.atlas())
+  id = wait_in_brill(edit service)
+  for _ in 0..2 { surround(edit service, "Brill") }
+  await_status(edit service, id, "3 of 3 pieces in Brill")
+  expect card(service, id).pieces.map(piece => piece.letters) == ["HELLO T", "HE", "RE"]
+  expect thicknesses(service, id) == [17, 12, 12] and card(service, id).width == 12
+}
