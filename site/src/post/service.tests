@@ -4,6 +4,8 @@ import ../map/atlas { Road }
 import ../map/kinds { Gauge }
 import ../map/outline { Outline }
 import ../map/samples { Valley }
+import ../rules/ids { CountryId }
+import ../world { ticks_per_second }
 
 fn run(edit service: Service, ticks: Int) -> ignorable List<Trip> {
   var ended = List<Trip>()
@@ -82,5 +84,90 @@ test "however the map is changed, every parcel arrives intact or has no route" (
 
   for trip in service.traffic.trips {
     expect service.network.route(trip.town, trip.wrapping().destination).is_empty()
+  }
+}
+
+// Sends more long messages than the roads can take, so that parcels and pieces have to wait.
+fn crowd(edit service: Service, edit rng: Rng) {
+  towns = service.atlas.towns.keys()
+  while service.traffic.trips.size < 8 {
+    service.send("MARIGOLD", towns[rng.below(towns.size)], towns[rng.below(towns.size)])
+  }
+}
+
+// Drags a town a little, goes back to an earlier map as Undo does, or makes any other change.
+fn redraw_at_random(edit service: Service, edit earlier: List<Atlas>, edit rng: Rng) {
+  var atlas = copy service.atlas
+  earlier.push(atlas)
+  town = atlas.towns.keys()[rng.below(atlas.towns.size)]
+  nearby = atlas.towns[town].at + somewhere(edit rng) * vec2(0.2, 0.8)
+  match rng.below(6) {
+    0 | 1 => atlas.move_town(town, nearby) catch _ { return }
+    2 => atlas = earlier[rng.below(earlier.size)]
+    else => meddle(edit atlas, edit rng) catch _ { return }
+  }
+
+  service.redraw(atlas)
+}
+
+data Waiter { town: TownId, worn: List<CountryId> }
+
+// Every piece that stands in a town for any reason, unless its receiver is unwrapping it.
+fn waiters_in(service: Service) -> Map<(TripId, Int), Waiter> {
+  var waiters = Map<(TripId, Int), Waiter>()
+  for trip in service.traffic.trips {
+    if trip.stage == :opening { continue }
+    for index, piece in trip.parcel.pieces {
+      var town = trip.town
+      if trip.stage is :crossing(next) and service.network.way(trip.town, next) is some(way) {
+        if piece.pace < way.paces { continue }
+        town = next
+      }
+
+      worn = piece.wrapping.layers.map(layer => layer.country)
+      waiters[(trip.id, index)] = Waiter { town, worn }
+    }
+  }
+
+  waiters
+}
+
+// How many wrappers have to come off or go on, if only the outermost can be touched.
+fn changes_needed(worn: [CountryId], wanted: [CountryId]) -> Int {
+  var kept = min(worn.size, wanted.size)
+  while worn[..kept] != wanted[..kept] { kept -= 1 }
+
+  worn.size + wanted.size - 2 * kept
+}
+
+test "however the map is changed, a wrongly wrapped waiter mends one wrapper each second or sooner" (
+  seed: u32,
+) {
+  var rng = random.new(seed), earlier = List<Atlas>(), ticks_wrong = Map<(TripId, Int), Int>()
+  var service = Service(Valley(Gauge.all[rng.below(4)]).atlas)
+  for _ in 0..10 {
+    crowd(edit service, edit rng)
+    redraw_at_random(edit service, edit earlier, edit rng)
+    atlas = copy service.atlas
+    wanted = Map.of(atlas.towns.keys(), town => (town, atlas.countries_at(atlas.towns[town].at)))
+
+    var waiters = waiters_in(service)
+    for _ in 0..rng.below(200) {
+      service.step()
+      for key, before in replace(edit waiters, waiters_in(service)) {
+        after = waiters.get(key) else {
+          ticks_wrong[key] = 0
+          continue
+        }
+
+        needed = changes_needed(before.worn, wanted[before.town])
+        is_unchanged = after.worn == before.worn
+        expect is_unchanged or changes_needed(after.worn, wanted[after.town]) == needed - 1
+
+        edit ticks = ticks_wrong.get_or_insert(key, 0)
+        ticks = if is_unchanged and needed > 0 { ticks + 1 } else { 0 }
+        expect ticks < ticks_per_second
+      }
+    }
   }
 }
