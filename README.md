@@ -19,10 +19,14 @@ buds into separately wrapped pieces, which wait for each other at the next town.
   letters, so it's only ever the wrappers that make a parcel too fat.
 - A parcel wears a wrapper for each country that it's in, with the smallest country's outermost. Its
   sender puts on those that it starts with, and its receiver takes off those that are left.
+- A parcel or piece that's waiting in a town is in that town's countries. If they change, its wrappers
+  begin to follow within a second at Steady speed, one at a time, and its story tells of it. It keeps
+  its place in line so long as it needs the same road. A receiver that has begun unwrapping carries on.
 - A wrapper is addressed to the first town past its country's border, or to the destination if that
   comes first. A junction reads only the outermost address, and takes the shortest route to it.
 - A piece is split at the place where it stops fitting, and may be split again at the next border.
   Pieces rejoin at the far end of the road. Where wrappers alone would fill a road, it's closed.
+  Nothing is split before it sets out or after it has finished its road, however thick it grows.
 - A road is a single track, so the two directions take turns. Roads that cross don't meet.
 - Borders can't cross, and countries nest up to five deep.
 - Erasing loses no parcel. Pieces on an erased road go back to the town that they left, an erased
@@ -46,6 +50,7 @@ buds into separately wrapped pieces, which wait for each other at the next town.
 ## What's only tested
 
 - That those rules are given the right road's width and length, and the right countries.
+- That waiting parcels and pieces soon wear the right wrappers, and that a line keeps its order.
 - That a parcel does arrive, and at the right town, even while the map is changed at random.
 - That junctions go by the outermost address, and that parcels don't meet on a road while the map is
   left alone.

@@ -69,11 +69,30 @@ pub fn Trip.set_out(edit self) {
 
 // `ahead` is the pace of the nearest piece in front on the same road, if there is one.
 pub fn Trip.step(edit self, network: Network, tick: Int, ahead: Int?) {
+  // This goes by the clock and not by `effort`, which a split or a rejoining may be using.
+  if tick % chore_ticks == 0 { @adjust_waiting(network) }
+
   match @stage {
     :in_town => if @finishes_chore() { @sort(network, tick) }
     :crossing(next) => @cross(network, next, ahead)
     :opening => if @finishes_chore() { @unpack(network) }
     :queuing(_) | :stranded | :delivered => {}
+  }
+}
+
+// Takes a parcel that's in line, or each piece that's waiting for its fellows, one wrapper nearer
+// to those of the town that it's in.
+fn Trip.adjust_waiting(edit self, network: Network) {
+  match @stage {
+    :queuing(next) => _ = @adjust(0, network.countries_of(@town), network, next)
+    :crossing(next) if not @parcel.is_whole() => {
+      way = network.way(@town, next) else panic("a parcel is called back when its road goes")
+      for index in 0..@parcel.pieces.size {
+        if @parcel.pieces[index].pace < way.paces { continue }
+        _ = @adjust(index, network.countries_of(next), network, next)
+      }
+    }
+    else => {}
   }
 }
 

@@ -1,6 +1,7 @@
 // What becomes of parcels and pieces that are waiting in a town when the map changes.
 import shading { Vec2, vec2 }
 import ../map/drafting
+import ../map/outline { Outline }
 import ../map/presets { Preset }
 import ../rules/ids { TownId }
 import ../world { ticks_per_second }
@@ -195,4 +196,24 @@ test "a piece that has finished its road isn't split, or called too thick, howev
   await_status(edit service, id, "3 of 3 pieces in Brill")
   expect card(service, id).pieces.map(piece => piece.letters) == ["HELLO T", "HE", "RE"]
   expect thicknesses(service, id) == [17, 12, 12] and card(service, id).width == 12
+}
+
+test "a waiting piece is wrapped for its town, even if the road ends just outside the border" {
+  var atlas = Preset.blank.atlas()
+  atlas.add_country(Outline.around(vec2(1330, 540), 110))
+  var service = Service(atlas)
+  id = wait_in_brill(edit service)
+  expect thicknesses(service, id) == [7, 4]
+  await_status(edit service, id, "2 of 2 pieces in Brill")
+  expect thicknesses(service, id) == [12, 4]
+}
+
+test "a receiver that has begun unwrapping takes no notice of a new country" {
+  var service = Service(Preset.blank.atlas())
+  surround(edit service, "Brill")
+  id = post(edit service, "HI", "Ashby", "Brill")
+  await_status(edit service, id, "Being unwrapped in Brill")
+  surround(edit service, "Brill")
+  expect whole_story(edit service, id)[2..]
+    == ["Put on Saffron's wrapper.", "Took off Saffron's wrapper.", "Brill opened “HI”."]
 }
