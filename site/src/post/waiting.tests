@@ -217,3 +217,14 @@ test "a receiver that has begun unwrapping takes no notice of a new country" {
   expect whole_story(edit service, id)[2..]
     == ["Put on Saffron's wrapper.", "Took off Saffron's wrapper.", "Brill opened “HI”."]
 }
+
+test "a piece that has finished its road stays in its town when that's dragged farther off" {
+  var service = Service(Preset.blank.atlas())
+  id = wait_in_brill(edit service)
+  for _ in 0..2 { surround(edit service, "Brill") }
+  drag(edit service, "Brill", vec2(20, 0))
+  await_status(edit service, id, "Being sorted in Brill")
+
+  // "HERE" was still on the road, and had to be split. "HELLO T" wasn't.
+  expect card(service, id).story[0] == "3 pieces rejoined in Brill."
+}
