@@ -171,3 +171,36 @@ test "however the map is changed, a wrongly wrapped waiter mends one wrapper eac
     }
   }
 }
+
+// For each parcel that has set out, the letters of those pieces that have finished the road.
+fn arrivals_in(service: Service) -> Map<TripId, List<List<u8>>> {
+  var arrivals = Map<TripId, List<List<u8>>>()
+  for trip in service.traffic.trips {
+    if trip.stage is :crossing(next) and service.network.way(trip.town, next) is some(way) {
+      finished = trip.parcel.pieces.filter(piece => piece.pace >= way.paces)
+      arrivals[trip.id] = finished.map(piece => piece.letters)
+    }
+  }
+
+  arrivals
+}
+
+test "however the map is changed, a piece that has finished its road stays there uncut" (
+  seed: u32,
+) {
+  var rng = random.new(seed), service = Service(Valley(:tunnel).atlas), earlier = List<Atlas>()
+  crowd(edit service, edit rng)
+  for _ in 0..1000 {
+    before = arrivals_in(service)
+    if rng.below(50) == 0 {
+      redraw_at_random(edit service, edit earlier, edit rng)
+    } else {
+      service.step()
+    }
+
+    for id, pieces in arrivals_in(service) {
+      known = before.get(id) else continue
+      expect pieces.size >= known.size and pieces[..known.size] == known
+    }
+  }
+}
