@@ -27,6 +27,7 @@ buds into separately wrapped pieces, which wait for each other at the next town.
 - A piece is split at the place where it stops fitting, and may be split again at the next border.
   Pieces rejoin at the far end of the road. Where wrappers alone would fill a road, it's closed.
   Nothing is split before it sets out or after it has finished its road, however thick it grows.
+  A piece that has reached a town stays in it when the town is dragged.
 - A road is a single track, so the two directions take turns. Roads that cross don't meet.
 - Borders can't cross, and countries nest up to five deep.
 - Erasing loses no parcel. Pieces on an erased road go back to the town that they left, an erased

@@ -26,11 +26,11 @@ pub fn Service.step(edit self) -> ignorable List<Trip> { @traffic.step(@network)
 pub fn Service.redraw(edit self, take atlas: Atlas) {
   require atlas.towns.size > 0
 
-  former = replace(edit @atlas, atlas)
-  @network = Network(@atlas)
-  @traffic.adapt(@network, town => {
+  former_atlas = replace(edit @atlas, atlas)
+  former_network = replace(edit @network, Network(@atlas))
+  @traffic.adapt(former_network, @network, town => {
     if @atlas.towns.has(town) { return town }
-    @atlas.nearest_town(former.towns[town].at) else panic("there's at least one town")
+    @atlas.nearest_town(former_atlas.towns[town].at) else panic("there's at least one town")
   })
 }
 

@@ -182,12 +182,15 @@ fn Trip.adjust(
   true
 }
 
-// Carries on in a map that has changed. `heir` gives the town that takes over from one that has
-// gone, or else the same town. If the road has gone, its pieces go back to the town they left.
-pub fn Trip.adapt(edit self, network: Network, heir: pure fn(TownId) -> TownId) {
+// Carries on in a map that has changed from `former`. `heir` gives the town that takes over from
+// one that has gone, or else the same town. If the road has gone, its pieces go back to the town
+// they left.
+pub fn Trip.adapt(edit self, former: Network, network: Network, heir: pure fn(TownId) -> TownId) {
   destination = heir(@wrapping().destination)
   var junction = heir(@town)
-  if @stage is :crossing(next) and network.way(@town, next) is not none {
+  if @stage is :crossing(next) and network.way(@town, next) is some(way) {
+    former_way = former.way(@town, next) else panic("a parcel is called back when its road goes")
+    @parcel.move_road_end(former_way.paces, way.paces)
     junction = next
   } else if not @can_keep_waiting(network, destination) {
     pieces = @parcel.pieces.size

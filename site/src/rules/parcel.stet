@@ -84,6 +84,18 @@ pub fn Parcel.advance(edit self, index: Int, width: Int, countries: [CountryId])
   true
 }
 
+// Keeps the pieces that have finished a road at its end, when its length changes.
+pub fn Parcel.move_road_end(edit self, from: Int, to: Int) {
+  claim @message == old @message and @pieces.size == old @pieces.size
+  claim every k, before in old @pieces {
+    @pieces[k] == Piece { ..before, pace: if before.pace >= from { to } else { before.pace } }
+  }
+
+  for edit piece in @pieces {
+    if piece.pace >= from { piece.pace = to }
+  }
+}
+
 // Cuts as many letters as will fit from the front of a piece that's too thick, and wraps them
 // separately. What's left may still be too thick, and is then split again.
 pub fn Parcel.split(edit self, index: Int, width: Int) -> ignorable Bool {
