@@ -228,3 +228,22 @@ test "a piece that has finished its road stays in its town when that's dragged f
   // "HERE" was still on the road, and had to be split. "HELLO T" wasn't.
   expect card(service, id).story[0] == "3 pieces rejoined in Brill."
 }
+
+test "a parcel that sets out just as its town is dragged over a border isn't sent back there" {
+  var atlas = Preset.blank.atlas()
+  atlas.add_country(Outline.around(vec2(800, 540), 700))
+  var service = Service(atlas)
+  id = post(edit service, "HI", "Ashby", "Brill")
+  await_status(edit service, id, in_line)
+
+  // This leaves Ashby outside Saffron, and all of the lane inside.
+  while not service.network.countries_of(town(service, "Ashby")).is_empty() {
+    drag(edit service, "Ashby", vec2(-10, 0))
+  }
+
+  expect whole_story(edit service, id)[2..] == [
+    "Ashby read Saffron's wrapper: to Brill.",
+    "Took off Saffron's wrapper.",
+    "Brill opened “HI”.",
+  ]
+}
