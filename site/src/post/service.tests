@@ -204,3 +204,20 @@ test "however the map is changed, a piece that has finished its road stays there
     }
   }
 }
+
+test "however the map is changed, a parcel that has been read is addressed onward" (seed: u32) {
+  var rng = random.new(seed), service = Service(Valley(:lane).atlas), earlier = List<Atlas>()
+  for _ in 0..10 {
+    crowd(edit service, edit rng)
+    run(edit service, rng.below(200))
+    redraw_at_random(edit service, edit earlier, edit rng)
+    for trip in service.traffic.trips {
+      :queuing(next) | :crossing(next) = trip.stage else continue
+      var beneath = trip.wrapping().destination
+      for layer in trip.wrapping().layers {
+        expect service.network.route(next, beneath).has(layer.label) or layer.label == beneath
+        beneath = layer.label
+      }
+    }
+  }
+}
