@@ -24,6 +24,7 @@ buds into separately wrapped pieces, which wait for each other at the next town.
   its place in line so long as it needs the same road. A receiver that has begun unwrapping carries on.
 - A wrapper is addressed to the first town past its country's border, or to the destination if that
   comes first. A junction reads only the outermost address, and takes the shortest route to it.
+  When the map changes, the addresses are written afresh for the next town that will read them.
 - A piece is split at the place where it stops fitting, and may be split again at the next border.
   Pieces rejoin at the far end of the road. Where wrappers alone would fill a road, it's closed.
   Nothing is split before it sets out or after it has finished its road, however thick it grows.

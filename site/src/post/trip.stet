@@ -196,6 +196,8 @@ pub fn Trip.adapt(edit self, former: Network, network: Network, heir: pure fn(To
     pieces = @parcel.pieces.size
     if @parcel.rejoin(0) and pieces > 1 { @events.push(:rejoined(junction, pieces)) }
     (@town, @stage) = (junction, :in_town)
+  } else if @stage is :queuing(next) {
+    junction = next  // This town has already read it.
   }
 
   @parcel.relabel(destination, (country, beneath) => network.label_for(country, junction, beneath))
