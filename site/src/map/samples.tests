@@ -1,4 +1,4 @@
-// A small map that several modules' tests share.
+// Small maps that several modules' tests share.
 import shading { vec2 }
 import ../rules/ids { CountryId, TownId }
 import ./atlas { Atlas, Road }
@@ -19,4 +19,19 @@ pub fn Valley.new(gauge: Gauge) -> Valley {
   outer = atlas.add_country(Outline.around(vec2(0, 0), 450))
   inner = atlas.add_country(Outline.around(vec2(0, 0), 150))
   Valley { atlas, towns, outer, inner }
+}
+
+// Two equally short routes lead from Brill to Ely, the first town outside its country, and then on
+// to Ashby. Brill's signposts to Ely and to Ashby choose differently between them.
+pub fn tied_routes() -> Atlas {
+  var atlas = Atlas()
+  towns = List.filled_by(6, k => atlas.add_town(vec2(F32(k % 3) * 300, F32(k / 3) * 300)))
+  for (from, to) in [(5, 2), (2, 1), (5, 0), (4, 3), (4, 0), (1, 3), (4, 2)] {
+    atlas.add_road(Road { from: towns[from], to: towns[to], gauge: :lane })
+  }
+
+  atlas.add_country(Outline.through([
+    vec2(-250, 350), vec2(280, -120), vec2(750, -120), vec2(750, 120), vec2(320, 120), vec2(0, 450),
+  ]))
+  atlas
 }

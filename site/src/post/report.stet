@@ -63,7 +63,10 @@ fn progress_of(trip: Trip, next: TownId, service: Service) -> Text {
     else panic("a parcel is called back when its road goes")
   (pieces, there) = (trip.parcel.pieces[..], name_of(service.atlas, next))
   arrived = pieces.count(piece => piece.pace >= way.paces)
-  if pieces.any(piece => piece.pace < way.paces and not piece.fits(way.width)) { return "Too thick for the road to {there}" }
+  if pieces.any(piece => piece.pace < way.paces and not piece.fits(way.width)) {
+    return "Too thick for the road to {there}"
+  }
+
   if arrived > 0 and pieces.size > 1 { return "{arrived} of {pieces.size} pieces in {there}" }
   "On the road to {there}"
 }

@@ -44,7 +44,12 @@ pub fn Traffic.step(edit self, network: Network) -> ignorable List<Trip> {
 }
 
 // Call this whenever the map has changed. Trip.adapt says what `heir` is.
-pub fn Traffic.adapt(edit self, former: Network, network: Network, heir: pure fn(TownId) -> TownId) {
+pub fn Traffic.adapt(
+  edit self,
+  former: Network,
+  network: Network,
+  heir: pure fn(TownId) -> TownId,
+) {
   claim @sent == old @sent and @delivered == old @delivered
 
   for edit trip in @trips { trip.adapt(former, network, heir) }

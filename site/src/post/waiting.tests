@@ -3,6 +3,7 @@ import shading { Vec2, vec2 }
 import ../map/drafting
 import ../map/outline { Outline }
 import ../map/presets { Preset }
+import ../map/samples
 import ../rules/ids { TownId }
 import ../world { ticks_per_second }
 import ./report { Layer, Report }
@@ -246,4 +247,15 @@ test "a parcel that sets out just as its town is dragged over a border isn't sen
     "Took off Saffron's wrapper.",
     "Brill opened “HI”.",
   ]
+}
+
+test "a parcel that has two equally short routes keeps its place in line" {
+  var service = Service(samples.tied_routes())
+  id = post(edit service, "HI", "Brill", "Ashby")
+  while service.traffic.trips[0].stage is not :queuing(_) { service.step() }
+
+  before = card(service, id)
+  expect before.layers == [Layer { hue: :saffron, label: "Ely" }]
+  surround(edit service, "Frome")
+  expect card(service, id).status == before.status
 }
