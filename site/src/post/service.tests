@@ -3,7 +3,7 @@ import shading { Vec2, vec2 }
 import ../map/atlas { Road }
 import ../map/kinds { Gauge }
 import ../map/outline { Outline }
-import ../map/samples { Valley }
+import ../map/samples { Valley, tied_routes }
 import ../rules/ids { CountryId }
 import ../world { ticks_per_second }
 
@@ -217,6 +217,26 @@ test "however the map is changed, a parcel that has been read is addressed onwar
       for layer in trip.wrapping().layers {
         expect service.network.route(next, beneath).has(layer.label) or layer.label == beneath
         beneath = layer.label
+      }
+    }
+  }
+}
+
+test "however the map is changed, a parcel that needs the same road keeps its place" (seed: u32) {
+  var rng = random.new(seed), earlier = List<Atlas>()
+  var service = Service(each(Valley(:lane).atlas, tied_routes()))
+  for _ in 0..6 {
+    crowd(edit service, edit rng)
+    run(edit service, rng.below(200))
+    in_line = service.traffic.trips.filter(trip => trip.stage is :queuing(_))
+    redraw_at_random(edit service, edit earlier, edit rng)
+    for _ in 0..2 * ticks_per_second {
+      service.step()
+      for before in in_line {
+        trip = service.traffic.trips.first_where(other => other.id == before.id) else continue
+        if trip.town == before.town and trip.stage == before.stage {
+          expect trip.queued_at == before.queued_at
+        }
       }
     }
   }
