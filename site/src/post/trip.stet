@@ -205,7 +205,15 @@ pub fn Trip.adapt(edit self, former: Network, network: Network, heir: pure fn(To
 
 fn Trip.can_keep_waiting(self, network: Network, destination: TownId) -> Bool {
   match @stage {
-    :queuing(next) => network.next_town(@town, destination) == next
+    :queuing(next) if network.way(@town, next) is not none => {
+      // The road that it needs depends on the label that it will show once it's rightly wrapped.
+      var label = destination
+      for country in network.countries_of(@town) {
+        label = network.label_for(country, @town, label)
+      }
+
+      network.next_town(@town, label) == next
+    }
     :opening => @town == destination
     else => false
   }

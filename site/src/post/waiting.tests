@@ -259,3 +259,11 @@ test "a parcel that has two equally short routes keeps its place in line" {
   surround(edit service, "Frome")
   expect card(service, id).status == before.status
 }
+
+test "a parcel in line passes to the nearest town when its own is erased" {
+  var service = Service(Preset.blank.atlas()), atlas = Preset.blank.atlas()
+  id = wait_in_ashby(edit service)
+  atlas.remove_town(town(service, "Ashby"))
+  service.redraw(atlas)
+  expect card(service, id).status == "Being sorted in Brill"
+}
