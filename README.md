@@ -13,6 +13,12 @@ buds into separately wrapped pieces, which wait for each other at the next town.
 - **Send** a message of your own, and follow it.
 - Choose the speed, the amount of traffic, and one of four maps. A drawing isn't kept after a reload.
 
+## An open question
+
+A border can run between the end of a road and the middle of its town. Which side is a piece on,
+while it waits there for its fellows? It's drawn in the town's square, so for now it takes the town's
+wrappers, even on a map that's left alone. None of the four maps has such a border.
+
 ## The rules
 
 - A letter is 1 thick, and a wrapper is 5. Roads take 12, 18, 23 or 28. A message has at most 12
@@ -28,7 +34,7 @@ buds into separately wrapped pieces, which wait for each other at the next town.
 - A piece is split at the place where it stops fitting, and may be split again at the next border.
   Pieces rejoin at the far end of the road. Where wrappers alone would fill a road, it's closed.
   Nothing is split before it sets out or after it has finished its road, however thick it grows.
-  A piece that has reached a town stays in it when the town is dragged.
+  A piece that has reached a town stays in it when the town is dragged, unless its road closes.
 - A road is a single track, so the two directions take turns. Roads that cross don't meet.
 - Borders can't cross, and countries nest up to five deep.
 - Erasing loses no parcel. Pieces on an erased road go back to the town that they left, an erased
@@ -47,12 +53,16 @@ buds into separately wrapped pieces, which wait for each other at the next town.
   wrongly wrapped for the countries that it's said to be in.
 - **Contents are complete and in order.** The pieces' letters, read in order, are always exactly the
   parcel's message, and whatever is delivered is that message.
+- A tick spent in line never splits a parcel, or changes the road that it's waiting for or the time
+  at which it joined the line.
 - The number of parcels sent is the number delivered plus the number on their way.
 
 ## What's only tested
 
 - That those rules are given the right road's width and length, and the right countries.
-- That waiting parcels and pieces soon wear the right wrappers, and that a line keeps its order.
+- That after a change to the map, waiting parcels and pieces soon wear the right wrappers, their
+  addresses lie ahead of them, a line keeps its order, and a piece that has finished its road stays
+  there uncut while that road is open.
 - That a parcel does arrive, and at the right town, even while the map is changed at random.
 - That junctions go by the outermost address, and that parcels don't meet on a road while the map is
   left alone.

@@ -69,6 +69,13 @@ pub fn Trip.set_out(edit self) {
 
 // `ahead` is the pace of the nearest piece in front on the same road, if there is one.
 pub fn Trip.step(edit self, network: Network, tick: Int, ahead: Int?) {
+  // However long a parcel waits in line, it isn't split, and doesn't lose its place.
+  claim if old @stage is :queuing(_) {
+    @parcel.pieces.size == old @parcel.pieces.size
+      and @stage == old @stage
+      and @queued_at == old @queued_at
+  }
+
   // This goes by the clock and not by `effort`, which a split or a rejoining may be using.
   if tick % chore_ticks == 0 { @adjust_waiting(network) }
 
