@@ -1,7 +1,10 @@
 // Small maps that several modules' tests share.
-import shading { vec2 }
+import math { tau }
+import random { Rng }
+import shading { Vec2, direction, vec2 }
 import ../rules/ids { CountryId, TownId }
 import ./atlas { Atlas, Road }
+import ./drafting
 import ./kinds { Gauge }
 import ./outline { Outline }
 
@@ -34,4 +37,73 @@ pub fn tied_routes() -> Atlas {
     vec2(-250, 350), vec2(280, -120), vec2(750, -120), vec2(750, 120), vec2(320, 120), vec2(0, 450),
   ]))
   atlas
+}
+
+// Eight towns in two uneven rows, with roads of any width that make junctions and loops. Countries
+// are drawn by the page's own tool, and end up inside, beside and around each other.
+pub fn drawn_map(edit rng: Rng) -> Atlas {
+  var atlas = Atlas()
+  sites = List.filled_by(8, k => {
+    vec2(F32(k % 4) * 340 - 510, F32(k / 4) * 340 - 170) + any_step(edit rng, 0, 60)
+  })
+
+  for site in sites { atlas.add_town(site) }
+  for (from, to) in [
+    (0, 1), (1, 2), (2, 3), (4, 5), (5, 6), (6, 7), (0, 4), (1, 5), (2, 6), (3, 7), (0, 5), (1, 4),
+    (2, 7),
+  ] {
+    gauge = Gauge.all[rng.below(4)]
+    if rng.chance(0.8) {
+      drafting.draw_road(edit atlas, [sites[from], sites[to]], gauge)
+    }
+  }
+
+  for _ in 0..12 {
+    drafting.draw_country(edit atlas, stroke_near(sites[rng.below(8)], edit rng)) catch _ {}
+  }
+
+  atlas
+}
+
+// A tap, a border that runs close by the town's middle, or a dented loop of any size.
+fn stroke_near(town: Vec2, edit rng: Rng) -> List<Vec2> {
+  match rng.below(4) {
+    0 => [town]
+    1 => dented_loop(town + any_step(edit rng, 50, 110), 100, edit rng)
+    2 => dented_loop(town + any_step(edit rng, 0, 60), rng.between(90, 220), edit rng)
+    else => dented_loop(town + any_step(edit rng, 0, 200), rng.between(250, 700), edit rng)
+  }
+}
+
+fn dented_loop(center: Vec2, radius: Int, edit rng: Rng) -> List<Vec2> {
+  List.filled_by(10, k => {
+    center + direction(F32(k) / 10 * tau) * F32(rng.between(radius * 2 / 3, radius * 4 / 3))
+  })
+}
+
+fn any_step(edit rng: Rng, shortest: Int, longest: Int) -> Vec2 {
+  direction(F32(rng.float()) * tau) * F32(rng.between(shortest, longest))
+}
+
+test "drawn maps have junctions, deep nests and countries side by side on one road" {
+  var rng = random.new(1), junctions = 0, nests = 0, neighbors = 0
+  for _ in 0..10 {
+    atlas = drawn_map(edit rng)
+    for id, town in atlas.towns {
+      if atlas.roads.count((_, road) => road.touches(id)) >= 3 { junctions += 1 }
+      if atlas.countries_at(town.at).size >= 3 { nests += 1 }
+    }
+
+    for _, road in atlas.roads {
+      line = atlas.line_of(road)
+      left = atlas.countries_at(line.from).last() else continue
+      entered = atlas.countries_at(line.to).last() else continue
+      if not atlas.countries_at(line.to).has(left)
+          and not atlas.countries_at(line.from).has(entered) {
+        neighbors += 1
+      }
+    }
+  }
+
+  expect junctions >= 10 and nests >= 10 and neighbors >= 10
 }

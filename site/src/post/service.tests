@@ -3,7 +3,7 @@ import shading { Vec2, vec2 }
 import ../map/atlas { Road }
 import ../map/kinds { Gauge }
 import ../map/outline { Outline }
-import ../map/samples { Valley, tied_routes }
+import ../map/samples { Valley, drawn_map, tied_routes }
 import ../rules/ids { CountryId }
 import ../world { ticks_per_second }
 
@@ -61,7 +61,8 @@ fn meddle(edit atlas: Atlas, edit rng: Rng) {
 }
 
 test "however the map is changed, every parcel arrives intact or has no route" (seed: u32) {
-  var rng = random.new(seed), service = Service(Valley(:tunnel).atlas), ended = List<Trip>()
+  var rng = random.new(seed), ended = List<Trip>()
+  var service = Service(each(Valley(:tunnel).atlas, drawn_map(edit rng)))
   for number in 0..8 {
     towns = service.atlas.towns.keys()
     service.send("PARCEL {number}", towns[rng.below(towns.size)], towns[rng.below(towns.size)])
@@ -144,7 +145,7 @@ test "however the map is changed, a wrongly wrapped waiter mends one wrapper eac
   seed: u32,
 ) {
   var rng = random.new(seed), earlier = List<Atlas>(), ticks_wrong = Map<(TripId, Int), Int>()
-  var service = Service(Valley(Gauge.all[rng.below(4)]).atlas)
+  var service = Service(each(Valley(Gauge.all[rng.below(4)]).atlas, drawn_map(edit rng)))
   for _ in 0..10 {
     crowd(edit service, edit rng)
     redraw_at_random(edit service, edit earlier, edit rng)
@@ -188,7 +189,8 @@ fn arrivals_in(service: Service) -> Map<TripId, List<List<u8>>> {
 test "however the map is changed, a piece that has finished its road stays there uncut" (
   seed: u32,
 ) {
-  var rng = random.new(seed), service = Service(Valley(:tunnel).atlas), earlier = List<Atlas>()
+  var rng = random.new(seed), earlier = List<Atlas>()
+  var service = Service(each(Valley(:tunnel).atlas, drawn_map(edit rng)))
   crowd(edit service, edit rng)
   for _ in 0..1000 {
     before = arrivals_in(service)
@@ -206,7 +208,8 @@ test "however the map is changed, a piece that has finished its road stays there
 }
 
 test "however the map is changed, a parcel that has been read is addressed onward" (seed: u32) {
-  var rng = random.new(seed), service = Service(Valley(:lane).atlas), earlier = List<Atlas>()
+  var rng = random.new(seed), earlier = List<Atlas>()
+  var service = Service(each(Valley(:lane).atlas, drawn_map(edit rng)))
   for _ in 0..10 {
     crowd(edit service, edit rng)
     run(edit service, rng.below(200))
@@ -224,7 +227,7 @@ test "however the map is changed, a parcel that has been read is addressed onwar
 
 test "however the map is changed, a parcel that needs the same road keeps its place" (seed: u32) {
   var rng = random.new(seed), earlier = List<Atlas>()
-  var service = Service(each(Valley(:lane).atlas, tied_routes()))
+  var service = Service(each(Valley(:lane).atlas, tied_routes(), drawn_map(edit rng)))
   for _ in 0..6 {
     crowd(edit service, edit rng)
     run(edit service, rng.below(200))
