@@ -32,14 +32,16 @@ wrappers, even on a map that's left alone. None of the four maps has such a bord
   comes first. A junction reads only the outermost address, and takes the shortest route to it.
   When the map changes, the addresses are written afresh for the next town that will read them.
 - A piece is split at the place where it stops fitting, and may be split again at the next border.
-  Pieces rejoin at the far end of the road. Where wrappers alone would fill a road, it's closed.
+  Pieces rejoin at the far end of the road, once they all wear the same countries' wrappers. Where
+  wrappers alone would fill a road, it's closed.
   Nothing is split before it sets out or after it has finished its road, however thick it grows.
   A piece that has reached a town stays in it when the town is dragged, unless its road closes.
 - A road is a single track, so the two directions take turns. Roads that cross don't meet.
 - Borders can't cross, and countries nest up to five deep.
-- Erasing loses no parcel. Pieces on an erased road go back to the town that they left, an erased
-  town's post passes to the nearest, and a parcel with no route waits for one. Choosing a map from
-  the menu starts the post afresh.
+- Erasing loses no parcel. Pieces on an erased or closed road go back to the town that they left,
+  where they're wrapped as the leading piece is and rejoin at once. An erased town's post passes to
+  the nearest, and a parcel with no route waits for one. Choosing a map from the menu starts the
+  post afresh.
 
 ## What's proved
 

@@ -89,7 +89,7 @@ test "however the map is changed, every parcel arrives intact or has no route" (
 }
 
 // Sends more long messages than the roads can take, so that parcels and pieces have to wait.
-fn crowd(edit service: Service, edit rng: Rng) {
+pub fn crowd(edit service: Service, edit rng: Rng) {
   towns = service.atlas.towns.keys()
   while service.traffic.trips.size < 8 {
     service.send("MARIGOLD", towns[rng.below(towns.size)], towns[rng.below(towns.size)])
@@ -97,7 +97,7 @@ fn crowd(edit service: Service, edit rng: Rng) {
 }
 
 // Drags a town a little, goes back to an earlier map as Undo does, or makes any other change.
-fn redraw_at_random(edit service: Service, edit earlier: List<Atlas>, edit rng: Rng) {
+pub fn redraw_at_random(edit service: Service, edit earlier: List<Atlas>, edit rng: Rng) {
   var atlas = copy service.atlas
   earlier.push(atlas)
   town = atlas.towns.keys()[rng.below(atlas.towns.size)]

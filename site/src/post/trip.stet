@@ -200,14 +200,24 @@ pub fn Trip.adapt(edit self, former: Network, network: Network, heir: pure fn(To
     @parcel.move_road_end(former_way.paces, way.paces)
     junction = next
   } else if not @can_keep_waiting(network, destination) {
-    pieces = @parcel.pieces.size
-    if @parcel.rejoin(0) and pieces > 1 { @events.push(:rejoined(junction, pieces)) }
-    (@town, @stage) = (junction, :in_town)
+    @call_back(junction, network)
   } else if @stage is :queuing(next) {
     junction = next  // This town has already read it.
   }
 
   @parcel.relabel(destination, (country, beneath) => network.label_for(country, junction, beneath))
+}
+
+// Brings the parcel to a town at once, to be sorted afresh. Its pieces may be on both sides of a
+// border, so the others are first wrapped as the leading one is.
+fn Trip.call_back(edit self, town: TownId, network: Network) {
+  (pieces, countries) = (@parcel.pieces.size, @wrapping().countries())
+  for index in 1..pieces {
+    while @adjust(index, countries, network, town) {}
+  }
+
+  if @parcel.rejoin(0) and pieces > 1 { @events.push(:rejoined(town, pieces)) }
+  (@town, @stage) = (town, :in_town)
 }
 
 fn Trip.can_keep_waiting(self, network: Network, destination: TownId) -> Bool {

@@ -124,9 +124,13 @@ pub fn Parcel.split(edit self, index: Int, width: Int) -> ignorable Bool {
   true
 }
 
-// Joins the pieces again, once they have all gone this many paces.
+// Joins the pieces again, once they have all gone this many paces and wear the same countries'
+// wrappers. So no letter gains or loses a wrapper by it.
 pub fn Parcel.rejoin(edit self, paces: Int) -> ignorable Bool {
-  claim result == every piece in old @pieces { piece.pace >= paces }
+  claim result == every piece in old @pieces {
+    piece.pace >= paces and countries_on(piece) == countries_on(old @pieces[0])
+  }
+
   claim if not result { identical(self, old self) }
   claim if result {
     @is_whole() and @pieces[0].wrapping == old @pieces[0].wrapping
@@ -134,7 +138,11 @@ pub fn Parcel.rejoin(edit self, paces: Int) -> ignorable Bool {
 
   claim @message == old @message
 
-  if @pieces.any(piece => piece.pace < paces) { return false }
+  countries = @pieces[0].wrapping.countries()
+  if @pieces.any(piece => piece.pace < paces or piece.wrapping.countries() != countries) {
+    return false
+  }
+
   letters = @pieces.flat_map(piece => piece.letters)
   @pieces = [Piece { letters, wrapping: copy @pieces[0].wrapping }]
   true

@@ -53,3 +53,13 @@ test "pieces wait for the last of them, and are opened only when whole and unwra
   dress(edit parcel, [])
   expect parcel.open() == "MARIGOLD".bytes
 }
+
+test "pieces that wear different wrappers don't rejoin" {
+  var parcel = wrapped_parcel()
+  parcel.split(0, 14)
+  _ = parcel.adjust(1, two_deep[..1], (_, beneath) => beneath)
+  expect not parcel.rejoin(0)
+
+  _ = parcel.adjust(1, [CountryId(1), CountryId(3)], (_, beneath) => beneath)
+  expect not parcel.rejoin(0)
+}

@@ -18,6 +18,9 @@ pub fn Wrapping.label(self) -> TownId {
   @layers.last()?.label else @destination
 }
 
+// Whose wrappers these are, from the innermost to the outermost.
+pub fn Wrapping.countries(self) -> List<CountryId> { @layers.map(layer => layer.country) }
+
 // Whether these are just the wrappers for a place inside these countries, from largest to smallest.
 pub fn Wrapping.suits(self, countries: [CountryId]) -> Bool {
   @layers.size == countries.size and @can_stay_on_in(countries)
