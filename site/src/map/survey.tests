@@ -1,0 +1,161 @@
+// A second measurement of a map, for tests to compare the post with. It reads only what was drawn,
+// and shares no geometry or routing with the program, apart from how a length is rounded to paces.
+import random
+import shading { Vec2 }
+import ../rules/ids { CountryId, TownId }
+import ./atlas { Atlas, Road }
+import ./network { Network }
+import ./outline { Outline }
+import ./presets { Preset }
+import ./samples { drawn_map }
+import ./way { Way }
+
+const pace_length = 1.25
+const mouth_distance = 42.0
+
+// `places` has the countries at the end of each pace, from the largest in.
+pub data Leg { width: Int, places: List<List<CountryId>> }
+
+// `legs` has both directions of each open road, and `distances` each pair that they join.
+pub data Survey {
+  towns: Map<TownId, List<CountryId>>,
+  legs: Map<(TownId, TownId), Leg>,
+  distances: Map<(TownId, TownId), Int>,
+}
+
+pub fn Survey.new(atlas: Atlas) -> Survey {
+  by_depth = atlas.countries.keys().sorted_by(id => depth_of(atlas, id))
+  var legs = Map<(TownId, TownId), Leg>()
+  for _, road in atlas.roads {
+    for (from, to) in [(road.from, road.to), (road.to, road.from)] {
+      if survey_leg(atlas, by_depth, Road { ..road, from, to }) is some(leg) {
+        legs[(from, to)] = leg
+      }
+    }
+  }
+
+  towns = Map.of(atlas.towns.keys(), town => {
+    (town, by_depth.filter(id => encloses(atlas.countries[id].outline, atlas.towns[town].at)))
+  })
+
+  Survey { distances: all_distances(towns.keys(), legs), towns, legs }
+}
+
+// How many other countries lie around this one.
+pub fn depth_of(atlas: Atlas, id: CountryId) -> Int {
+  corner = atlas.countries[id].outline.edges[0].from
+  atlas.countries.count((other, around) => other != id and encloses(around.outline, corner))
+}
+
+fn encloses(outline: Outline, point: Vec2) -> Bool {
+  is_inside(crossings(outline, point, 0.6, 0.8), 0.0)
+}
+
+// How far along an endless line, which has a start and a heading, the border crosses it.
+fn crossings(outline: Outline, start: Vec2, dx: F64, dy: F64) -> List<F64> {
+  var found = List<F64>()
+  for edge in outline.edges {
+    (ax, ay) = (F64(edge.from.x) - F64(start.x), F64(edge.from.y) - F64(start.y))
+    (bx, by) = (F64(edge.to.x) - F64(start.x), F64(edge.to.y) - F64(start.y))
+    (a_aside, b_aside) = (ay * dx - ax * dy, by * dx - bx * dy)
+    if (a_aside < 0.0) == (b_aside < 0.0) { continue }
+    (a_along, b_along) = (ax * dx + ay * dy, bx * dx + by * dy)
+    found.push(a_along + (b_along - a_along) * a_aside / (a_aside - b_aside))
+  }
+
+  found
+}
+
+// The line comes from far outside, so it's inside after each odd crossing.
+fn is_inside(crossed: [F64], along: F64) -> Bool { crossed.count(at => at <= along) % 2 == 1 }
+
+// This is none if the wrappers alone would fill the road anywhere, even for less than a pace.
+fn survey_leg(atlas: Atlas, by_depth: [CountryId], road: Road) -> Leg? {
+  (start, end, width) = (atlas.towns[road.from].at, atlas.towns[road.to].at, road.gauge.width)
+  (dx, dy) = (F64(end.x) - F64(start.x), F64(end.y) - F64(start.y))
+  span = (dx * dx + dy * dy).sqrt()
+  borders = by_depth.map(id => {
+    (id, crossings(atlas.countries[id].outline, start, dx / span, dy / span))
+  })
+
+  length = span - 2.0 * mouth_distance
+  for along in [mouth_distance].list() + borders.flat_map(border => border.1) {
+    if not (mouth_distance <= along <= mouth_distance + length) { continue }
+    if 5 * borders.count(border => is_inside(border.1, along)) >= width { return none }
+  }
+
+  // A road that's within a hair of a whole number of paces may be rounded either way.
+  paces = Way(atlas, road).paces
+  expect -0.001 < length / pace_length - F64(paces) < 1.001
+
+  places = List.filled_by(paces, pace => {
+    along = mouth_distance + length * F64(pace + 1) / F64(paces)
+    borders.filter(border => is_inside(border.1, along)).map(border => border.0)
+  })
+
+  Leg { width, places }
+}
+
+// This is Floyd and Warshall's method.
+fn all_distances(towns: [TownId], legs: Map<(TownId, TownId), Leg>) -> Map<(TownId, TownId), Int> {
+  var distances = Map.of(towns, town => ((town, town), 0))
+  for ends, leg in legs { distances[ends] = leg.places.size }
+  for via in towns {
+    for from in towns {
+      for to in towns {
+        first = distances.get((from, via)) else continue
+        second = distances.get((via, to)) else continue
+        distances[(from, to)] = min(first + second, distances.get((from, to)) else first + second)
+      }
+    }
+  }
+
+  distances
+}
+
+// The neighbors that a shortest route can begin with. There are several only if routes tie.
+pub fn Survey.best_turns(self, from: TownId, to: TownId) -> List<TownId> {
+  @towns.keys().filter(next => {
+    @legs.get((from, next)) is some(leg)
+      and @distances.get((next, to)) is some(rest)
+      and @distances.get((from, to)) == leg.places.size + rest
+  })
+}
+
+fn expect_network_agrees(atlas: Atlas) {
+  (network, survey) = (Network(atlas), Survey(atlas))
+  for from, countries in survey.towns {
+    expect network.countries_of(from) == countries
+    for to in survey.towns.keys() {
+      turns = survey.best_turns(from, to)
+      expect if network.next_town(from, to) is some(next) {
+        turns.has(next)
+      } else {
+        turns.is_empty()
+      }
+
+      expect network.way(from, to)?.width == survey.legs.get((from, to))?.width
+
+      way = network.way(from, to) else continue
+      places = survey.legs[(from, to)].places
+      expect way.paces == places.size
+
+      // Rounding may put a border in the pace before or after.
+      for pace in 0..way.paces {
+        nearby = places[max(pace - 1, 0)..min(pace + 2, places.size)]
+        expect nearby.has(way.countries_at(pace).list())
+      }
+    }
+  }
+}
+
+test "the post sees the widths, countries and shortest routes of a ready-made map" {
+  expect_network_agrees(
+    each(Preset.two_empires, Preset.long_road, Preset.onion, Preset.blank).atlas()
+  )
+}
+
+test "the post sees the widths, countries and shortest routes of a drawn map" (seed: u32) {
+  var rng = random.new(seed)
+  expect_network_agrees(drawn_map(edit rng))
+}
