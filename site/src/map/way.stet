@@ -13,13 +13,13 @@ const mouth_distance: F32 = 42
 // A stretch begins at the pace `start`, and goes on to the next border.
 pub data Stretch { start: Int, countries: List<CountryId> }
 
-pub data Way { line: Segment, width: Int, paces: Int, stretches: List<Stretch> }
+pub data Way { line: Segment, width: Int, paces: Size, stretches: List<Stretch> }
 
 pub fn Way.new(atlas: Atlas, road: Road) -> Way {
   whole = atlas.line_of(road)
   inset = whole.heading() * mouth_distance
   line = Segment { from: whole.from + inset, to: whole.to - inset }
-  paces = (line.length() / pace_length).to_int_clamped()
+  paces = Size((line.length() / pace_length).to_int_clamped())
 
   var cuts: List<F32> = [0, 1]
   for _, country in atlas.countries { cuts.append(country.outline.crossings(line)) }

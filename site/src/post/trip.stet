@@ -2,9 +2,10 @@
 import ../map/network { Network }
 import ../map/way { Way }
 import ../rules/ids { CountryId, TownId }
-import ../rules/parcel { Parcel }
+import ../rules/parcel { Parcel, countries_on }
 import ../rules/wrapping { Change, Wrapping }
 import ./sizes
+import ./story
 
 // Each of a town's chores takes this many ticks, so that there's time to see it.
 const chore_ticks = 26
@@ -46,6 +47,19 @@ pub type Trip {
       :split(_, thickness, width) => thickness > width
       else => true
     }
+  }
+  // Over the whole journey, each piece's wrappers came off in the reverse of the order that they
+  // went on, and the events add up to the pieces that the parcel really has.
+  claim story.retell(@parcel.message, @events) == some(@parcel.bundles())
+  // A parcel is in pieces only between setting out on a road and rejoining.
+  claim @stage is :crossing(_) or @parcel.is_whole()
+  // It's always the same parcel, and what has been told of it is never taken back.
+  claim every method {
+    @id == old @id
+      and @origin == old @origin
+      and @parcel.message == old @parcel.message
+      and @events.size >= old @events.size
+      and @events[..old @events.size] == old @events
   }
 
 pub fn Trip.new(id: TripId, message: [u8], from: TownId, to: TownId) -> Trip {
@@ -110,6 +124,8 @@ fn Trip.finishes_chore(edit self) -> Bool {
 
 // A town first sees that the parcel is wrapped for where it stands, and then reads the outside.
 fn Trip.sort(edit self, network: Network, tick: Int) {
+  proved require @stage == :in_town
+
   if @adjust(0, network.countries_of(@town), network, @town) { return }
 
   label = @wrapping().label()
@@ -124,6 +140,8 @@ fn Trip.sort(edit self, network: Network, tick: Int) {
 }
 
 fn Trip.cross(edit self, network: Network, next: TownId, ahead: Int?) {
+  proved require @stage == :crossing(next)
+
   way = network.way(@town, next) else panic("a parcel is called back when its road goes")
   if @tail() >= way.paces { return @arrive(next, way) }
 
@@ -146,6 +164,8 @@ fn Trip.cross(edit self, network: Network, next: TownId, ahead: Int?) {
 
 // A piece that still has wrappers to shed isn't stuck, since it may fit without them.
 fn Trip.split_if_stuck(edit self, way: Way) {
+  proved require @stage is :crossing(_)
+
   index = @parcel.pieces.find_where(
     piece => piece.pace < way.paces
       and not piece.fits(way.width)
@@ -213,7 +233,13 @@ pub fn Trip.adapt(edit self, former: Network, network: Network, heir: pure fn(To
 fn Trip.call_back(edit self, town: TownId, network: Network) {
   (pieces, countries) = (@parcel.pieces.size, @wrapping().countries())
   for index in 1..pieces {
-    while @adjust(index, countries, network, town) {}
+    invariant @parcel.pieces.size == pieces
+    invariant every k in 0..index { countries_on(@parcel.pieces[k]) == countries }
+
+    while @adjust(index, countries, network, town) {
+      invariant @parcel.pieces.size == pieces
+      invariant every k in 0..index { countries_on(@parcel.pieces[k]) == countries }
+    }
   }
 
   if @parcel.rejoin(0) and pieces > 1 { @events.push(:rejoined(town, pieces)) }

@@ -6,7 +6,7 @@ import ./wrapping { Change, Wrapping }
 pub const wrapper_thickness = 5
 
 // `pace` is how many paces the piece has gone along its road.
-pub data Piece { letters: List<u8>, wrapping: Wrapping, pace: Int = 0 }
+pub data Piece { letters: List<u8>, wrapping: Wrapping, pace: Size = 0 }
 
 pub fn Piece.thickness(self) -> Int {
   claim result == @letters.size + 5 * @wrapping.layers.size
@@ -27,8 +27,15 @@ pub type Parcel { pub readonly message: List<u8>, pub readonly pieces: List<Piec
 
 spec fn letters_in(pieces: [Piece]) -> [u8] { pieces.flat_map(piece => piece.letters) }
 
-spec fn countries_on(piece: Piece) -> [CountryId] {
+pub spec fn countries_on(piece: Piece) -> [CountryId] {
   piece.wrapping.layers.map(layer => layer.country)
+}
+
+// A piece as its story tells of it: its letters, and whose wrappers it wears from the inside out.
+pub spec data Bundle { letters: [u8], countries: [CountryId] }
+
+pub spec fn Parcel.bundles(self) -> [Bundle] {
+  @pieces.map(piece => Bundle { letters: piece.letters, countries: countries_on(piece) })
 }
 
 pub fn Parcel.new(message: [u8], destination: TownId) -> Parcel {
@@ -53,6 +60,7 @@ pub fn Parcel.adjust(
     none => @pieces[index].wrapping.layers == before
   }
 
+  claim (result is none) == (countries_on(old @pieces[index]) == countries)
   claim every other in 0..@pieces.size { other == index or @pieces[other] == old @pieces[other] }
   claim @message == old @message and @pieces.size == old @pieces.size
 
@@ -85,7 +93,7 @@ pub fn Parcel.advance(edit self, index: Int, width: Int, countries: [CountryId])
 }
 
 // Keeps the pieces that have finished a road at its end, when its length changes.
-pub fn Parcel.move_road_end(edit self, from: Int, to: Int) {
+pub fn Parcel.move_road_end(edit self, from: Size, to: Size) {
   claim @message == old @message and @pieces.size == old @pieces.size
   claim every k, before in old @pieces {
     @pieces[k] == Piece { ..before, pace: if before.pace >= from { to } else { before.pace } }
@@ -111,6 +119,22 @@ pub fn Parcel.split(edit self, index: Int, width: Int) -> ignorable Bool {
       and @pieces[index + 1].wrapping == before.wrapping
       and @pieces[..index] == (old @pieces)[..index]
       and @pieces[index + 2..] == (old @pieces)[index + 1..]
+  }
+
+  claim if result {
+    @bundles()
+      == (old self).bundles()[..index]
+        + [
+          Bundle {
+            letters: before.letters[..room(width, before.wrapping.layers.size)],
+            countries: countries_on(before),
+          },
+          Bundle {
+            letters: before.letters[room(width, before.wrapping.layers.size)..],
+            countries: countries_on(before),
+          },
+        ]
+        + (old self).bundles()[index + 1..]
   }
 
   claim @message == old @message

@@ -23,6 +23,8 @@ pub fn Wrapping.countries(self) -> List<CountryId> { @layers.map(layer => layer.
 
 // Whether these are just the wrappers for a place inside these countries, from largest to smallest.
 pub fn Wrapping.suits(self, countries: [CountryId]) -> Bool {
+  claim result == (@layers.map(layer => layer.country) == countries)
+
   @layers.size == countries.size and @can_stay_on_in(countries)
 }
 

@@ -1,0 +1,63 @@
+// What a trip's events say, read from the first to the last. Only proofs use this. It's written
+// from the rules alone, and Trip claims that its events can be read so and end at its real pieces.
+import ../rules/parcel { Bundle }
+import ./trip { Event }
+
+// The pieces that these events leave, or none if any event broke a rule.
+pub spec fn retell(message: [u8], events: [Event]) -> [Bundle]? {
+  event = events.last() else return [Bundle { letters: message, countries: [] }]
+  after(message, try retell(message, events[..events.size - 1]), event)
+}
+
+pub spec fn after(message: [u8], pieces: [Bundle], event: Event) -> [Bundle]? {
+  match event {
+    :changed(index, :wrapped(wrapper)) => {
+      piece = try pieces.get(index)
+      with_piece(pieces, index, [
+        Bundle { ..piece, countries: piece.countries + [wrapper.country] },
+      ])
+    }
+
+    // A wrapper comes off only if it's the last that went on.
+    :changed(index, :unwrapped(wrapper)) => {
+      piece = try pieces.get(index)
+      if piece.countries.last() != wrapper.country { return none }
+      countries = piece.countries[..piece.countries.size - 1]
+      with_piece(pieces, index, [Bundle { ..piece, countries }])
+    }
+
+    // The thickness is the piece's own, and is more than the width. The front part fits exactly.
+    :split(index, thickness, width) => {
+      piece = try pieces.get(index)
+      cut = width - 5 * piece.countries.size
+      if thickness != piece.letters.size + 5 * piece.countries.size { return none }
+      if thickness <= width or cut <= 0 { return none }
+      front = Bundle { ..piece, letters: piece.letters[..cut] }
+      with_piece(pieces, index, [front, Bundle { ..piece, letters: piece.letters[cut..] }])
+    }
+
+    // All the pieces wear the same wrappers, so no letter gains or loses one.
+    :rejoined(_, count) => {
+      leader = try pieces.first()
+      if count != pieces.size { return none }
+      if pieces.any(piece => piece.countries != leader.countries) { return none }
+      [Bundle { ..leader, letters: message }]
+    }
+
+    // A junction reads a whole parcel, and sees its outermost wrapper.
+    :was_read(_, country, _, _) => {
+      if pieces.size == 1 and pieces[0].countries.last() == country { pieces } else { none }
+    }
+
+    // Every wrapper that went on has come off.
+    :delivered(_, letters) => {
+      if pieces == [Bundle { letters, countries: [] }] { pieces } else { none }
+    }
+  }
+}
+
+pub spec fn with_piece(pieces: [Bundle], index: Int, parts: [Bundle]) -> [Bundle] {
+  require 0 <= index < pieces.size
+
+  pieces[..index] + parts + pieces[index + 1..]
+}
