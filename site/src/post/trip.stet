@@ -6,6 +6,7 @@ import ../rules/parcel { Parcel, countries_on }
 import ../rules/wrapping { Change, Wrapping }
 import ./sizes
 import ./story
+import ./ticks
 
 // Each of a town's chores takes this many ticks, so that there's time to see it.
 const chore_ticks = 26
@@ -90,6 +91,9 @@ pub fn Trip.step(edit self, network: Network, tick: Int, ahead: Int?) {
       and @queued_at == old @queued_at
   }
 
+  claim ticks.splits_only_what_wont_fit(old self, self, network)
+  claim ticks.travels_fairly(old self, self, network)
+
   // This goes by the clock and not by `effort`, which a split or a rejoining may be using.
   if tick % chore_ticks == 0 { @adjust_waiting(network) }
 
@@ -104,11 +108,17 @@ pub fn Trip.step(edit self, network: Network, tick: Int, ahead: Int?) {
 // Takes a parcel that's in line, or each piece that's waiting for its fellows, one wrapper nearer
 // to those of the town that it's in.
 fn Trip.adjust_waiting(edit self, network: Network) {
+  claim only_rewrapped(old self, self)
+  claim every k, was in old @parcel.pieces { @parcel.pieces[k].pace == was.pace }
+
   match @stage {
     :queuing(next) => _ = @adjust(0, network.countries_of(@town), network, next)
     :crossing(next) if not @parcel.is_whole() => {
       way = network.way(@town, next) else panic("a parcel is called back when its road goes")
       for index in 0..@parcel.pieces.size {
+        invariant only_rewrapped(old self, self)
+        invariant every k, was in old @parcel.pieces { @parcel.pieces[k].pace == was.pace }
+
         if @parcel.pieces[index].pace < way.paces { continue }
         _ = @adjust(index, network.countries_of(next), network, next)
       }
@@ -145,8 +155,25 @@ fn Trip.cross(edit self, network: Network, next: TownId, ahead: Int?) {
   way = network.way(@town, next) else panic("a parcel is called back when its road goes")
   if @tail() >= way.paces { return @arrive(next, way) }
 
+  @move_pieces(way, network, next, ahead)
+  @split_if_stuck(way)
+}
+
+fn Trip.move_pieces(edit self, way: Way, network: Network, next: TownId, ahead: Int?) {
+  proved require @stage == :crossing(next)
+
+  claim only_rewrapped(old self, self)
+  claim every k, was in old @parcel.pieces { ticks.moves_fairly(was, @parcel.pieces[k], way) }
+
   var in_front = ahead
   for index in 0..@parcel.pieces.size {
+    invariant only_rewrapped(old self, self)
+    invariant every k in 0..index {
+      ticks.moves_fairly(old @parcel.pieces[k], @parcel.pieces[k], way)
+    }
+
+    invariant every k in index..@parcel.pieces.size { @parcel.pieces[k] == old @parcel.pieces[k] }
+
     pace = @parcel.pieces[index].pace
     if pace >= way.paces { continue }
 
@@ -158,8 +185,6 @@ fn Trip.cross(edit self, network: Network, next: TownId, ahead: Int?) {
 
     in_front = @parcel.pieces[index].pace
   }
-
-  @split_if_stuck(way)
 }
 
 // A piece that still has wrappers to shed isn't stuck, since it may fit without them.
@@ -200,6 +225,11 @@ fn Trip.adjust(
   network: Network,
   junction: TownId,
 ) -> Bool {
+  claim only_rewrapped(old self, self)
+  claim every k, was in old @parcel.pieces {
+    @parcel.pieces[k].pace == was.pace and (k == index or @parcel.pieces[k] == was)
+  }
+
   change = @parcel.adjust(
     index,
     countries,
@@ -260,4 +290,16 @@ fn Trip.can_keep_waiting(self, network: Network, destination: TownId) -> Bool {
     :opening => @town == destination
     else => false
   }
+}
+
+// The trip is at the same stage, with the same letters in each piece, and any new event is a
+// wrapper's.
+spec fn only_rewrapped(before: Trip, after: Trip) -> Bool {
+  after.town == before.town
+    and after.stage == before.stage
+    and after.queued_at == before.queued_at
+    and after.effort == before.effort
+    and after.parcel.pieces.size == before.parcel.pieces.size
+    and every k, was in before.parcel.pieces { after.parcel.pieces[k].letters == was.letters }
+    and every n in before.events.size..after.events.size { after.events[n] is :changed(_, _) }
 }
