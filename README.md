@@ -13,12 +13,6 @@ buds into separately wrapped pieces, which wait for each other at the next town.
 - **Send** a message of your own, and follow it.
 - Choose the speed, the amount of traffic, and one of four maps. A drawing isn't kept after a reload.
 
-## An open question
-
-A border can run between the end of a road and the middle of its town. Which side is a piece on,
-while it waits there for its fellows? It's drawn in the town's square, so for now it takes the town's
-wrappers, even on a map that's left alone. None of the four maps has such a border.
-
 ## The rules
 
 - A letter is 1 thick, and a wrapper is 5. Roads take 12, 18, 23 or 28. A message has at most 12
@@ -28,6 +22,8 @@ wrappers, even on a map that's left alone. None of the four maps has such a bord
 - A parcel or piece that's waiting in a town is in that town's countries. If they change, its wrappers
   begin to follow within a second at Steady speed, one at a time, and its story tells of it. It keeps
   its place in line so long as it needs the same road. A receiver that has begun unwrapping carries on.
+- A piece that has finished its road is in the town, even where a border runs between the road's end
+  and the town's middle. It takes the town's wrappers while it waits, on a map that's left alone too.
 - A wrapper is addressed to the first town past its country's border, or to the destination if that
   comes first. A junction reads only the outermost address, and takes the shortest route to it.
   When the map changes, the addresses are written afresh for the next town that will read them.

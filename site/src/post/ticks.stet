@@ -2,12 +2,8 @@
 // looks up the road and the countries in the network for itself, and takes none from the code.
 import ../map/network { Network }
 import ../map/way { Way }
-import ../rules/parcel { Piece, countries_on }
+import ../rules/parcel { Piece, countries_on, is_a_step }
 import ./trip { Trip }
-
-pub spec fn is_lawful(before: Trip, after: Trip, network: Network) -> Bool {
-  splits_only_what_wont_fit(before, after, network) and travels_fairly(before, after, network)
-}
 
 // There's one more piece only if the tick ends with a split, and each split in it was needed.
 pub spec fn splits_only_what_wont_fit(before: Trip, after: Trip, network: Network) -> Bool {
@@ -63,6 +59,48 @@ pub spec fn moves_fairly(was: Piece, piece: Piece, way: Way) -> Bool {
     and was.pace < way.paces
     and countries_on(piece) == way.countries_at(was.pace)
     and was.letters.size + 5 * countries_on(piece).size <= way.width
+}
+
+// Wrappers change one at a time, and only toward those of the place where the piece is. A piece on
+// a road follows at every tick, and a waiting one at least whenever `is_chore_tick`.
+pub spec fn wrappers_follow(
+  before: Trip,
+  after: Trip,
+  network: Network,
+  is_chore_tick: Bool,
+) -> Bool {
+  every index, piece in after.parcel.pieces {
+    source_of(index, before, after) is some(was)
+      and follows(was, piece, before, network, is_chore_tick)
+  }
+}
+
+pub spec fn follows(
+  was: Piece,
+  piece: Piece,
+  trip: Trip,
+  network: Network,
+  is_chore_tick: Bool,
+) -> Bool {
+  is_unchanged = countries_on(piece) == countries_on(was)
+  match trip.stage {
+    :crossing(next) => {
+      way = network.way(trip.town, next) else return false
+      if was.pace < way.paces { return is_a_step(was, piece, way.countries_at(was.pace)) }
+
+      // A piece that has finished its road is in the town, whatever countries the road ends in.
+      is_due = is_chore_tick and not trip.parcel.is_whole()
+      if is_due { is_a_step(was, piece, network.countries_of(next)) } else { is_unchanged }
+    }
+    :queuing(_) => if is_chore_tick {
+      is_a_step(was, piece, network.countries_of(trip.town))
+    } else {
+      is_unchanged
+    }
+    :in_town => is_unchanged or is_a_step(was, piece, network.countries_of(trip.town))
+    :opening => is_unchanged or is_a_step(was, piece, [])
+    :stranded | :delivered => is_unchanged
+  }
 }
 
 // The piece that was cut in two at the end of this tick, if any was.

@@ -2,14 +2,14 @@
 import ../map/network { Network }
 import ../map/way { Way }
 import ../rules/ids { CountryId, TownId }
-import ../rules/parcel { Parcel, countries_on }
+import ../rules/parcel { Parcel, Piece, countries_on, is_a_step }
 import ../rules/wrapping { Change, Wrapping }
 import ./sizes
 import ./story
 import ./ticks
 
 // Each of a town's chores takes this many ticks, so that there's time to see it.
-const chore_ticks = 26
+pub const chore_ticks = 26
 
 pub type TripId = distinct Int
 
@@ -93,6 +93,7 @@ pub fn Trip.step(edit self, network: Network, tick: Int, ahead: Int?) {
 
   claim ticks.splits_only_what_wont_fit(old self, self, network)
   claim ticks.travels_fairly(old self, self, network)
+  claim ticks.wrappers_follow(old self, self, network, tick % chore_ticks == 0)
 
   // This goes by the clock and not by `effort`, which a split or a rejoining may be using.
   if tick % chore_ticks == 0 { @adjust_waiting(network) }
@@ -110,6 +111,13 @@ pub fn Trip.step(edit self, network: Network, tick: Int, ahead: Int?) {
 fn Trip.adjust_waiting(edit self, network: Network) {
   claim only_rewrapped(old self, self)
   claim every k, was in old @parcel.pieces { @parcel.pieces[k].pace == was.pace }
+  claim every k, was in old @parcel.pieces {
+    if is_waiting(was, old self, network) {
+      ticks.follows(was, @parcel.pieces[k], old self, network, true)
+    } else {
+      @parcel.pieces[k] == was
+    }
+  }
 
   match @stage {
     :queuing(next) => _ = @adjust(0, network.countries_of(@town), network, next)
@@ -118,6 +126,13 @@ fn Trip.adjust_waiting(edit self, network: Network) {
       for index in 0..@parcel.pieces.size {
         invariant only_rewrapped(old self, self)
         invariant every k, was in old @parcel.pieces { @parcel.pieces[k].pace == was.pace }
+        invariant every k, was in old @parcel.pieces {
+          if k < index and was.pace >= way.paces {
+            is_a_step(was, @parcel.pieces[k], network.countries_of(next))
+          } else {
+            @parcel.pieces[k] == was
+          }
+        }
 
         if @parcel.pieces[index].pace < way.paces { continue }
         _ = @adjust(index, network.countries_of(next), network, next)
@@ -152,8 +167,12 @@ fn Trip.sort(edit self, network: Network, tick: Int) {
 fn Trip.cross(edit self, network: Network, next: TownId, ahead: Int?) {
   proved require @stage == :crossing(next)
 
+  claim ticks.splits_only_what_wont_fit(old self, self, network)
+  claim ticks.travels_fairly(old self, self, network)
+  claim ticks.wrappers_follow(old self, self, network, false)
+
   way = network.way(@town, next) else panic("a parcel is called back when its road goes")
-  if @tail() >= way.paces { return @arrive(next, way) }
+  if @parcel.pieces.all(piece => piece.pace >= way.paces) { return @arrive(next, way) }
 
   @move_pieces(way, network, next, ahead)
   @split_if_stuck(way)
@@ -163,14 +182,12 @@ fn Trip.move_pieces(edit self, way: Way, network: Network, next: TownId, ahead: 
   proved require @stage == :crossing(next)
 
   claim only_rewrapped(old self, self)
-  claim every k, was in old @parcel.pieces { ticks.moves_fairly(was, @parcel.pieces[k], way) }
+  claim every k, was in old @parcel.pieces { has_moved(was, @parcel.pieces[k], way) }
 
   var in_front = ahead
   for index in 0..@parcel.pieces.size {
     invariant only_rewrapped(old self, self)
-    invariant every k in 0..index {
-      ticks.moves_fairly(old @parcel.pieces[k], @parcel.pieces[k], way)
-    }
+    invariant every k in 0..index { has_moved(old @parcel.pieces[k], @parcel.pieces[k], way) }
 
     invariant every k in index..@parcel.pieces.size { @parcel.pieces[k] == old @parcel.pieces[k] }
 
@@ -190,6 +207,12 @@ fn Trip.move_pieces(edit self, way: Way, network: Network, next: TownId, ahead: 
 // A piece that still has wrappers to shed isn't stuck, since it may fit without them.
 fn Trip.split_if_stuck(edit self, way: Way) {
   proved require @stage is :crossing(_)
+
+  claim every index, piece in @parcel.pieces {
+    ticks.source_of(index, old self, self) is some(was)
+      and piece.pace == was.pace
+      and piece.wrapping == was.wrapping
+  }
 
   index = @parcel.pieces.find_where(
     piece => piece.pace < way.paces
@@ -226,6 +249,7 @@ fn Trip.adjust(
   junction: TownId,
 ) -> Bool {
   claim only_rewrapped(old self, self)
+  claim is_a_step(old @parcel.pieces[index], @parcel.pieces[index], countries)
   claim every k, was in old @parcel.pieces {
     @parcel.pieces[k].pace == was.pace and (k == index or @parcel.pieces[k] == was)
   }
@@ -302,4 +326,17 @@ spec fn only_rewrapped(before: Trip, after: Trip) -> Bool {
     and after.parcel.pieces.size == before.parcel.pieces.size
     and every k, was in before.parcel.pieces { after.parcel.pieces[k].letters == was.letters }
     and every n in before.events.size..after.events.size { after.events[n] is :changed(_, _) }
+}
+
+spec fn is_waiting(piece: Piece, trip: Trip, network: Network) -> Bool {
+  match trip.stage {
+    :queuing(_) => true
+    :crossing(next) => network.way(trip.town, next) is some(way) and piece.pace >= way.paces
+    else => false
+  }
+}
+
+spec fn has_moved(was: Piece, piece: Piece, way: Way) -> Bool {
+  if was.pace >= way.paces { return piece == was }
+  ticks.moves_fairly(was, piece, way) and is_a_step(was, piece, way.countries_at(was.pace))
 }

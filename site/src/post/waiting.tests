@@ -209,6 +209,23 @@ test "a waiting piece is wrapped for its town, even if the road ends just outsid
   expect thicknesses(service, id) == [12, 4]
 }
 
+test "a waiting piece sheds a wrapper if the road ends in its country and the town is outside" {
+  var atlas = Preset.blank.atlas()
+  beside = atlas.add_country(Outline.around(vec2(1150, 540), 80))
+  var service = Service(atlas)
+  id = wait_in_brill(edit service)
+  (ashby, brill) = (town(service, "Ashby"), town(service, "Brill"))
+  expect service.network.way(ashby, brill)?.stretches.last()?.countries == [beside]
+  expect service.network.countries_of(brill).is_empty()
+  expect thicknesses(service, id)[0] == 12
+
+  await_status(edit service, id, "2 of 2 pieces in Brill")
+  expect thicknesses(service, id) == [7, 9]
+  await_status(edit service, id, "Being sorted in Brill")
+  expect card(service, id).story[..2]
+    == ["2 pieces rejoined in Brill.", "Took off Saffron's wrapper."]
+}
+
 test "a receiver that has begun unwrapping takes no notice of a new country" {
   var service = Service(Preset.blank.atlas())
   surround(edit service, "Brill")

@@ -31,6 +31,17 @@ pub spec fn countries_on(piece: Piece) -> [CountryId] {
   piece.wrapping.layers.map(layer => layer.country)
 }
 
+// Whether a piece has come one wrapper nearer to those of these countries, or already had them.
+// The outermost comes off if any is wrong, and otherwise the next country's goes on.
+pub spec fn is_a_step(was: Piece, piece: Piece, countries: [CountryId]) -> Bool {
+  worn = countries_on(was)
+  if worn.size > countries.size or worn != countries[..worn.size] {
+    return countries_on(piece) == worn[..worn.size - 1]
+  }
+
+  countries_on(piece) == countries[..min(worn.size + 1, countries.size)]
+}
+
 // A piece as its story tells of it: its letters, and whose wrappers it wears from the inside out.
 pub spec data Bundle { letters: [u8], countries: [CountryId] }
 
@@ -61,6 +72,7 @@ pub fn Parcel.adjust(
   }
 
   claim (result is none) == (countries_on(old @pieces[index]) == countries)
+  claim is_a_step(old @pieces[index], @pieces[index], countries)
   claim every other in 0..@pieces.size { other == index or @pieces[other] == old @pieces[other] }
   claim @message == old @message and @pieces.size == old @pieces.size
 
