@@ -19,6 +19,10 @@ pub data Road { from: TownId, to: TownId, gauge: Gauge }
 
 pub fn Road.touches(self, town: TownId) -> Bool { @from == town or @to == town }
 
+pub spec fn Road.joins(self, one: TownId, other: TownId) -> Bool {
+  (@from == one and @to == other) or (@from == other and @to == one)
+}
+
 pub table Refusal    | reason: Str {
   too_small          | "Draw a larger loop to make a country."
   borders_cross      | "Borders can't cross. Draw inside a country, beside it or all the way around it."
@@ -36,11 +40,35 @@ pub type Atlas {
   pub readonly roads: Map<RoadId, Road> = Map(),
   last_id: Int = 0,
 }
+  // A road joins two of the map's towns, and is the only one that does.
+  claim every _, road in @roads {
+    road.from != road.to and @towns.has(road.from) and @towns.has(road.to)
+  }
+  claim every id, road in @roads {
+    every other_id, other in @roads { id == other_id or not other.joins(road.from, road.to) }
+  }
+  // No border crosses one that was drawn before it, as far as Outline.crosses can tell.
+  claim every id, country in @countries {
+    every earlier_id, earlier in @countries {
+      earlier_id >= id or not earlier.outline.crosses(country.outline)
+    }
+  }
+  claim every id, _ in @countries { Int(id) <= @last_id }
 
 pub fn Atlas.new() -> Atlas { Atlas {} }
 
 // The countries around a point, from the largest to the smallest.
 pub fn Atlas.countries_at(self, point: Vec2) -> List<CountryId> {
+  claim every id: CountryId {
+    result.has(id) == (@countries.get(id) is some(country) and country.outline.contains(point))
+  }
+
+  claim result.all_distinct(id => id)
+  claim every k in 1..result.size {
+    @countries[result[k - 1]].outline.area().to_int_clamped()
+      >= @countries[result[k]].outline.area().to_int_clamped()
+  }
+
   @countries.keys()
     .filter(id => @countries[id].outline.contains(point))
     .sorted_by(id => -@countries[id].outline.area().to_int_clamped())

@@ -12,13 +12,80 @@ data Junction {
 
 pub type Network { junctions: Map<TownId, Junction> }
 
+// Whether this is the network of that atlas, leaving its signposts aside.
+pub spec fn Network.is_of(self, atlas: Atlas) -> Bool {
+  @has_towns_of(atlas)
+    and @has_only_roads_of(atlas)
+    and every _, road in atlas.roads { @has_if_open(road, atlas) }
+}
+
+// It has the same towns, each in the countries that lie around its middle.
+pub spec fn Network.has_towns_of(self, atlas: Atlas) -> Bool {
+  every id, _ in @junctions { atlas.towns.has(id) } and every id, town in atlas.towns {
+    @junctions.get(id) is some(junction) and junction.countries == atlas.countries_at(town.at)
+  }
+}
+
+// Each way is open, and is a road that was drawn, measured in that direction.
+pub spec fn Network.has_only_roads_of(self, atlas: Atlas) -> Bool {
+  every from, junction in @junctions {
+    every to, way in junction.ways {
+      way.is_open() and any _, road in atlas.roads {
+        road.joins(from, to)
+          and way.width == road.gauge.width
+          and identical(way, Way(atlas, Road { ..road, from, to }))
+      }
+    }
+  }
+}
+
+// A road is left out only if wrappers would fill it.
+pub spec fn Network.has_if_open(self, road: Road, atlas: Atlas) -> Bool {
+  if Way(atlas, road).is_open()
+      and Way(atlas, Road { ..road, from: road.to, to: road.from }).is_open() {
+    @way(road.from, road.to) is not none and @way(road.to, road.from) is not none
+  }
+}
+
+// So what the post looks up in a network is what was drawn.
+pub proof fn answers_are_the_atlas(network: Network, atlas: Atlas, from: TownId, to: TownId) {
+  require network.is_of(atlas)
+
+  claim if atlas.towns.get(from) is some(town) {
+    network.countries_of(from) == atlas.countries_at(town.at)
+  }
+
+  claim if network.way(from, to) is some(way) {
+    every _, road in atlas.roads {
+      if road.joins(from, to) {
+        way.width == road.gauge.width and identical(way, Way(atlas, Road { ..road, from, to }))
+      }
+    }
+  }
+}
+
 pub fn Network.new(atlas: Atlas) -> Network {
+  claim result.is_of(atlas)
+
   var network = Network { junctions: Map() }
   for id, town in atlas.towns {
+    invariant every known, junction in network.junctions {
+      atlas.towns.has(known) and junction.ways.size == 0
+    }
+
+    invariant every known, site in atlas.towns {
+      _rest.has(known)
+        or (network.junctions.get(known) is some(junction)
+          and junction.countries == atlas.countries_at(site.at))
+    }
+
     network.junctions[id] = Junction { countries: atlas.countries_at(town.at) }
   }
 
   for _, road in atlas.roads {
+    invariant network.has_towns_of(atlas), network.has_only_roads_of(atlas)
+    invariant every id, laid in atlas.roads { _rest.has(id) or network.has_if_open(laid, atlas) }
+
     out = Way(atlas, road)
     back = Way(atlas, Road { ..road, from: road.to, to: road.from })
     if not out.is_open() or not back.is_open() { continue }
@@ -26,13 +93,20 @@ pub fn Network.new(atlas: Atlas) -> Network {
     network.junctions[road.to].ways[road.from] = back
   }
 
-  for goal, _ in atlas.towns { network.put_up_signposts(goal) }
+  spec unsigned = network
+  for goal, _ in atlas.towns {
+    invariant network.differs_only_in_signposts(unsigned)
+
+    network.put_up_signposts(goal)
+  }
 
   network
 }
 
 // Spreads outward from the goal, pointing each town back along the shortest route.
 fn Network.put_up_signposts(edit self, goal: TownId) {
+  claim @differs_only_in_signposts(old self)
+
   var distances = Map<TownId, Int>(), frontier = Deque<TownId>()
   distances[goal] = 0
   frontier.push_back(goal)
@@ -44,6 +118,14 @@ fn Network.put_up_signposts(edit self, goal: TownId) {
       @junctions[neighbor].signposts[goal] = town
       frontier.push_back(neighbor)
     }
+  }
+}
+
+spec fn Network.differs_only_in_signposts(self, other: Network) -> Bool {
+  every id, _ in @junctions { other.junctions.has(id) } and every id, was in other.junctions {
+    @junctions.get(id) is some(junction)
+      and junction.countries == was.countries
+      and identical(junction.ways, was.ways)
   }
 }
 

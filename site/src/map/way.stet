@@ -16,15 +16,24 @@ pub data Stretch { start: Int, countries: List<CountryId> }
 pub data Way { line: Segment, width: Int, paces: Size, stretches: List<Stretch> }
 
 pub fn Way.new(atlas: Atlas, road: Road) -> Way {
+  spec middles = atlas.line_of(road)
+  claim result.width == road.gauge.width
+  claim identical(result.line.from, middles.from + middles.heading() * mouth_distance)
+  claim identical(result.line.to, middles.to - middles.heading() * mouth_distance)
+
+  // The road is cut at every border, and each stretch has the countries around its middle.
+  spec cut_at = cuts_in(atlas, result.line)
+  claim result.stretches.size == cut_at.size - 1
+  claim every k, stretch in result.stretches {
+    stretch.countries == atlas.countries_at(result.line.at((cut_at[k] + cut_at[k + 1]) / 2))
+  }
+
   whole = atlas.line_of(road)
   inset = whole.heading() * mouth_distance
   line = Segment { from: whole.from + inset, to: whole.to - inset }
   paces = Size((line.length() / pace_length).to_int_clamped())
 
-  var cuts: List<F32> = [0, 1]
-  for _, country in atlas.countries { cuts.append(country.outline.crossings(line)) }
-  cuts.sort_with((a, b) => a < b)
-
+  cuts = cuts_in(atlas, line)
   stretches = List.filled_by(cuts.size - 1, k => Stretch {
     start: (cuts[k] * F32(paces)).to_int_clamped(),
     countries: atlas.countries_at(line.at((cuts[k] + cuts[k + 1]) / 2)),
@@ -33,7 +42,27 @@ pub fn Way.new(atlas: Atlas, road: Road) -> Way {
   Way { line, width: road.gauge.width, paces, stretches }
 }
 
+// The fractions of the way along a line at which it begins, crosses a border or ends, in order.
+fn cuts_in(atlas: Atlas, line: Segment) -> List<F32> {
+  claim is_permutation(
+    result,
+    [F32(0), F32(1)]
+      + atlas.countries.values().flat_map(country => country.outline.crossings(line)),
+  )
+
+  var cuts: List<F32> = [0, 1]
+  for _, country in atlas.countries { cuts.append(country.outline.crossings(line)) }
+  cuts.sort_with((a, b) => a < b)
+  cuts
+}
+
 pub fn Way.countries_at(self, pace: Int) -> [CountryId] {
+  claim any k, stretch in @stretches {
+    result == stretch.countries
+      and stretch.start <= pace
+      and (k + 1 == @stretches.size or pace < @stretches[k + 1].start)
+  }
+
   @stretches[@stretches.partition_point(stretch => stretch.start <= pace) - 1].countries
 }
 
@@ -41,5 +70,7 @@ pub fn Way.place_of(self, pace: Int) -> Vec2 { @line.at(F32(pace) / F32(@paces))
 
 // A road is closed if, anywhere along it, the wrappers would leave no room for a single letter.
 pub fn Way.is_open(self) -> Bool {
+  claim result == every stretch in @stretches { 1 + 5 * stretch.countries.size <= @width }
+
   @stretches.all(stretch => parcel.room(@width, stretch.countries.size) > 0)
 }

@@ -10,6 +10,8 @@ pub type Service {
   pub readonly network: Network,
   pub readonly traffic: Traffic,
 }
+  // The post runs on the map as it's drawn now.
+  claim @network.is_of(@atlas)
 
 pub fn Service.new(take atlas: Atlas) -> Service {
   Service { network: Network(atlas), atlas, traffic: Traffic() }
