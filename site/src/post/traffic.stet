@@ -11,20 +11,50 @@ const longest_head_start = 240
 // Parcels leave this many more paces between them than pieces do, so that they can be told apart.
 const parcel_gap = 10
 
+// What tells one parcel from every other, and never changes on its way.
+pub spec data Posting { number: Int, origin: TownId, message: List<u8> }
+
+pub spec fn postings_of(trips: [Trip]) -> [Posting] {
+  trips.map(trip => Posting {
+    number: Int(trip.id),
+    origin: trip.origin,
+    message: trip.parcel.message,
+  })
+}
+
+proof fn postings_follow(trips: [Trip], others: [Trip]) {
+  require is_permutation(trips, others)
+
+  claim is_permutation(postings_of(trips), postings_of(others))
+}
+
+// `posted` and `handed_over` are the proofs' record of every parcel that was sent and delivered.
 pub type Traffic {
   pub readonly trips: List<Trip> = [],
   pub readonly sent: Int = 0,
   pub readonly delivered: Int = 0,
   pub readonly tick: Int = 0,
+  pub readonly posted: ProofOnly<List<Posting>> = proof_only([]),
+  pub readonly handed_over: ProofOnly<List<Posting>> = proof_only([]),
 }
   // As many parcels are on their way as have been sent and not yet delivered.
   claim @sent == @delivered + @trips.size
+  // Each parcel that was sent has a number of its own, and either is on its way or was delivered,
+  // just once.
+  claim @posted.size == @sent and every number, posting in @posted { posting.number == number }
+  claim is_permutation(postings_of(@trips) + @handed_over, @posted)
+  claim every trip in @trips { trip.stage is not :delivered }
 
 pub fn Traffic.new() -> Traffic { Traffic {} }
 
 pub fn Traffic.send(edit self, message: [u8], from: TownId, to: TownId) -> ignorable TripId {
+  claim @posted == old @posted + [Posting { number: Int(result), origin: from, message }]
+  claim @handed_over == old @handed_over
+  claim @trips == old @trips + [Trip(result, message, from, to)]
+
   id = TripId(@sent)
   @trips.push(Trip(id, message, from, to))
+  @posted = proof_only(@posted + [Posting { number: @sent, origin: from, message }])
   @sent += 1
   id
 }
@@ -33,13 +63,25 @@ pub fn Traffic.send(edit self, message: [u8], from: TownId, to: TownId) -> ignor
 pub fn Traffic.step(edit self, network: Network) -> ignorable List<Trip> {
   claim @delivered == old @delivered + result.size and @sent == old @sent
   claim every trip in result { trip.stage is :delivered }
+  claim @posted == old @posted and @handed_over == old @handed_over + postings_of(result)
+  claim is_permutation(postings_of(@trips) + postings_of(result), postings_of(old @trips))
 
   @tick += 1
   move_all(edit @trips, network, @tick)
 
   ended = @trips.filter(trip => trip.stage is :delivered)
+  spec moved = @trips
   @trips.retain(trip => trip.stage is not :delivered)
+  proof permutation_partition(
+    moved,
+    trip => trip.stage is not :delivered,
+    trip => trip.stage is :delivered,
+  )
+  prove is_permutation(@trips + ended, moved)
+  proof postings_follow(@trips + ended, moved)
+  prove postings_of(@trips + ended) == postings_of(@trips) + postings_of(ended)
   @delivered += ended.size
+  @handed_over = proof_only(@handed_over + postings_of(ended))
   ended
 }
 
@@ -51,8 +93,24 @@ pub fn Traffic.adapt(
   heir: pure fn(TownId) -> TownId,
 ) {
   claim @sent == old @sent and @delivered == old @delivered
+  claim @posted == old @posted and @handed_over == old @handed_over
+  claim postings_of(@trips) == postings_of(old @trips)
 
-  for edit trip in @trips { trip.adapt(former, network, heir) }
+  adapt_all(edit @trips, former, network, heir)
+}
+
+fn adapt_all(
+  edit trips: [Trip],
+  former: Network,
+  network: Network,
+  heir: pure fn(TownId) -> TownId,
+) {
+  proved require every trip in trips { trip.stage is not :delivered }
+
+  claim every trip in trips { trip.stage is not :delivered }
+  claim postings_of(trips) == postings_of(old trips)
+
+  for edit trip in trips { trip.adapt(former, network, heir) }
 }
 
 // One direction of a road: the pace of its hindmost piece, and when its oldest waiting parcel came.
@@ -61,6 +119,8 @@ data Flow { tail: Int? = none, queued_since: Int? = none }
 type Flows = Map<(TownId, TownId), Flow>
 
 fn move_all(edit trips: [Trip], network: Network, tick: Int) {
+  claim is_permutation(postings_of(trips), postings_of(old trips))
+
   // Parcels enter a road in the order that they queued, so this also puts leaders before followers.
   trips.sort_by(trip => trip.queued_at)
 

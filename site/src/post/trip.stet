@@ -54,6 +54,8 @@ pub type Trip {
   claim story.retell(@parcel.message, @events) == some(@parcel.bundles())
   // A parcel is in pieces only between setting out on a road and rejoining.
   claim @stage is :crossing(_) or @parcel.is_whole()
+  // A trip is over only once its receiver has opened the message.
+  claim if @stage is :delivered { @events.last() == :delivered(@town, @parcel.message) }
   // It's always the same parcel, and what has been told of it is never taken back.
   claim every method {
     @id == old @id
@@ -64,6 +66,9 @@ pub type Trip {
   }
 
 pub fn Trip.new(id: TripId, message: [u8], from: TownId, to: TownId) -> Trip {
+  claim result.id == id and result.parcel.message == message and result.stage == :in_town
+  claim result.origin == from and result.town == from and result.wrapping().destination == to
+
   Trip { id, parcel: Parcel(message, to), origin: from, town: from }
 }
 
@@ -234,6 +239,8 @@ fn Trip.arrive(edit self, town: TownId, way: Way) {
 }
 
 fn Trip.unpack(edit self, network: Network) {
+  proved require @stage == :opening
+
   if @adjust(0, [], network, @town) { return }
   letters = @parcel.open() else panic("a parcel in a town is whole, and this one is now bare")
   @events.push(:delivered(@town, letters))
@@ -248,6 +255,8 @@ fn Trip.adjust(
   network: Network,
   junction: TownId,
 ) -> Bool {
+  proved require @stage is not :delivered
+
   claim only_rewrapped(old self, self)
   claim is_a_step(old @parcel.pieces[index], @parcel.pieces[index], countries)
   claim every k, was in old @parcel.pieces {
@@ -267,6 +276,10 @@ fn Trip.adjust(
 // one that has gone, or else the same town. If the road has gone, its pieces go back to the town
 // they left.
 pub fn Trip.adapt(edit self, former: Network, network: Network, heir: pure fn(TownId) -> TownId) {
+  proved require @stage is not :delivered
+
+  claim @stage is not :delivered
+
   destination = heir(@wrapping().destination)
   var junction = heir(@town)
   if @stage is :crossing(next) and network.way(@town, next) is some(way) {
@@ -285,13 +298,19 @@ pub fn Trip.adapt(edit self, former: Network, network: Network, heir: pure fn(To
 // Brings the parcel to a town at once, to be sorted afresh. Its pieces may be on both sides of a
 // border, so the others are first wrapped as the leading one is.
 fn Trip.call_back(edit self, town: TownId, network: Network) {
+  proved require @stage is not :delivered
+
+  claim @town == town and @stage == :in_town
+  claim countries_on(@parcel.pieces[0]) == countries_on(old @parcel.pieces[0])
+  claim every n in old @events.size..@events.size { @events[n] is not :split(_, _, _) }
+
   (pieces, countries) = (@parcel.pieces.size, @wrapping().countries())
   for index in 1..pieces {
-    invariant @parcel.pieces.size == pieces
+    invariant only_rewrapped(old self, self)
     invariant every k in 0..index { countries_on(@parcel.pieces[k]) == countries }
 
     while @adjust(index, countries, network, town) {
-      invariant @parcel.pieces.size == pieces
+      invariant only_rewrapped(old self, self)
       invariant every k in 0..index { countries_on(@parcel.pieces[k]) == countries }
     }
   }
