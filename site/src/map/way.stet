@@ -13,7 +13,7 @@ const mouth_distance: F32 = 42
 // A stretch begins at the pace `start`, and goes on to the next border.
 pub data Stretch { start: Int, countries: List<CountryId> }
 
-pub data Way { line: Segment, width: Int, paces: Size, stretches: List<Stretch> }
+pub data Way { line: Segment, width: Int, paces: Size, stretches: List<Stretch> } where paces > 0
 
 pub fn Way.new(atlas: Atlas, road: Road) -> Way {
   spec middles = atlas.line_of(road)

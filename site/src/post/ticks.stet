@@ -3,7 +3,29 @@
 import ../map/network { Network }
 import ../map/way { Way }
 import ../rules/parcel { Piece, countries_on, is_a_step }
-import ./trip { Trip }
+import ./trip { Trip, chore_ticks }
+
+// All the rules of a tick. A parcel that's let onto its road spends that tick on the road.
+pub spec fn is_lawful(before: Trip, after: Trip, network: Network, tick: Int) -> Bool {
+  opaque
+
+  start = if after.stage is :crossing(_) { before.let_onto_road() } else { before }
+  after.id == before.id
+    and keeps_its_place(before, after)
+    and splits_only_what_wont_fit(start, after, network)
+    and travels_fairly(start, after, network)
+    and wrappers_follow(start, after, network, tick % chore_ticks == 0)
+}
+
+// A parcel that was in line is still whole, and is in the same place in that line or on that road.
+pub spec fn keeps_its_place(before: Trip, after: Trip) -> Bool {
+  if before.stage is :queuing(next) {
+    after.parcel.is_whole()
+      and after.town == before.town
+      and after.queued_at == before.queued_at
+      and (after.stage == :queuing(next) or after.stage == :crossing(next))
+  }
+}
 
 // There's one more piece only if the tick ends with a split, and each split in it was needed.
 pub spec fn splits_only_what_wont_fit(before: Trip, after: Trip, network: Network) -> Bool {

@@ -2,6 +2,7 @@
 import ../map/network { Network }
 import ../rules/ids { TownId }
 import ./sizes
+import ./ticks
 import ./trip { Trip, TripId }
 
 // A parcel may go before one at the far end that has waited longer, but by no more ticks than this.
@@ -65,7 +66,16 @@ pub fn Traffic.step(edit self, network: Network) -> ignorable List<Trip> {
   claim every trip in result { trip.stage is :delivered }
   claim @posted == old @posted and @handed_over == old @handed_over + postings_of(result)
   claim is_permutation(postings_of(@trips) + postings_of(result), postings_of(old @trips))
+  claim @tick == old @tick + 1 and all_lawful(old @trips, @trips + result, network, @tick)
 
+  // A parcel in line isn't split, and either keeps its place or sets out on that road.
+  claim every before in old @trips {
+    every after in @trips + result {
+      after.id != before.id or ticks.keeps_its_place(before, after)
+    }
+  }
+
+  proof ids_differ(@trips, @handed_over, @posted)
   @tick += 1
   move_all(edit @trips, network, @tick)
 
@@ -79,10 +89,47 @@ pub fn Traffic.step(edit self, network: Network) -> ignorable List<Trip> {
   )
   prove is_permutation(@trips + ended, moved)
   proof postings_follow(@trips + ended, moved)
+  proof lawful_in_any_order(old @trips, moved, @trips + ended, network, @tick)
   prove postings_of(@trips + ended) == postings_of(@trips) + postings_of(ended)
   @delivered += ended.size
   @handed_over = proof_only(@handed_over + postings_of(ended))
   ended
+}
+
+// Whatever has become of each trip did so by one lawful tick.
+pub spec fn all_lawful(earlier: [Trip], later: [Trip], network: Network, tick: Int) -> Bool {
+  every before in earlier {
+    every after in later {
+      after.id != before.id or ticks.is_lawful(before, after, network, tick)
+    }
+  }
+}
+
+proof fn lawful_in_any_order(
+  earlier: [Trip],
+  later: [Trip],
+  shuffled: [Trip],
+  network: Network,
+  tick: Int,
+) {
+  require all_lawful(earlier, later, network, tick), is_permutation(shuffled, later)
+
+  claim all_lawful(earlier, shuffled, network, tick)
+  claim every before in earlier {
+    every after in shuffled {
+      after.id != before.id or ticks.keeps_its_place(before, after)
+    }
+  }
+}
+
+proof fn ids_differ(trips: [Trip], handed_over: [Posting], posted: [Posting]) {
+  require is_permutation(postings_of(trips) + handed_over, posted)
+  require every number, posting in posted { posting.number == number }
+
+  claim trips.all_distinct(trip => trip.id)
+
+  permutation_distinct(postings_of(trips) + handed_over, posted, posting => posting.number)
+  prove postings_of(trips).all_distinct(posting => posting.number)
 }
 
 // Call this whenever the map has changed. Trip.adapt says what `heir` is.
@@ -119,17 +166,39 @@ data Flow { tail: Int? = none, queued_since: Int? = none }
 type Flows = Map<(TownId, TownId), Flow>
 
 fn move_all(edit trips: [Trip], network: Network, tick: Int) {
+  proved require trips.all_distinct(trip => trip.id)
+
   claim is_permutation(postings_of(trips), postings_of(old trips))
+  claim all_lawful(old trips, trips, network, tick)
 
   // Parcels enter a road in the order that they queued, so this also puts leaders before followers.
   trips.sort_by(trip => trip.queued_at)
+  move_in_order(edit trips, network, tick)
+}
+
+fn move_in_order(edit trips: [Trip], network: Network, tick: Int) {
+  claim postings_of(trips) == postings_of(old trips)
+  claim every k, was in old trips {
+    trips[k].id == was.id and ticks.is_lawful(was, trips[k], network, tick)
+  }
 
   var before: Flows = Map()
   for trip in trips { note(edit before, trip, network) }
-  for edit trip in trips { admit(edit trip, edit before, network) }
+  for k, edit trip in trips {
+    invariant every j, was in old trips {
+      identical(trips[j], was) or (j < k and identical(trips[j], was.let_onto_road()))
+    }
 
+    admit(edit trip, edit before, network)
+  }
+
+  spec admitted = trips
   var ahead: Flows = Map()
-  for edit trip in trips {
+  for k, edit trip in trips {
+    invariant every j in k..trips.size { identical(trips[j], admitted[j]) }
+    invariant postings_of(trips) == postings_of(old trips)
+    invariant every j in 0..k { ticks.is_lawful((old trips)[j], trips[j], network, tick) }
+
     in_front = if trip.stage is :crossing(next) { ahead.get((trip.town, next))?.tail } else { none }
     trip.step(network, tick, in_front)
     note(edit ahead, trip, network)
@@ -145,6 +214,8 @@ fn note(edit flows: Flows, trip: Trip, network: Network) {
 
 // Lets a waiting parcel onto its road, if that's clear and it's this direction's turn.
 fn admit(edit trip: Trip, edit flows: Flows, network: Network) {
+  claim identical(trip, old trip) or identical(trip, (old trip).let_onto_road())
+
   :queuing(next) = trip.stage else return
   way = network.way(trip.town, next) else panic("a parcel leaves the queue when its road goes")
 

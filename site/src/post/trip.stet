@@ -54,6 +54,9 @@ pub type Trip {
   claim story.retell(@parcel.message, @events) == some(@parcel.bundles())
   // A parcel is in pieces only between setting out on a road and rejoining.
   claim @stage is :crossing(_) or @parcel.is_whole()
+  // Every road is begun at its start, and with no chore half done.
+  claim @stage is :crossing(_) or @parcel.pieces[0].pace == 0
+  claim if @stage is :queuing(_) { @effort == 0 }
   // A trip is over only once its receiver has opened the message.
   claim if @stage is :delivered { @events.last() == :delivered(@town, @parcel.message) }
   // It's always the same parcel, and what has been told of it is never taken back.
@@ -83,7 +86,13 @@ pub fn Trip.is_on_road(self, network: Network) -> Bool {
   @stage is :crossing(next) and network.way(@town, next) is some(way) and @tail() < way.paces
 }
 
+pub spec fn Trip.let_onto_road(self) -> Trip {
+  if @stage is :queuing(next) { Trip { ..self, stage: :crossing(next) } } else { self }
+}
+
 pub fn Trip.set_out(edit self) {
+  claim identical(self, (old self).let_onto_road())
+
   if @stage is :queuing(next) { @stage = :crossing(next) }
 }
 
@@ -94,6 +103,14 @@ pub fn Trip.step(edit self, network: Network, tick: Int, ahead: Int?) {
     @parcel.pieces.size == old @parcel.pieces.size
       and @stage == old @stage
       and @queued_at == old @queued_at
+  }
+
+  // Nor is it split in the tick in which it sets out.
+  claim if old @stage is :crossing(_)
+      and old @effort == 0
+      and old @tail() == 0
+      and old @parcel.is_whole() {
+    @parcel.is_whole() and @stage == old @stage and @queued_at == old @queued_at
   }
 
   claim ticks.splits_only_what_wont_fit(old self, self, network)
@@ -148,13 +165,15 @@ fn Trip.adjust_waiting(edit self, network: Network) {
 }
 
 fn Trip.finishes_chore(edit self) -> Bool {
+  proved require @stage is not :queuing(_)
+
   @effort = (@effort + 1) % chore_ticks
   @effort == 0
 }
 
 // A town first sees that the parcel is wrapped for where it stands, and then reads the outside.
 fn Trip.sort(edit self, network: Network, tick: Int) {
-  proved require @stage == :in_town
+  proved require @stage == :in_town and @effort == 0
 
   if @adjust(0, network.countries_of(@town), network, @town) { return }
 
@@ -231,6 +250,8 @@ fn Trip.split_if_stuck(edit self, way: Way) {
 }
 
 fn Trip.arrive(edit self, town: TownId, way: Way) {
+  proved require @stage == :crossing(town)
+
   pieces = @parcel.pieces.size
   if pieces > 1 and not @finishes_chore() { return }
   if not @parcel.rejoin(way.paces) { return }

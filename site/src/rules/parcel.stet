@@ -169,7 +169,7 @@ pub fn Parcel.rejoin(edit self, paces: Int) -> ignorable Bool {
 
   claim if not result { identical(self, old self) }
   claim if result {
-    @is_whole() and @pieces[0].wrapping == old @pieces[0].wrapping
+    @is_whole() and @pieces[0].wrapping == old @pieces[0].wrapping and @pieces[0].pace == 0
   }
 
   claim @message == old @message
