@@ -2,7 +2,8 @@
 import ../map/atlas { Atlas, Road }
 import ../map/network { Network }
 import ../rules/ids { TownId }
-import ./traffic { Traffic }
+import ./redraws
+import ./traffic { Posting, Traffic, all_lawful, postings_of }
 import ./trip { Trip, TripId }
 
 pub type Service {
@@ -18,15 +19,38 @@ pub fn Service.new(take atlas: Atlas) -> Service {
 }
 
 pub fn Service.send(edit self, message: [u8], from: TownId, to: TownId) -> ignorable TripId {
+  claim @traffic.posted
+    == old @traffic.posted + [Posting { number: Int(result), origin: from, message }]
+  claim @traffic.trips == old @traffic.trips + [Trip(result, message, from, to)]
+
   @traffic.send(message, from, to)
 }
 
 // Returns the trips that have just ended.
-pub fn Service.step(edit self) -> ignorable List<Trip> { @traffic.step(@network) }
+pub fn Service.step(edit self) -> ignorable List<Trip> {
+  claim identical(@atlas, old @atlas) and @traffic.posted == old @traffic.posted
+  claim @traffic.handed_over == old @traffic.handed_over + postings_of(result)
+  claim all_lawful(old @traffic.trips, @traffic.trips + result, @network, @traffic.tick)
+
+  @traffic.step(@network)
+}
 
 // Replaces the map. The parcels in a town that has gone, or bound for it, pass to the nearest.
 pub fn Service.redraw(edit self, take atlas: Atlas) {
   require atlas.towns.size > 0
+
+  claim identical(@atlas, atlas)
+  claim @traffic.posted == old @traffic.posted and @traffic.handed_over == old @traffic.handed_over
+  claim @traffic.trips.size == old @traffic.trips.size
+  claim every k, before in old @traffic.trips {
+    redraws.is_lawful(before, @traffic.trips[k], old @network, @network)
+  }
+
+  // A parcel is bound for a town that's on the map, which is the same one unless that has gone.
+  claim every k, before in old @traffic.trips {
+    (wanted, bound_for) = (before.wrapping().destination, @traffic.trips[k].wrapping().destination)
+    atlas.towns.has(bound_for) and (bound_for == wanted or not atlas.towns.has(wanted))
+  }
 
   former_atlas = replace(edit @atlas, atlas)
   former_network = replace(edit @network, Network(@atlas))

@@ -1,6 +1,7 @@
 // All the parcels on the map. A road is a single track, so the two directions take turns.
 import ../map/network { Network }
 import ../rules/ids { TownId }
+import ./redraws
 import ./sizes
 import ./ticks
 import ./trip { Trip, TripId }
@@ -142,6 +143,7 @@ pub fn Traffic.adapt(
   claim @sent == old @sent and @delivered == old @delivered
   claim @posted == old @posted and @handed_over == old @handed_over
   claim postings_of(@trips) == postings_of(old @trips)
+  claim all_adapted(old @trips, @trips, former, network, heir)
 
   adapt_all(edit @trips, former, network, heir)
 }
@@ -156,8 +158,24 @@ fn adapt_all(
 
   claim every trip in trips { trip.stage is not :delivered }
   claim postings_of(trips) == postings_of(old trips)
+  claim all_adapted(old trips, trips, former, network, heir)
 
   for edit trip in trips { trip.adapt(former, network, heir) }
+}
+
+// The trips are in the same order, each has changed lawfully, and it's bound for its town's heir.
+pub spec fn all_adapted(
+  earlier: [Trip],
+  later: [Trip],
+  former: Network,
+  network: Network,
+  heir: fn(TownId) -> TownId,
+) -> Bool {
+  later.size == earlier.size and every k, before in earlier {
+    redraws.is_lawful(before, later[k], former, network)
+      and later[k].wrapping().destination == heir(before.wrapping().destination)
+      and (later[k].stage != :in_town or later[k].town == heir(before.town))
+  }
 }
 
 // One direction of a road: the pace of its hindmost piece, and when its oldest waiting parcel came.

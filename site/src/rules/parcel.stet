@@ -86,6 +86,11 @@ pub fn Parcel.relabel(
 ) {
   claim @message == old @message and @pieces.size == old @pieces.size
   claim every k in 0..@pieces.size { countries_on(@pieces[k]) == countries_on(old @pieces[k]) }
+  claim every k, piece in @pieces {
+    piece.letters == old @pieces[k].letters
+      and piece.pace == old @pieces[k].pace
+      and piece.wrapping.destination == destination
+  }
 
   for edit piece in @pieces { piece.wrapping.relabel(destination, address) }
 }

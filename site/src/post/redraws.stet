@@ -1,0 +1,53 @@
+// What a change to the map may do to a trip, given the trip before and after. Only proofs use this.
+import ../map/network { Network }
+import ../rules/parcel { countries_on }
+import ./trip { Trip }
+
+pub spec fn is_lawful(before: Trip, after: Trip, former: Network, network: Network) -> Bool {
+  after.id == before.id
+    and splits_nothing(before, after)
+    and countries_on(after.parcel.pieces[0]) == countries_on(before.parcel.pieces[0])
+    and match before.stage {
+      :crossing(next) if network.way(before.town, next) is not none => {
+        stays_on_its_road(before, after, former, network)
+      }
+      :queuing(next) if network.way(before.town, next) is not none => {
+        keeps_its_place(before, after) or is_sorted_afresh(after)
+      }
+      :opening => keeps_its_place(before, after) or is_sorted_afresh(after)
+      else => is_sorted_afresh(after)
+    }
+}
+
+pub spec fn splits_nothing(before: Trip, after: Trip) -> Bool {
+  after.parcel.pieces.size <= before.parcel.pieces.size
+    and every n in before.events.size..after.events.size { after.events[n] is not :split(_, _, _) }
+}
+
+pub spec fn keeps_its_place(before: Trip, after: Trip) -> Bool {
+  after.town == before.town and after.stage == before.stage and after.queued_at == before.queued_at
+}
+
+pub spec fn is_sorted_afresh(after: Trip) -> Bool {
+  after.stage == :in_town and after.parcel.is_whole()
+}
+
+// Each piece keeps its letters and wrappers, and one that had finished the road still has.
+pub spec fn stays_on_its_road(
+  before: Trip,
+  after: Trip,
+  former: Network,
+  network: Network,
+) -> Bool {
+  keeps_its_place(before, after)
+    and before.stage is :crossing(next)
+    and former.way(before.town, next) is some(former_way)
+    and network.way(before.town, next) is some(way)
+    and after.parcel.pieces.size == before.parcel.pieces.size
+    and every k, was in before.parcel.pieces {
+      piece = after.parcel.pieces[k]
+      piece.letters == was.letters
+        and countries_on(piece) == countries_on(was)
+        and piece.pace == if was.pace >= former_way.paces { way.paces } else { was.pace }
+    }
+}
