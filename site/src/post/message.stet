@@ -1,7 +1,9 @@
 // What a person may write in a parcel.
+import ../map/kinds { Gauge }
 
 // With no wrappers on, even the longest message fits the narrowest road.
 pub const longest_message = 12
+claim every gauge: Gauge { longest_message <= gauge.width }
 
 pub type Message = Text
   where 1 <= it.size <= longest_message and it.bytes.all(letter => letter is ' '..='~')

@@ -12,6 +12,7 @@ pub spec fn is_lawful(before: Trip, after: Trip, network: Network, tick: Int) ->
   start = if after.stage is :crossing(_) { before.let_onto_road() } else { before }
   after.id == before.id
     and keeps_its_place(before, after)
+    and is_sorted_by_its_outside(start, after, network, tick)
     and splits_only_what_wont_fit(start, after, network)
     and travels_fairly(start, after, network)
     and wrappers_follow(start, after, network, tick % chore_ticks == 0)
@@ -24,6 +25,26 @@ pub spec fn keeps_its_place(before: Trip, after: Trip) -> Bool {
       and after.town == before.town
       and after.queued_at == before.queued_at
       and (after.stage == :queuing(next) or after.stage == :crossing(next))
+  }
+}
+
+// A town sends a parcel on only once it's wrapped for that town, and goes by the outermost address.
+pub spec fn is_sorted_by_its_outside(
+  before: Trip,
+  after: Trip,
+  network: Network,
+  tick: Int,
+) -> Bool {
+  if before.stage == :in_town and after.stage != :in_town {
+    label = after.wrapping().label()
+    countries_on(after.parcel.pieces[0]) == network.countries_of(after.town) and match after.stage {
+      :opening => label == after.town
+      :queuing(next) => label != after.town
+        and network.next_town(after.town, label) == next
+        and after.queued_at == tick
+      :stranded => label != after.town and network.next_town(after.town, label) is none
+      else => false
+    }
   }
 }
 

@@ -114,6 +114,7 @@ pub fn Trip.step(edit self, network: Network, tick: Int, ahead: Int?) {
     @parcel.is_whole() and @stage == old @stage and @queued_at == old @queued_at
   }
 
+  claim ticks.is_sorted_by_its_outside(old self, self, network, tick)
   claim ticks.splits_only_what_wont_fit(old self, self, network)
   claim ticks.travels_fairly(old self, self, network)
   claim ticks.wrappers_follow(old self, self, network, tick % chore_ticks == 0)
@@ -280,6 +281,7 @@ fn Trip.adjust(
   proved require @stage is not :delivered
 
   claim only_rewrapped(old self, self)
+  claim result == (countries_on(old @parcel.pieces[index]) != countries)
   claim is_a_step(old @parcel.pieces[index], @parcel.pieces[index], countries)
   claim every k, was in old @parcel.pieces {
     @parcel.pieces[k].pace == was.pace and (k == index or @parcel.pieces[k] == was)
