@@ -1,3 +1,4 @@
+import random
 import shading { vec2 }
 
 fn ring(radius: F32) -> Outline { Outline.around(vec2(0, 0), radius) }
@@ -61,4 +62,28 @@ test "a color is used again only when all are taken, and then far from its twin"
 
   expect atlas.countries.values().map(country => country.hue) == Hue.all
   expect atlas.hue_for(Outline.around(vec2(0, 300), 100)) == :slate
+}
+
+test "in whatever order loops are drawn, one is refused as too deep only if it would be a sixth" (
+  seed: u32,
+) {
+  var rng = random.new(seed), atlas = Atlas(), drawn = List<(F32, F32)>()
+  for _ in 0..16 {
+    // These are two nests of rings side by side, and a third that goes around them both.
+    (x, smallest) =
+      [(F32(-1000), F32(100)), (F32(1000), F32(100)), (F32(0), F32(2400))][rng.below(3)]
+    radius = smallest * F32(1.4).powi(rng.below(6))
+    if drawn.has((x, radius)) { continue }
+
+    rings = drawn + [(x, radius)]
+    deepest = rings.count(ring => ring.0 == 0)
+      + max(rings.count(ring => ring.0 < 0), rings.count(ring => ring.0 > 0))
+    outline = Outline.around(vec2(x, 0), radius)
+    if deepest > 5 {
+      expect atlas.add_country(outline) fails Refusal.too_deep
+    } else {
+      atlas.add_country(outline)
+      drawn = rings
+    }
+  }
 }

@@ -42,7 +42,7 @@ pub fn Survey.new(atlas: Atlas) -> Survey {
 }
 
 // How many other countries lie around this one.
-pub fn depth_of(atlas: Atlas, id: CountryId) -> Int {
+fn depth_of(atlas: Atlas, id: CountryId) -> Int {
   corner = atlas.countries[id].outline.edges[0].from
   atlas.countries.count((other, around) => other != id and encloses(around.outline, corner))
 }

@@ -82,3 +82,25 @@ test "however the map is changed, every piece's wrappers come off in reverse ord
     for trip in service.traffic.trips { expect_reverse_order(trip) }
   }
 }
+
+// A rejoining keeps the first piece's addresses, so this is what makes it safe to drop the others'.
+test "however the map is changed, pieces with the same wrappers have the same addresses" (
+  seed: u32,
+) {
+  var rng = random.new(seed), earlier = List<Atlas>()
+  var service = Service(drawn_map(edit rng))
+  for _ in 0..8 {
+    crowd(edit service, edit rng)
+    redraw_at_random(edit service, edit earlier, edit rng)
+    for _ in 0..rng.below(300) {
+      service.step()
+      for trip in service.traffic.trips {
+        for piece in trip.parcel.pieces[1..] {
+          if worn_by(piece) == worn_by(trip.parcel.pieces[0]) {
+            expect piece.wrapping == trip.wrapping()
+          }
+        }
+      }
+    }
+  }
+}

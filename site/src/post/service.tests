@@ -61,11 +61,13 @@ fn meddle(edit atlas: Atlas, edit rng: Rng) {
 }
 
 test "however the map is changed, every parcel arrives intact or has no route" (seed: u32) {
-  var rng = random.new(seed), ended = List<Trip>()
+  var rng = random.new(seed), ended = List<Trip>(), addressees = List<TownId>()
   var service = Service(each(Valley(:tunnel).atlas, drawn_map(edit rng)))
   for number in 0..8 {
     towns = service.atlas.towns.keys()
-    service.send("PARCEL {number}", towns[rng.below(towns.size)], towns[rng.below(towns.size)])
+    (from, to) = (towns[rng.below(towns.size)], towns[rng.below(towns.size)])
+    service.send("PARCEL {number}", from, to)
+    addressees.push(to)
     ended.append(run(edit service, rng.below(200)))
 
     var atlas = copy service.atlas
@@ -78,7 +80,11 @@ test "however the map is changed, every parcel arrives intact or has no route" (
     expect service.traffic.tick < 30_000
   }
 
+  numbers = (ended + service.traffic.trips).map(trip => Int(trip.id))
+  expect numbers.sorted() == [0, 1, 2, 3, 4, 5, 6, 7]
   for trip in ended {
+    addressee = addressees[Int(trip.id)]
+    if service.atlas.towns.has(addressee) { expect trip.town == addressee }
     expect trip.events.last()
       == :delivered(trip.wrapping().destination, "PARCEL {Int(trip.id)}".bytes)
   }
@@ -241,6 +247,26 @@ test "however the map is changed, a parcel that needs the same road keeps its pl
           expect trip.queued_at == before.queued_at
         }
       }
+    }
+  }
+}
+
+test "however the map is changed, no road is used in both directions at once" (seed: u32) {
+  var rng = random.new(seed), earlier = List<Atlas>()
+  var service = Service(drawn_map(edit rng))
+  for _ in 0..8 {
+    crowd(edit service, edit rng)
+    redraw_at_random(edit service, edit earlier, edit rng)
+    for _ in 0..rng.below(300) {
+      var in_use = Set<(TownId, TownId)>()
+      for trip in service.traffic.trips {
+        :crossing(next) = trip.stage else continue
+        way = service.network.way(trip.town, next) else panic("its road should be open")
+        if trip.parcel.pieces.any(piece => piece.pace < way.paces) { in_use.add((trip.town, next)) }
+      }
+
+      for (from, to) in in_use { expect not in_use.has((to, from)) }
+      service.step()
     }
   }
 }
