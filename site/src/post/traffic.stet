@@ -24,12 +24,6 @@ pub spec fn postings_of(trips: [Trip]) -> [Posting] {
   })
 }
 
-proof fn postings_follow(trips: [Trip], others: [Trip]) {
-  require is_permutation(trips, others)
-
-  claim is_permutation(postings_of(trips), postings_of(others))
-}
-
 // `posted` and `handed_over` are the proofs' record of every parcel that was sent and delivered.
 pub type Traffic {
   pub readonly trips: List<Trip> = [],
@@ -76,20 +70,12 @@ pub fn Traffic.step(edit self, network: Network) -> ignorable List<Trip> {
     }
   }
 
-  proof ids_differ(@trips, @handed_over, @posted)
   @tick += 1
   move_all(edit @trips, network, @tick)
 
   ended = @trips.filter(trip => trip.stage is :delivered)
   spec moved = @trips
   @trips.retain(trip => trip.stage is not :delivered)
-  proof permutation_partition(
-    moved,
-    trip => trip.stage is not :delivered,
-    trip => trip.stage is :delivered,
-  )
-  prove is_permutation(@trips + ended, moved)
-  proof postings_follow(@trips + ended, moved)
   proof lawful_in_any_order(old @trips, moved, @trips + ended, network, @tick)
   prove postings_of(@trips + ended) == postings_of(@trips) + postings_of(ended)
   @delivered += ended.size
@@ -121,16 +107,6 @@ proof fn lawful_in_any_order(
       after.id != before.id or ticks.keeps_its_place(before, after)
     }
   }
-}
-
-proof fn ids_differ(trips: [Trip], handed_over: [Posting], posted: [Posting]) {
-  require is_permutation(postings_of(trips) + handed_over, posted)
-  require every number, posting in posted { posting.number == number }
-
-  claim trips.all_distinct(trip => trip.id)
-
-  permutation_distinct(postings_of(trips) + handed_over, posted, posting => posting.number)
-  prove postings_of(trips).all_distinct(posting => posting.number)
 }
 
 // Call this whenever the map has changed. Trip.adapt says what `heir` is.

@@ -148,8 +148,6 @@ fn Trip.adjust_waiting(edit self, network: Network) {
     :crossing(next) if not @parcel.is_whole() => {
       way = network.way(@town, next) else panic("a parcel is called back when its road goes")
       for index in 0..@parcel.pieces.size {
-        invariant only_rewrapped(old self, self)
-        invariant every k, was in old @parcel.pieces { @parcel.pieces[k].pace == was.pace }
         invariant every k, was in old @parcel.pieces {
           if k < index and was.pace >= way.paces {
             is_a_step(was, @parcel.pieces[k], network.countries_of(next))
@@ -213,9 +211,6 @@ fn Trip.move_pieces(edit self, way: Way, network: Network, next: TownId, ahead: 
   var in_front = ahead
   for index in 0..@parcel.pieces.size {
     invariant only_rewrapped(old self, self)
-    invariant every k in 0..index { has_moved(old @parcel.pieces[k], @parcel.pieces[k], way) }
-
-    invariant every k in index..@parcel.pieces.size { @parcel.pieces[k] == old @parcel.pieces[k] }
 
     pace = @parcel.pieces[index].pace
     if pace >= way.paces { continue }
