@@ -1,7 +1,23 @@
 // What a change to the map may do to a trip, given the trip before and after. Only proofs use this.
 import ../map/network { Network }
+import ../rules/ids { CountryId, TownId }
 import ../rules/parcel { countries_on }
 import ./trip { Trip }
+
+// The trips are in the same order, each has changed lawfully, and it's bound for its town's heir.
+pub spec fn all_adapted(
+  earlier: [Trip],
+  later: [Trip],
+  former: Network,
+  network: Network,
+  heir: fn(TownId) -> TownId,
+) -> Bool {
+  later.size == earlier.size and every k, before in earlier {
+    is_lawful(before, later[k], former, network)
+      and later[k].wrapping().destination == heir(before.wrapping().destination)
+      and (later[k].stage != :in_town or later[k].town == heir(before.town))
+  }
+}
 
 pub spec fn is_lawful(before: Trip, after: Trip, former: Network, network: Network) -> Bool {
   after.id == before.id
@@ -12,7 +28,14 @@ pub spec fn is_lawful(before: Trip, after: Trip, former: Network, network: Netwo
         stays_on_its_road(before, after, former, network)
       }
       :queuing(next) if network.way(before.town, next) is not none => {
-        keeps_its_place(before, after) or is_sorted_afresh(after)
+        // It leaves the line only if the town would now send it by another road.
+        countries = network.countries_of(before.town)
+        label = outermost_label(countries, before.town, after.wrapping().destination, network)
+        if network.next_town(before.town, label) == next {
+          keeps_its_place(before, after)
+        } else {
+          is_sorted_afresh(after)
+        }
       }
       :opening => keeps_its_place(before, after) or is_sorted_afresh(after)
       else => is_sorted_afresh(after)
@@ -50,4 +73,19 @@ pub spec fn stays_on_its_road(
         and countries_on(piece) == countries_on(was)
         and piece.pace == if was.pace >= former_way.paces { way.paces } else { was.pace }
     }
+}
+
+// The address that shows on a parcel that this town has wrapped for these countries.
+pub spec fn outermost_label(
+  countries: [CountryId],
+  town: TownId,
+  destination: TownId,
+  network: Network,
+) -> TownId {
+  country = countries.last() else return destination
+  network.label_for(
+    country,
+    town,
+    outermost_label(countries[..countries.size - 1], town, destination, network),
+  )
 }

@@ -4,7 +4,7 @@ import ../map/network { Network }
 import ../rules/ids { TownId }
 import ./redraws
 import ./ticks
-import ./traffic { Posting, Traffic, all_lawful, postings_of }
+import ./traffic { Posting, Traffic, postings_of }
 import ./trip { Trip, TripId }
 
 pub type Service {
@@ -31,12 +31,12 @@ pub fn Service.send(edit self, message: [u8], from: TownId, to: TownId) -> ignor
 pub fn Service.step(edit self) -> ignorable List<Trip> {
   claim identical(@atlas, old @atlas) and @traffic.posted == old @traffic.posted
   claim @traffic.handed_over == old @traffic.handed_over + postings_of(result)
-  claim all_lawful(old @traffic.trips, @traffic.trips + result, @network, @traffic.tick)
+  claim ticks.all_lawful(old @traffic.trips, @traffic.trips + result, @network, @traffic.tick)
 
   // Nobody sees a parcel split unless it's thicker than the road that they drew there.
   claim every before in old @traffic.trips {
     every after in @traffic.trips + result {
-      after.id != before.id or is_split_only_for_its_road(before, after, @atlas)
+      after.id != before.id or ticks.is_split_only_for_its_road(before, after, @atlas)
     }
   }
 
@@ -44,36 +44,13 @@ pub fn Service.step(edit self) -> ignorable List<Trip> {
   ended = @traffic.step(@network)
   prove every before in earlier {
     every after in @traffic.trips + ended {
-      if after.id == before.id { is_split_only_for_its_road(before, after, @atlas) }
+      if after.id == before.id { ticks.is_split_only_for_its_road(before, after, @atlas) }
     }
   } by {
-    splits_are_for_drawn_roads(before, after, @network, @traffic.tick, @atlas)
+    ticks.splits_are_for_drawn_roads(before, after, @network, @traffic.tick, @atlas)
   }
 
   ended
-}
-
-spec fn is_split_only_for_its_road(before: Trip, after: Trip, atlas: Atlas) -> Bool {
-  if after.parcel.pieces.size > before.parcel.pieces.size {
-    before.stage is :crossing(next)
-      and after.events.last() is some(:split(_, thickness, width))
-      and thickness > width
-      and any _, road in atlas.roads { road.joins(before.town, next) and road.gauge.width == width }
-  }
-}
-
-proof fn splits_are_for_drawn_roads(
-  before: Trip,
-  after: Trip,
-  network: Network,
-  tick: Int,
-  atlas: Atlas,
-) {
-  require network.is_of(atlas), ticks.is_lawful(before, after, network, tick)
-
-  claim is_split_only_for_its_road(before, after, atlas)
-
-  unfold ticks.is_lawful(before, after, network, tick)
 }
 
 // Replaces the map. The parcels in a town that has gone, or bound for it, pass to the nearest.

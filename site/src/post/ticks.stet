@@ -1,9 +1,19 @@
 // What one tick may do to a trip, given the trip before and after. Only proofs use this. Each rule
 // looks up the road and the countries in the network for itself, and takes none from the code.
+import ../map/atlas { Atlas }
 import ../map/network { Network }
 import ../map/way { Way }
 import ../rules/parcel { Piece, countries_on, is_a_step }
 import ./trip { Trip, chore_ticks }
+
+// Whatever has become of each trip did so by one lawful tick.
+pub spec fn all_lawful(earlier: [Trip], later: [Trip], network: Network, tick: Int) -> Bool {
+  every before in earlier {
+    every after in later {
+      after.id != before.id or is_lawful(before, after, network, tick)
+    }
+  }
+}
 
 // All the rules of a tick. A parcel that's let onto its road spends that tick on the road.
 pub spec fn is_lawful(before: Trip, after: Trip, network: Network, tick: Int) -> Bool {
@@ -156,4 +166,43 @@ pub spec fn cut_index(before: Trip, after: Trip) -> Int? {
 pub spec fn source_of(index: Int, before: Trip, after: Trip) -> Piece? {
   is_behind_cut = cut_index(before, after) is some(cut) and index > cut
   before.parcel.pieces.get(if is_behind_cut { index - 1 } else { index })
+}
+
+// This is about the road as it was drawn, and leaves the network out of it.
+pub spec fn is_split_only_for_its_road(before: Trip, after: Trip, atlas: Atlas) -> Bool {
+  if after.parcel.pieces.size > before.parcel.pieces.size {
+    before.stage is :crossing(next)
+      and after.events.last() is some(:split(_, thickness, width))
+      and thickness > width
+      and any _, road in atlas.roads { road.joins(before.town, next) and road.gauge.width == width }
+  }
+}
+
+pub proof fn splits_are_for_drawn_roads(
+  before: Trip,
+  after: Trip,
+  network: Network,
+  tick: Int,
+  atlas: Atlas,
+) {
+  require network.is_of(atlas), is_lawful(before, after, network, tick)
+
+  claim is_split_only_for_its_road(before, after, atlas)
+
+  unfold is_lawful(before, after, network, tick)
+}
+
+pub proof fn lawful_in_any_order(
+  earlier: [Trip],
+  later: [Trip],
+  shuffled: [Trip],
+  network: Network,
+  tick: Int,
+) {
+  require all_lawful(earlier, later, network, tick), is_permutation(shuffled, later)
+
+  claim all_lawful(earlier, shuffled, network, tick)
+  claim every before in earlier {
+    every after in shuffled { after.id != before.id or keeps_its_place(before, after) }
+  }
 }

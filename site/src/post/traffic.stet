@@ -61,7 +61,7 @@ pub fn Traffic.step(edit self, network: Network) -> ignorable List<Trip> {
   claim every trip in result { trip.stage is :delivered }
   claim @posted == old @posted and @handed_over == old @handed_over + postings_of(result)
   claim is_permutation(postings_of(@trips) + postings_of(result), postings_of(old @trips))
-  claim @tick == old @tick + 1 and all_lawful(old @trips, @trips + result, network, @tick)
+  claim @tick == old @tick + 1 and ticks.all_lawful(old @trips, @trips + result, network, @tick)
 
   // A parcel in line isn't split, and either keeps its place or sets out on that road.
   claim every before in old @trips {
@@ -76,37 +76,11 @@ pub fn Traffic.step(edit self, network: Network) -> ignorable List<Trip> {
   ended = @trips.filter(trip => trip.stage is :delivered)
   spec moved = @trips
   @trips.retain(trip => trip.stage is not :delivered)
-  proof lawful_in_any_order(old @trips, moved, @trips + ended, network, @tick)
+  proof ticks.lawful_in_any_order(old @trips, moved, @trips + ended, network, @tick)
   prove postings_of(@trips + ended) == postings_of(@trips) + postings_of(ended)
   @delivered += ended.size
   @handed_over = proof_only(@handed_over + postings_of(ended))
   ended
-}
-
-// Whatever has become of each trip did so by one lawful tick.
-pub spec fn all_lawful(earlier: [Trip], later: [Trip], network: Network, tick: Int) -> Bool {
-  every before in earlier {
-    every after in later {
-      after.id != before.id or ticks.is_lawful(before, after, network, tick)
-    }
-  }
-}
-
-proof fn lawful_in_any_order(
-  earlier: [Trip],
-  later: [Trip],
-  shuffled: [Trip],
-  network: Network,
-  tick: Int,
-) {
-  require all_lawful(earlier, later, network, tick), is_permutation(shuffled, later)
-
-  claim all_lawful(earlier, shuffled, network, tick)
-  claim every before in earlier {
-    every after in shuffled {
-      after.id != before.id or ticks.keeps_its_place(before, after)
-    }
-  }
 }
 
 // Call this whenever the map has changed. Trip.adapt says what `heir` is.
@@ -119,7 +93,7 @@ pub fn Traffic.adapt(
   claim @sent == old @sent and @delivered == old @delivered
   claim @posted == old @posted and @handed_over == old @handed_over
   claim postings_of(@trips) == postings_of(old @trips)
-  claim all_adapted(old @trips, @trips, former, network, heir)
+  claim redraws.all_adapted(old @trips, @trips, former, network, heir)
 
   adapt_all(edit @trips, former, network, heir)
 }
@@ -134,24 +108,9 @@ fn adapt_all(
 
   claim every trip in trips { trip.stage is not :delivered }
   claim postings_of(trips) == postings_of(old trips)
-  claim all_adapted(old trips, trips, former, network, heir)
+  claim redraws.all_adapted(old trips, trips, former, network, heir)
 
   for edit trip in trips { trip.adapt(former, network, heir) }
-}
-
-// The trips are in the same order, each has changed lawfully, and it's bound for its town's heir.
-pub spec fn all_adapted(
-  earlier: [Trip],
-  later: [Trip],
-  former: Network,
-  network: Network,
-  heir: fn(TownId) -> TownId,
-) -> Bool {
-  later.size == earlier.size and every k, before in earlier {
-    redraws.is_lawful(before, later[k], former, network)
-      and later[k].wrapping().destination == heir(before.wrapping().destination)
-      and (later[k].stage != :in_town or later[k].town == heir(before.town))
-  }
 }
 
 // One direction of a road: the pace of its hindmost piece, and when its oldest waiting parcel came.
@@ -163,7 +122,7 @@ fn move_all(edit trips: [Trip], network: Network, tick: Int) {
   proved require trips.all_distinct(trip => trip.id)
 
   claim is_permutation(postings_of(trips), postings_of(old trips))
-  claim all_lawful(old trips, trips, network, tick)
+  claim ticks.all_lawful(old trips, trips, network, tick)
 
   // Parcels enter a road in the order that they queued, so this also puts leaders before followers.
   trips.sort_by(trip => trip.queued_at)

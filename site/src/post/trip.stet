@@ -303,20 +303,6 @@ pub fn Trip.adapt(edit self, former: Network, network: Network, heir: pure fn(To
   claim @town == old @town or @town == heir(old @town)
   claim if @stage == :in_town { @town == heir(old @town) }
 
-  // A parcel in line is sorted afresh only if its road has gone, or it now needs another.
-  claim if old @stage is :queuing(next) and network.way(old @town, next) is not none {
-    (@stage == old @stage)
-      == (network.next_town(
-        old @town,
-        outermost_label(
-          network.countries_of(old @town),
-          old @town,
-          @wrapping().destination,
-          network,
-        ),
-      ) == next)
-  }
-
   destination = heir(@wrapping().destination)
   var junction = heir(@town)
   if @stage is :crossing(next) and network.way(@town, next) is some(way) {
@@ -362,8 +348,12 @@ fn Trip.can_keep_waiting(self, network: Network, destination: TownId) -> Bool {
       // The road that it needs depends on the label that it will show once it's rightly wrapped.
       var label = destination
       for depth, country in network.countries_of(@town) {
-        invariant label
-          == outermost_label(network.countries_of(@town)[..depth], @town, destination, network)
+        invariant label == redraws.outermost_label(
+          network.countries_of(@town)[..depth],
+          @town,
+          destination,
+          network,
+        )
 
         label = network.label_for(country, @town, label)
       }
@@ -398,19 +388,4 @@ spec fn is_waiting(piece: Piece, trip: Trip, network: Network) -> Bool {
 spec fn has_moved(was: Piece, piece: Piece, way: Way) -> Bool {
   if was.pace >= way.paces { return piece == was }
   ticks.moves_fairly(was, piece, way) and is_a_step(was, piece, way.countries_at(was.pace))
-}
-
-// The address that shows on a parcel that this town has wrapped for these countries.
-spec fn outermost_label(
-  countries: [CountryId],
-  town: TownId,
-  destination: TownId,
-  network: Network,
-) -> TownId {
-  country = countries.last() else return destination
-  network.label_for(
-    country,
-    town,
-    outermost_label(countries[..countries.size - 1], town, destination, network),
-  )
 }
