@@ -41,32 +41,71 @@ buds into separately wrapped pieces, which wait for each other at the next town.
 
 ## What's proved
 
-`stet prove` proves these, of site/src/rules, post/trip.stet and post/traffic.stet.
+`stet prove` proves these of the whole post, for every tick and every change to the map.
 
-- **Wrappers come off in the reverse of the order that they went on.** One is put on or taken off
-  only at the outside. A split gives both pieces the same wrappers, and a rejoined parcel keeps its
-  first piece's.
-- **A piece is split only when it won't fit** the width that it's tried against. The front piece then
-  fits exactly, and neither is empty. No piece advances while it's too thick for that width, or
-  wrongly wrapped for the countries that it's said to be in.
+- **Wrappers come off in the reverse of the order that they went on,** on every piece and over its
+  whole journey. A split gives both pieces the same wrappers, pieces rejoin only when they all wear
+  the same ones, and none is left at delivery. A wrapper is known here by its country, since its
+  address can be rewritten.
+- **A piece is split only when it won't fit** the road that it's part way along, inside the wrappers
+  of the countries there. The split's event has that piece's thickness and the width that the road
+  was drawn with. The front piece then fits exactly, and neither is empty.
 - **Contents are complete and in order.** The pieces' letters, read in order, are always exactly the
   parcel's message, and whatever is delivered is that message.
-- A tick spent in line never splits a parcel, or changes the road that it's waiting for or the time
-  at which it joined the line.
-- The number of parcels sent is the number delivered plus the number on their way.
+- **No parcel is lost or doubled.** Each one that was sent is either on its way or was delivered,
+  just once, with its own number, sender and message.
+- No piece advances while it's too thick for its road, or wrongly wrapped for where it is. A parcel
+  reaches the next town only when all its pieces have gone the length of the road.
+- In a tick, a piece's wrappers change by at most one, toward those of the place where it is, or
+  toward none once its receiver is unwrapping it. A parcel in line, or a piece that's waiting for its
+  fellows, takes such a step toward its town's wrappers every 26 ticks, whatever countries the road
+  ends in. That's under a second at Steady speed.
+- A parcel that begins a tick in line ends it whole, and either keeps its place or sets out on that
+  road. A town sends a parcel on only once it's wrapped for that town, and follows its signpost for
+  the outermost address.
+- A change to the map splits nothing. A parcel in line keeps its place just when its road is still
+  open and is still the one that it needs. While a road stays open its pieces keep their letters and
+  wrappers, and those that had finished it still have. A change readdresses a parcel to another
+  receiver only if that town has gone.
+- The post runs on the map as it's drawn now. It has the same towns, and the same roads with their
+  widths, less just those that wrappers would fill. A town is in the countries around its middle. A
+  road is cut at each border that's found on it, and each stretch is in those around its own middle.
+- Two towns have at most one road, and no border is found to cross an earlier one. A bare message of
+  12 letters fits every road.
+
+The rules are written out in site/src/post, in story.stet, ticks.stet and redraws.stet, and in
+`Network.is_of`.
+
+### Where the proofs stop
+
+- They take the geometry as given: whether a border holds a point, where it crosses a line, and which
+  of two countries is larger. Nor do they cover the order of a road's stretches, the pace at which
+  each begins, or the road's length.
+- They say what may happen to a parcel, and not that it moves on or arrives.
+- They take signposts and addresses as given, so they don't say where a parcel is delivered.
+- They cover the calls that return. A few things are checked as it runs, with a panic if they're
+  false: that a parcel's town and road are on the map, and that a road has some length.
 
 ## What's only tested
 
-- That those rules are given the right road's width and length, and the right countries.
-- That after a change to the map, waiting parcels and pieces soon wear the right wrappers, their
-  addresses lie ahead of them, a line keeps its order, and a piece that has finished its road stays
-  there uncut while that road is open.
-- That a parcel does arrive, and at the right town, even while the map is changed at random.
-- That junctions go by the outermost address, and that parcels don't meet on a road while the map is
-  left alone.
-- That borders don't cross or nest too deeply.
-- The picture and the page. Tests open it with a software GPU, read its colors and its words, and use
-  its tools. It hasn't been tried on a real GPU.
+Random tests use a row of five towns, and drawn maps that have junctions, nests and countries side by
+side. map/survey.tests measures a map again with geometry and routing of its own.
+
+- That the countries of each town and each pace of road, the closed roads and the shortest routes
+  agree with that survey.
+- That on a map that's left alone, each letter of a parcel is wrapped, cut, read and delivered just
+  as the survey calls for. Addresses are compared too, except where two routes tie.
+- That a parcel does arrive, and at the right town, even while the map is changed at random, and that
+  an erased town's post passes to the nearest.
+- That after a change to the map, a parcel that's being sorted or has no route soon wears the right
+  wrappers, addresses lie ahead of their parcels, and a piece that's wrapped as the leading one is has
+  the same addresses.
+- That a line is served in order, and that no road is used in both directions at once. That parcels
+  keep their distance is tested only on a map that's left alone.
+- That borders don't nest too deeply, and the refusals of the drawing tools.
+- The picture and the page, including the words that the card makes of a parcel's events. Tests open
+  it with a software GPU, read its colors and its words, and use its tools. It hasn't been tried on a
+  real GPU.
 
 ## The code
 
@@ -76,7 +115,7 @@ Start with site/src/world.stet. Beside it are these folders.
 |-|-|
 | rules | Wrappers and parcels, in whole numbers |
 | map | Borders, towns, roads and routes, and how a stroke changes them |
-| post | Journeys, queues, senders and reports |
+| post | Journeys, queues, senders and reports, and the rules that they're proved to keep |
 | motion | The beads that follow the post smoothly |
 | picture | The shaders |
 | page | The controls, the labels and the card |
