@@ -23,15 +23,16 @@ buds into separately wrapped pieces, which wait for each other at the next town.
   begin to follow within a second at Steady speed, one at a time, and its story tells of it. It keeps
   its place in line so long as it needs the same road. A receiver that has begun unwrapping carries on.
 - A piece that has finished its road is in the town, even where a border runs between the road's end
-  and the town's middle. It takes the town's wrappers while it waits, on a map that's left alone too.
+  and the town's middle. It takes the town's wrappers while it waits, on a map that's left alone
+  too.
 - A wrapper is addressed to the first town past its country's border, or to the destination if that
   comes first. A junction reads only the outermost address, and takes the shortest route to it.
   When the map changes, the addresses are written afresh for the next town that will read them.
 - A piece is split at the place where it stops fitting, and may be split again at the next border.
   Pieces rejoin at the far end of the road, once they all wear the same countries' wrappers. Where
-  wrappers alone would fill a road, it's closed.
-  Nothing is split before it sets out or after it has finished its road, however thick it grows.
-  A piece that has reached a town stays in it when the town is dragged, unless its road closes.
+  wrappers alone would fill a road, it's closed. Nothing is split before it sets out or after it has
+  finished its road, however thick it grows. A piece that has reached a town stays in it when the
+  town is dragged, unless its road closes.
 - A road is a single track, so the two directions take turns. Roads that cross don't meet.
 - Borders can't cross, and countries nest up to five deep.
 - Erasing loses no parcel. Pieces on an erased or closed road go back to the town that they left,
@@ -57,9 +58,9 @@ buds into separately wrapped pieces, which wait for each other at the next town.
 - No piece advances while it's too thick for its road, or wrongly wrapped for where it is. A parcel
   reaches the next town only when all its pieces have gone the length of the road.
 - In a tick, a piece's wrappers change by at most one, toward those of the place where it is, or
-  toward none once its receiver is unwrapping it. A parcel in line, or a piece that's waiting for its
-  fellows, takes such a step toward its town's wrappers every 26 ticks, whatever countries the road
-  ends in. That's under a second at Steady speed.
+  toward none once its receiver is unwrapping it. A parcel in line, or a piece that's waiting for
+  its fellows, takes such a step toward its town's wrappers every 26 ticks, whatever countries the
+  road ends in. That's under a second at Steady speed.
 - A parcel that begins a tick in line ends it whole, and either keeps its place or sets out on that
   road. A town sends a parcel on only once it's wrapped for that town, and follows its signpost for
   the outermost address.
@@ -78,34 +79,36 @@ The rules are written out in site/src/post, in story.stet, ticks.stet and redraw
 
 ### Where the proofs stop
 
-- They take the geometry as given: whether a border holds a point, where it crosses a line, and which
-  of two countries is larger. Nor do they cover the order of a road's stretches, the pace at which
-  each begins, or the road's length.
+- They take the geometry as given: whether a border holds a point, where it crosses a line, and
+  which of two countries is larger. Nor do they cover the order of a road's stretches, the pace at
+  which each begins, or the road's length.
 - They say what may happen to a parcel, and not that it moves on or arrives.
-- They take signposts and addresses as given, so they don't say where a parcel is delivered.
+- They take signposts and addresses as given, so they don't say where a parcel is delivered, or that
+  the road which it "needs" is on a shortest route.
 - They cover the calls that return. A few things are checked as it runs, with a panic if they're
   false: that a parcel's town and road are on the map, and that a road has some length.
 
 ## What's only tested
 
-Random tests use a row of five towns, and drawn maps that have junctions, nests and countries side by
-side. map/survey.tests measures a map again with geometry and routing of its own.
+Random tests use a row of five towns, and drawn maps that have junctions, nests and countries side
+by side. map/survey.tests measures a map again with geometry and routing of its own.
 
 - That the countries of each town and each pace of road, the closed roads and the shortest routes
   agree with that survey.
 - That on a map that's left alone, each letter of a parcel is wrapped, cut, read and delivered just
   as the survey calls for. Addresses are compared too, except where two routes tie.
-- That a parcel does arrive, and at the right town, even while the map is changed at random, and that
-  an erased town's post passes to the nearest.
+- That a parcel does arrive, and at the right town, even while the map is changed at random, and
+  that an erased town's post passes to the nearest.
 - That after a change to the map, a parcel that's being sorted or has no route soon wears the right
-  wrappers, addresses lie ahead of their parcels, and a piece that's wrapped as the leading one is has
-  the same addresses.
+  wrappers, addresses lie ahead of their parcels, and a piece that's wrapped as the leading one is
+  has the same addresses.
 - That a line is served in order, and that no road is used in both directions at once. That parcels
   keep their distance is tested only on a map that's left alone.
-- That borders don't nest too deeply, and the refusals of the drawing tools.
+- That scribbled borders are kept apart, that countries don't nest too deeply, and the other
+  refusals of the drawing tools.
 - The picture and the page, including the words that the card makes of a parcel's events. Tests open
-  it with a software GPU, read its colors and its words, and use its tools. It hasn't been tried on a
-  real GPU.
+  it with a software GPU, read its colors and its words, and use its tools. It hasn't been tried on
+  a real GPU.
 
 ## The code
 

@@ -77,7 +77,6 @@ pub fn Traffic.step(edit self, network: Network) -> ignorable List<Trip> {
   spec moved = @trips
   @trips.retain(trip => trip.stage is not :delivered)
   proof ticks.lawful_in_any_order(old @trips, moved, @trips + ended, network, @tick)
-  prove postings_of(@trips + ended) == postings_of(@trips) + postings_of(ended)
   @delivered += ended.size
   @handed_over = proof_only(@handed_over + postings_of(ended))
   ended
@@ -149,7 +148,6 @@ fn move_in_order(edit trips: [Trip], network: Network, tick: Int) {
   var ahead: Flows = Map()
   for k, edit trip in trips {
     invariant every j in k..trips.size { identical(trips[j], admitted[j]) }
-    invariant postings_of(trips) == postings_of(old trips)
     invariant every j in 0..k { ticks.is_lawful((old trips)[j], trips[j], network, tick) }
 
     in_front = if trip.stage is :crossing(next) { ahead.get((trip.town, next))?.tail } else { none }

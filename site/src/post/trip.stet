@@ -77,7 +77,11 @@ pub fn Trip.new(id: TripId, message: [u8], from: TownId, to: TownId) -> Trip {
 }
 
 // The wrapping of the parcel, or of its leading piece.
-pub fn Trip.wrapping(self) -> read Wrapping { @parcel.pieces[0].wrapping }
+pub fn Trip.wrapping(self) -> read Wrapping {
+  claim result == @parcel.pieces[0].wrapping
+
+  @parcel.pieces[0].wrapping
+}
 
 // How far the last piece has gone along the road.
 pub fn Trip.tail(self) -> Int { @parcel.pieces[@parcel.pieces.size - 1].pace }
@@ -210,8 +214,6 @@ fn Trip.move_pieces(edit self, way: Way, network: Network, next: TownId, ahead: 
 
   var in_front = ahead
   for index in 0..@parcel.pieces.size {
-    invariant only_rewrapped(old self, self)
-
     pace = @parcel.pieces[index].pace
     if pace >= way.paces { continue }
 

@@ -55,7 +55,11 @@ pub fn Parcel.new(message: [u8], destination: TownId) -> Parcel {
   Parcel { message, pieces: [Piece { letters: message, wrapping: Wrapping(destination) }] }
 }
 
-pub fn Parcel.is_whole(self) -> Bool { @pieces.size == 1 }
+pub fn Parcel.is_whole(self) -> Bool {
+  claim result == (@pieces.size == 1)
+
+  @pieces.size == 1
+}
 
 // Puts one wrapper on a piece or takes one off, as Wrapping.adjust does.
 pub fn Parcel.adjust(
