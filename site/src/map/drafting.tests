@@ -1,4 +1,5 @@
-import shading { vec2 }
+import math { tau }
+import shading { direction, round, vec2 }
 import ./samples { Valley }
 
 test "each tap on a town puts one more country around it, up to five" {
@@ -59,4 +60,15 @@ test "whatever is scribbled, no two borders cross" (scribbles: [[(u8, u8); 5]; 3
   for k, country in countries {
     expect not countries[..k].any(other => other.outline.crosses(country.outline))
   }
+}
+
+test "the very same loop, drawn again and again, nests no more than five deep" {
+  var atlas = Atlas()
+  center = vec2(800, 500)
+  stroke = List.filled_by(26, k => (center + direction(-F32(k) / 26 * tau) * 200).map(round))
+  for _ in 0..7 {
+    draw_country(edit atlas, stroke) catch _ {}
+  }
+
+  expect 1 <= atlas.countries_at(center).size <= 5
 }
