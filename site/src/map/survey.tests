@@ -1,9 +1,11 @@
 // A second measurement of a map, for tests to compare the post with. It reads only what was drawn,
 // and shares no geometry or routing with the program, apart from how a length is rounded to paces.
-import random
-import shading { Vec2 }
+import math { tau }
+import random { Rng }
+import shading { Vec2, direction, round, vec2 }
 import ../rules/ids { CountryId, TownId }
 import ./atlas { Atlas, Road }
+import ./drafting
 import ./network { Network }
 import ./outline { Outline }
 import ./presets { Preset }
@@ -158,4 +160,61 @@ test "the post sees the widths, countries and shortest routes of a ready-made ma
 test "the post sees the widths, countries and shortest routes of a drawn map" (seed: u32) {
   var rng = random.new(seed)
   expect_network_agrees(drawn_map(edit rng))
+}
+
+// A pointer moves by whole pixels, so its strokes can line up exactly. This one is a tap, a ring or
+// a box on a coarse grid, drawn in either direction.
+fn exact_stroke(center: Vec2, edit rng: Rng) -> List<Vec2> {
+  (radius, corners) = (F32(rng.between(1, 4)) * 100, rng.between(12, 40))
+  (low, high) = (center - radius, center + vec2(radius, F32(rng.below(3)) * 100))
+  stroke: List<Vec2> = match rng.below(4) {
+    0 => [center]
+    1 => [low, vec2(high.x, low.y), high, vec2(low.x, high.y)]
+    else => List.filled_by(corners, k => {
+      (center + direction(F32(k) / F32(corners) * tau) * radius).map(round)
+    })
+  }
+
+  if rng.chance(0.5) { stroke.reversed() } else { stroke }
+}
+
+// Whether a point is so near to a border that it could be said to be on either side.
+fn is_on_border(outline: Outline, point: Vec2) -> Bool {
+  [(0.6, 0.8), (0.8, -0.6)].any(
+    ((dx, dy)) => crossings(outline, point, dx, dy).any(along => along.abs() < 0.5)
+  )
+}
+
+// Each country is wholly inside another or wholly outside it, and is listed after those around it.
+fn expect_countries_nest(atlas: Atlas) {
+  for id, country in atlas.countries {
+    corners = country.outline.edges.map(edge => edge.from)
+    for other_id, other in atlas.countries {
+      if other_id == id { continue }
+      expect not corners.any(corner => is_on_border(other.outline, corner))
+      expect [0, corners.size].has(corners.count(corner => encloses(other.outline, corner)))
+    }
+
+    around = atlas.countries_at(corners[0]).filter(other => other != id)
+    expect around.map(other => depth_of(atlas, other)) == [0, 1, 2, 3, 4][..depth_of(atlas, id)]
+    expect depth_of(atlas, id) < 5
+  }
+}
+
+test "however loops are repeated or lined up, borders stay apart and nest at most five deep" (
+  seed: u32,
+) {
+  var rng = random.new(seed), atlas = Atlas()
+
+  // The map has no edges, and a minute on an arrow key goes about this far.
+  center = each(vec2(800, 500), vec2(1e6, -1e6))
+  for _ in 0..4 {
+    stroke = exact_stroke(center, edit rng)
+    for _ in 0..rng.between(1, 4) {
+      drafting.draw_country(edit atlas, stroke) catch _ {}
+    }
+  }
+
+  expect atlas.countries.size > 0
+  expect_countries_nest(atlas)
 }
