@@ -8,6 +8,9 @@ const corner_count = 96
 // The gap that's left when one outline gives way to another.
 const elbow_room: F32 = 20
 
+// Rounding can't be trusted to say which side of a line a corner is on, if it's nearer than this.
+const hairbreadth: F32 = 1
+
 pub type Outline { pub readonly edges: List<Segment> }
 
 // Closes a hand-drawn stroke and smooths it. Where it crosses itself, the larger loop is kept.
@@ -51,8 +54,11 @@ pub fn Outline.crossings(self, line: Segment) -> List<F32> {
   @edges.filter_map(edge => line.crossing(edge))
 }
 
+// To touch counts as crossing. Otherwise one border could lie on another, with neither inside.
 pub fn Outline.crosses(self, other: Outline) -> Bool {
   @edges.any(edge => not other.crossings(edge).is_empty())
+    or @edges.any(edge => other.passes_near(edge.from, hairbreadth))
+    or other.edges.any(edge => @passes_near(edge.from, hairbreadth))
 }
 
 // Whether a smaller outline, which doesn't cross this one, is inside it.
@@ -86,7 +92,11 @@ fn edges_of(corners: [Vec2]) -> List<Segment> {
   })
 }
 
-fn area_of(edges: [Segment]) -> F32 { edges.sum(edge => edge.from.cross(edge.to)).abs() / 2 }
+// It's measured from one of its own corners, so that it's just as exact far out on the map.
+fn area_of(edges: [Segment]) -> F32 {
+  corner = edges.first()?.from else return 0
+  edges.sum(edge => (edge.from - corner).cross(edge.to - corner)).abs() / 2
+}
 
 fn untangled(stroke: [Vec2]) -> List<Vec2> {
   var corners = stroke.list()

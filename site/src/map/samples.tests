@@ -58,7 +58,7 @@ pub fn drawn_map(edit rng: Rng) -> Atlas {
     }
   }
 
-  for _ in 0..12 {
+  for _ in 0..14 {
     drafting.draw_country(edit atlas, stroke_near(sites[rng.below(8)], edit rng)) catch _ {}
   }
 
