@@ -1,5 +1,6 @@
 import shading { vec2 }
 import ./outline { Outline }
+import ./presets { Preset }
 import ./samples { Valley }
 
 test "a way knows the countries along it, in both directions" {
@@ -35,4 +36,17 @@ test "a road that the wrappers alone would fill is closed" {
   expect Network(valley.atlas).route(valley.towns[0], valley.towns[4]).size == 5
   valley.atlas.add_country(Outline.around(vec2(0, 0), 80))
   expect Network(valley.atlas).route(valley.towns[0], valley.towns[4]).is_empty()
+}
+
+test "a country whose border runs along the middle of a road doesn't take in the road's ends" {
+  var atlas = Preset.blank.atlas()
+  atlas.add_country(Outline.from_stroke([
+    vec2(700, 540), vec2(900, 540), vec2(900, 740), vec2(700, 740),
+  ]))
+
+  towns = atlas.towns.keys()
+  (from, to) = each((towns[0], towns[1]), (towns[1], towns[0]))
+  network = Network(atlas)
+  way = network.way(from, to) else panic("they're neighbors")
+  expect way.countries_at(0).is_empty() and way.countries_at(way.paces - 1).is_empty()
 }
