@@ -218,3 +218,32 @@ test "however loops are repeated or lined up, borders stay apart and nest at mos
   expect atlas.countries.size > 0
   expect_countries_nest(atlas)
 }
+
+test "however a border lines up with a road, each pace that's clear of it has its own countries" (
+  seed: u32,
+) {
+  var rng = random.new(seed), atlas = Atlas()
+  (middle, along) = (vec2(800, 500), each(vec2(1, 0), vec2(0, 1), vec2(1, 1), vec2(1, -2)))
+  drafting.draw_road(edit atlas, [middle - along * 500, middle + along * 500], :highway)
+  for _ in 0..2 {
+    // A box with one side on the road, which may go on past the road's end.
+    near = middle + along * F32(rng.between(-12, 4) * 50)
+    far = near + along * F32(rng.between(2, 12) * 50)
+    aside = along.perpendicular() * F32([-200, -100, 100, 200][rng.below(4)])
+    drafting.draw_country(edit atlas, [near, far, far + aside, near + aside]) catch _ {}
+  }
+
+  expect atlas.countries.size > 0
+  road = atlas.roads.values()[0]
+  for way in [Way(atlas, road), Way(atlas, Road { ..road, from: road.to, to: road.from })] {
+    for pace in 0..way.paces by 10 {
+      for id, country in atlas.countries {
+        places = [way.place_of(pace - 1), way.place_of(pace), way.place_of(pace + 1)]
+        if places.any(place => is_on_border(country.outline, place)) { continue }
+        expect places.any(
+          place => encloses(country.outline, place) == way.countries_at(pace).has(id)
+        )
+      }
+    }
+  }
+}
