@@ -54,6 +54,13 @@ pub fn Outline.crossings(self, line: Segment) -> List<F32> {
   @edges.filter_map(edge => line.crossing(edge))
 }
 
+// The same, and also where the line touches a corner. So between one of these and the next, a line
+// is all inside, all outside, or runs along the outline.
+pub fn Outline.contacts(self, line: Segment) -> List<F32> {
+  touched = @edges.filter(edge => line.distance_to(edge.from) < hairbreadth)
+  @crossings(line) + touched.map(edge => line.fraction_nearest(edge.from))
+}
+
 // To touch counts as crossing. Otherwise one border could lie on another, with neither inside.
 pub fn Outline.crosses(self, other: Outline) -> Bool {
   @edges.any(edge => not other.crossings(edge).is_empty())

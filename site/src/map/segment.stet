@@ -9,10 +9,13 @@ pub fn Segment.heading(self) -> Vec2 { (@to - @from).normalize_or_zero() }
 
 pub fn Segment.at(self, fraction: F32) -> Vec2 { @from.mix(@to, fraction) }
 
-pub fn Segment.nearest_to(self, point: Vec2) -> Vec2 {
+// How far along this segment it comes nearest to a point, from 0 to 1.
+pub fn Segment.fraction_nearest(self, point: Vec2) -> F32 {
   span = @to - @from
-  @at(saturate((point - @from).dot(span) / max(span.length_squared(), 0.0001)))
+  saturate((point - @from).dot(span) / max(span.length_squared(), 0.0001))
 }
+
+pub fn Segment.nearest_to(self, point: Vec2) -> Vec2 { @at(@fraction_nearest(point)) }
 
 pub fn Segment.distance_to(self, point: Vec2) -> F32 { (point - @nearest_to(point)).length() }
 

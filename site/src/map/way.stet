@@ -42,16 +42,15 @@ pub fn Way.new(atlas: Atlas, road: Road) -> Way {
   Way { line, width: road.gauge.width, paces, stretches }
 }
 
-// The fractions of the way along a line at which it begins, crosses a border or ends, in order.
+// The fractions of the way along a line at which it begins, meets a border or ends, in order.
 fn cuts_in(atlas: Atlas, line: Segment) -> List<F32> {
   claim is_permutation(
     result,
-    [F32(0), F32(1)]
-      + atlas.countries.values().flat_map(country => country.outline.crossings(line)),
+    [F32(0), F32(1)] + atlas.countries.values().flat_map(country => country.outline.contacts(line)),
   )
 
   var cuts: List<F32> = [0, 1]
-  for _, country in atlas.countries { cuts.append(country.outline.crossings(line)) }
+  for _, country in atlas.countries { cuts.append(country.outline.contacts(line)) }
   cuts.sort_with((a, b) => a < b)
   cuts
 }
