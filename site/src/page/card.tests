@@ -67,3 +67,18 @@ test "a message that can't be sent says why" {
   expect tab.is_visible("Write 1 to 12 letters, with no accents.")
   expect tab.texts(css(".tally")) == ["0 on the way, 0 delivered"]
 }
+
+test "undoing the choice of a map passes a parcel to the nearest towns, and makes up no story" {
+  set_time_limit(5m)
+  tab = open_quiet("The onion")
+  tab.click("Pause")
+  tab.click("Send")
+  stroke(tab, [(130.0, 740.0), (1270.0, 760.0)])
+  expect tab.texts(css(".story li")) == ["Posted in Ely."]
+
+  // In Two empires, Cowes is the nearest to where the parcel is, and Nairn to where it was going.
+  tab.click("Undo")
+  expect tab.texts(css(".parcel h2")) == ["Being sorted in Cowes"]
+  expect tab.texts(css(".address")) == ["HELLO THERE to Nairn"]
+  expect tab.texts(css(".story li")) == ["Posted in a lost town."]
+}
