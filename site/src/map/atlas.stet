@@ -38,7 +38,7 @@ pub type Atlas {
   pub readonly countries: Map<CountryId, Country> = Map(),
   pub readonly towns: Map<TownId, Town> = Map(),
   pub readonly roads: Map<RoadId, Road> = Map(),
-  last_id: Int = 0,
+  pub readonly last_id: Int = 0,
 }
   // A road joins two of the map's towns, and is the only one that does.
   claim every _, road in @roads {
@@ -53,9 +53,22 @@ pub type Atlas {
       earlier_id >= id or not earlier.outline.crosses(country.outline)
     }
   }
+  // Whatever is drawn next gets an id above `last_id`, and none in use is above it.
   claim every id, _ in @countries { Int(id) <= @last_id }
+  claim every id, _ in @towns { Int(id) <= @last_id }
+  claim every method {
+    @last_id >= old @last_id
+      and every id, _ in @countries { (old @countries).has(id) or Int(id) > old @last_id }
+      and every id, _ in @towns { (old @towns).has(id) or Int(id) > old @last_id }
+  }
 
 pub fn Atlas.new() -> Atlas { Atlas {} }
+
+pub spec fn Atlas.has_only_ids_above(self, floor: Int) -> Bool {
+  @last_id >= floor
+    and every id, _ in @countries { Int(id) > floor }
+    and every id, _ in @towns { Int(id) > floor }
+}
 
 // The countries around a point, from the largest to the smallest.
 pub fn Atlas.countries_at(self, point: Vec2) -> List<CountryId> {

@@ -1,9 +1,9 @@
 // The one world that the page shows, with its clock and its history.
 import shading { Vec2 }
-import extra/undo { History }
 import widgets/toasts
 import ../map/atlas { Atlas, Refusal }
 import ../map/presets { Preset }
+import ../map/revisions { Revisions }
 import ../post/message { Message }
 import ../rules/ids { TownId }
 import ../world { World, ticks_per_second }
@@ -19,7 +19,7 @@ pub table Speed | title: Str | rate: F64 {
 
 pub var current = World(Preset.two_empires.atlas(), usual_bustle)
 pub live edition = @current.edition
-pub var history = History<Atlas>.new(max_steps: 100)
+pub var history = Revisions()
 
 pub var speed = Speed.steady
 pub var is_paused = false
@@ -50,8 +50,9 @@ pub fn pass_time(seconds: F64) {
 }
 
 pub fn load(preset: Preset) {
-  @history.record(@current.service.atlas)
-  @current.start_over(preset.atlas(), @bustle)
+  var atlas = copy @current.service.atlas
+  @history.load(edit atlas, preset)
+  @current.start_over(atlas, @bustle)
   viewport.show_all()
 }
 
