@@ -19,7 +19,8 @@ test "a tap follows the bead under it, and the spotlight moves on some time afte
 // Undo does this when it goes back past the loading of a map.
 test "parcels survive the whole map being swapped for another" {
   var world = World(each(Preset.two_empires, Preset.onion).atlas(), 5)
-  world.redraw(each(Preset.two_empires, Preset.long_road, Preset.onion, Preset.blank).atlas())
+  other = each(Preset.two_empires, Preset.long_road, Preset.onion, Preset.blank)
+  world.redraw(other.atlas(ids_above: each(0, world.service.atlas.last_id)))
   for trip in world.service.traffic.trips {
     expect world.flock.strands[trip.id].beads.size == Report(trip, world.service).pieces.size
   }

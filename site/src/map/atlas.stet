@@ -64,6 +64,9 @@ pub type Atlas {
 
 pub fn Atlas.new() -> Atlas { Atlas {} }
 
+// Leaves the ids up to this one unused, since another version of the map has given them out.
+pub fn Atlas.skip_ids_to(edit self, last_id: Int) { @last_id = max(@last_id, last_id) }
+
 pub spec fn Atlas.has_only_ids_above(self, floor: Int) -> Bool {
   @last_id >= floor
     and every id, _ in @countries { Int(id) > floor }

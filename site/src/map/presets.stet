@@ -12,7 +12,7 @@ pub table Preset | title: Str {
   blank          | "Open country"
 }
 
-pub fn Preset.atlas(self) -> Atlas {
+pub fn Preset.atlas(self, ids_above: Int = 0) -> Atlas {
   plan = match self {
     :two_empires => two_empires()
     :long_road => long_road()
@@ -20,7 +20,7 @@ pub fn Preset.atlas(self) -> Atlas {
     :blank => Plan { borders: [], towns: [(350, 540), (1250, 540)], roads: [(0, 1, :lane)] }
   }
 
-  plan.build() catch refusal { panic("a preset can't be drawn: {refusal.reason}") }
+  plan.build(ids_above) catch refusal { panic("a preset can't be drawn: {refusal.reason}") }
 }
 
 // A road gives its towns by their places in the list.
@@ -30,8 +30,11 @@ data Plan {
   roads: List<(Int, Int, Gauge)>,
 }
 
-fn Plan.build(self) -> Atlas {
+fn Plan.build(self, ids_above: Int) -> Atlas {
+  claim if succeeds { result.has_only_ids_above(ids_above) }
+
   var atlas = Atlas()
+  atlas.skip_ids_to(ids_above)
   for corners in @borders {
     atlas.add_country(Outline.through(corners.map(((x, y)) => vec2(x, y))))
   }

@@ -24,17 +24,23 @@ pub fn Revisions.load(edit self, edit atlas: Atlas, preset: Preset) {
   claim atlas.has_only_ids_above(old atlas.last_id)
 
   @history.record(atlas)
-  atlas = preset.atlas()
+  atlas = preset.atlas(ids_above: atlas.last_id)
 }
 
 pub fn Revisions.undo(edit self, edit atlas: Atlas) -> ignorable Bool {
   claim atlas.last_id >= old atlas.last_id
 
-  @history.undo(edit atlas)
+  last_id = atlas.last_id
+  has_changed = @history.undo(edit atlas)
+  atlas.skip_ids_to(last_id)
+  has_changed
 }
 
 pub fn Revisions.redo(edit self, edit atlas: Atlas) -> ignorable Bool {
   claim atlas.last_id >= old atlas.last_id
 
-  @history.redo(edit atlas)
+  last_id = atlas.last_id
+  has_changed = @history.redo(edit atlas)
+  atlas.skip_ids_to(last_id)
+  has_changed
 }
