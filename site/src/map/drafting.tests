@@ -1,5 +1,6 @@
 import math { tau }
 import shading { direction, round, vec2 }
+import ./presets { Preset }
 import ./samples { Valley }
 
 test "each tap on a town puts one more country around it, up to five" {
@@ -71,4 +72,13 @@ test "the very same loop, drawn again and again, nests no more than five deep" {
   }
 
   expect 1 <= atlas.countries_at(center).size <= 5
+}
+
+test "where two roads fan out from a town, erasing takes the one that was tapped" {
+  var atlas = Preset.onion.atlas()
+  (ince, frome) = (vec2(1270, 760), vec2(700, 1035))
+  tap = ince + (frome - ince).normalize_or_zero() * 95
+  erase(edit atlas, tap)
+  expect atlas.roads.size == 13
+  expect atlas.roads.all((_, road) => atlas.line_of(road).distance_to(tap) > 20)
 }
