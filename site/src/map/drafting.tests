@@ -1,5 +1,7 @@
 import math { tau }
+import random
 import shading { direction, round, vec2 }
+import ../picture/roads { half_width }
 import ./presets { Preset }
 import ./samples { Valley }
 
@@ -81,4 +83,42 @@ test "where two roads fan out from a town, erasing takes the one that was tapped
   erase(edit atlas, tap)
   expect atlas.roads.size == 13
   expect atlas.roads.all((_, road) => atlas.line_of(road).distance_to(tap) > 20)
+}
+
+test "a tap that's on just one road as it's drawn erases or widens that one" (
+  gauges: [Gauge; 2],
+  seed: u32,
+) {
+  var rng = random.new(seed), atlas = Atlas()
+  for k, gauge in gauges {
+    draw_road(edit atlas, [vec2(0, 0), vec2(900, F32(k * rng.between(160, 400)))], gauge)
+  }
+
+  for _ in 0..50 {
+    tap = vec2(F32(rng.between(60, 400)), F32(rng.between(-40, 100)))
+    [tapped] = atlas.roads.keys().filter(id => {
+      atlas.line_of(atlas.roads[id]).distance_to(tap) < half_width(atlas.roads[id].gauge)
+    }) else continue
+
+    var erased = copy atlas, widened = copy atlas
+    erase(edit erased, tap)
+    draw_road(edit widened, [tap], :highway)
+    for id, road in atlas.roads {
+      expect erased.roads.has(id) == (id != tapped)
+      expect widened.roads[id].gauge == if id == tapped { Gauge.highway } else { road.gauge }
+    }
+  }
+}
+
+test "a tap on a border erases that country, however near the next border is" (seed: u32) {
+  var rng = random.new(seed), atlas = Atlas()
+  for radius in rng.sample([300, 308, 316, 330], 3) {
+    atlas.add_country(Outline.around(vec2(0, 0), F32(radius)))
+  }
+
+  for id, country in atlas.countries {
+    var erased = copy atlas
+    erase(edit erased, country.outline.edges[rng.below(90)].from)
+    expect erased.countries.keys() == atlas.countries.keys().filter(other => other != id)
+  }
 }
