@@ -1,9 +1,10 @@
 // How a stroke of the pointer changes the map. A stroke of just one point is a tap.
 import shading { Vec2 }
-import ../rules/ids { RoadId, TownId }
+import ../rules/ids { CountryId, RoadId, TownId }
 import ./atlas { Atlas, Refusal, Road, town_spacing }
 import ./kinds { Gauge }
 import ./outline { Outline }
+import ./sizes { half_width }
 
 // How near to the middle of each thing the pointer has to be, to touch it.
 const town_reach: F32 = 54
@@ -23,9 +24,25 @@ pub fn town_near(atlas: Atlas, point: Vec2) -> TownId? {
   town_at(atlas, point, reach: town_spacing)
 }
 
+// Of the roads in reach, the one whose middle is nearest for its width. So a road that the point is
+// on always comes before one that it's only near.
 fn road_at(atlas: Atlas, point: Vec2) -> RoadId? {
-  atlas.roads.keys()
-    .last_where(id => atlas.line_of(atlas.roads[id]).distance_to(point) < road_reach)
+  in_reach = atlas.roads.keys().filter_map(id => {
+    road = atlas.roads[id]
+    (distance, edge) = (atlas.line_of(road).distance_to(point), half_width(road.gauge))
+    if distance < max(road_reach, edge) { (id, distance / edge) } else { none }
+  })
+
+  nearest_of(in_reach)
+}
+
+fn border_at(atlas: Atlas, point: Vec2) -> CountryId? {
+  borders = atlas.countries.map((id, country) => (id, country.outline.distance_to(point)))
+  nearest_of(borders.filter(((_, distance)) => distance < border_reach))
+}
+
+fn nearest_of<Id: Copy>(distances: [(Id, F32)]) -> Id? {
+  (try distances.min_by(((_, distance)) => (distance * 10_000).to_int_clamped())).0
 }
 
 // A hand is unsteady, so a loop gives way to the borders that it only grazes. That can push it over
@@ -84,10 +101,7 @@ fn settle(edit atlas: Atlas, point: Vec2) -> TownId {
 pub fn erase(edit atlas: Atlas, point: Vec2) {
   if town_at(atlas, point) is some(town) { return atlas.remove_town(town) }
   if road_at(atlas, point) is some(road) { return atlas.remove_road(road) }
-
-  bordered = atlas.countries.keys()
-    .first_where(id => atlas.countries[id].outline.passes_near(point, border_reach))
-  if (bordered else atlas.countries_at(point).last()) is some(country) {
+  if (border_at(atlas, point) else atlas.countries_at(point).last()) is some(country) {
     atlas.remove_country(country)
   }
 }

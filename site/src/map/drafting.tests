@@ -1,7 +1,6 @@
 import math { tau }
 import random
 import shading { direction, round, vec2 }
-import ../picture/roads { half_width }
 import ./presets { Preset }
 import ./samples { Valley }
 

@@ -45,6 +45,13 @@ pub fn Outline.contains(self, point: Vec2) -> Bool {
   @edges.count(edge => edge.is_right_of(point)) % 2 == 1
 }
 
+pub fn Outline.distance_to(self, point: Vec2) -> F32 {
+  var nearest: F32 = 1e9
+  for edge in @edges { nearest = min(nearest, edge.distance_to(point)) }
+
+  nearest
+}
+
 pub fn Outline.passes_near(self, point: Vec2, distance: F32) -> Bool {
   @edges.any(edge => edge.distance_to(point) < distance)
 }

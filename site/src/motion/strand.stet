@@ -1,8 +1,8 @@
 // The beads that stand for one parcel's pieces. The post moves in whole steps, and beads follow it
 // smoothly. Nothing here affects the post.
 import shading { Vec2, direction }
+import ../map/sizes
 import ../post/service { Service }
-import ../post/sizes
 import ../post/trip { Event, Trip }
 import ../rules/ids { TownId }
 import ../rules/parcel { Piece, wrapper_thickness }

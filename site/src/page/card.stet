@@ -1,8 +1,8 @@
 // The card that opens up the parcel being followed.
 import colors { Color }
 import ../map/kinds { Hue }
+import ../map/sizes { radius_of }
 import ../post/report { Layer, PieceReport, Report }
-import ../post/sizes { radius_of }
 import ../rules/parcel { wrapper_thickness }
 import ./labels { css_color }
 import ./state

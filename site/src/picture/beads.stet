@@ -4,8 +4,8 @@ import gpu
 import graphics { RenderPass, Texture }
 import shading { Quad, Rgb, Rgba, Vec2, abs, fract, sin, smoothstep, vec2 }
 import ../map/atlas { Atlas, deepest_nesting }
+import ../map/sizes
 import ../motion/strand { Bead }
-import ../post/sizes
 import ../rules/parcel { Piece, wrapper_thickness }
 import ../world { World }
 import ./lettering { Inscription }

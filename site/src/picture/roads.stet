@@ -5,8 +5,8 @@ import shading { Quad, Rgb, Rgba, Vec2, abs, fract, srgb, transparent, vec2 }
 import ../map/atlas { Atlas }
 import ../map/kinds { Gauge }
 import ../map/segment { Segment }
+import ../map/sizes { half_width }
 import ../post/service { Service }
-import ../post/sizes
 import ./paint { Lens, asphalt, chalk, distance_to_box, ink, over, shadow }
 
 const stone = srgb(0x8d8496)
@@ -23,8 +23,6 @@ pub fn strips_of(service: Service) -> List<Strip> {
     Strip(service.atlas.line_of(road), road.gauge, service.is_closed(road))
   })
 }
-
-pub fn half_width(gauge: Gauge) -> F32 { sizes.radius_of(F32(gauge.width)) + 1.5 }
 
 // The curbs of all the roads and towns go down before any surface, so that they join up.
 pub fn draw_curbs(edit pass: RenderPass, strips: gpu.Buffer<Strip>, lens: Lens) {

@@ -4,9 +4,9 @@ import ../map/atlas { Atlas }
 import ../map/drafting { border_from, road_end }
 import ../map/kinds { Gauge }
 import ../map/segment { Segment }
+import ../map/sizes { half_width }
 import ./lines { Line }
 import ./paint { asphalt, chalk, ink, lamplight }
-import ./roads
 
 const refused = srgb(0x8d8496)
 
@@ -26,7 +26,7 @@ pub fn road(atlas: Atlas, stroke: [Vec2], gauge: Gauge) -> List<Line> {
     to: road_end(atlas, stroke[stroke.size - 1]),
   }
 
-  [Line { segment, radius: roads.half_width(gauge), color: asphalt, opacity: 0.7 }]
+  [Line { segment, radius: half_width(gauge), color: asphalt, opacity: 0.7 }]
 }
 
 pub fn letter(stroke: [Vec2]) -> List<Line> {

@@ -1,8 +1,8 @@
 // All the parcels on the map. A road is a single track, so the two directions take turns.
 import ../map/network { Network }
+import ../map/sizes
 import ../rules/ids { TownId }
 import ./redraws
-import ./sizes
 import ./ticks
 import ./trip { Trip, TripId }
 

@@ -1,11 +1,11 @@
 // One parcel's journey from its sender to its receiver, a tick at a time.
 import ../map/network { Network }
+import ../map/sizes
 import ../map/way { Way }
 import ../rules/ids { CountryId, TownId }
 import ../rules/parcel { Parcel, Piece, countries_on, is_a_step }
 import ../rules/wrapping { Change, Wrapping }
 import ./redraws
-import ./sizes
 import ./story
 import ./ticks
 
