@@ -59,3 +59,18 @@ test "a border shows its color while it's being drawn" {
   develop(tab)
   expect is_like(color_at(tab, 800.0, 200.0), 0xf5b31b)
 }
+
+// The keyboard can press a button while the mouse is still holding a town.
+test "the Undo button can take away a town that's being dragged" {
+  set_time_limit(5m)
+  tab = open_quiet("Open country")
+  tab.click("Road")
+  stroke(tab, [(350.0, 540.0), (700.0, 150.0)])
+  tab.click("Look")
+  point_at(tab, 700.0, 150.0)
+  tab.pointer_down()
+  tab.press_in("Undo", "enter")
+  point_at(tab, 900.0, 150.0)
+  tab.pointer_up()
+  expect tab.texts(css(".town")) == ["Ashby", "Brill"]
+}
