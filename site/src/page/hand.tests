@@ -74,3 +74,22 @@ test "the Undo button can take away a town that's being dragged" {
   tab.pointer_up()
   expect tab.texts(css(".town")) == ["Ashby", "Brill"]
 }
+
+test "a drag ends when any control changes the map, as it does at a shortcut" {
+  set_time_limit(5m)
+  tab = open_quiet("Open country")
+  tab.click("Country")
+  stroke(tab, [(350.0, 540.0)])
+  tab.click("Look")
+  brill = css(".town", text: "Brill")
+  for controls in [["Undo"].list(), ["Redo"].list(), ["Maps", "Open country"].list()] {
+    point_at(tab, 1250.0, 540.0)
+    tab.pointer_down()
+    for control in controls { tab.press_in(control, "enter") }
+
+    before = tab.bounding_box(brill)
+    point_at(tab, 1250.0, 200.0)
+    tab.pointer_up()
+    expect tab.bounding_box(brill) == before
+  }
+}
