@@ -26,7 +26,11 @@ pub var tool = Tool.look
 pub var gauge = Gauge.tunnel
 pub var draft = "HELLO THERE"
 
-type Drag = panning | moving(town: TownId, has_moved: Bool) | drawing(stroke: List<Vec2>)
+// A town is held only on one edition of the map, since any other change may have taken it away.
+type Drag =
+  | panning
+  | moving(town: TownId, edition: Int, has_moved: Bool)
+  | drawing(stroke: List<Vec2>)
 
 var pointers = Pointers()
 var drag: Drag? = none
@@ -68,7 +72,7 @@ pub fn press(event: PointerEvent) {
   } else if @tool != :look {
     :drawing([point])
   } else if drafting.town_at(state.current.service.atlas, point) is some(town) {
-    :moving(town, false)
+    :moving(town, state.edition, false)
   } else {
     :panning
   }
@@ -79,8 +83,11 @@ pub fn move(event: PointerEvent) {
   point = viewport.point_under(event.x, event.y)
   match @drag {
     some(:panning) => viewport.follow(motion)
-    some(:moving(town, has_moved)) => {
-      if state.move_town(town, point, is_new_step: not has_moved) { @drag = :moving(town, true) }
+    some(:moving(town, edition, has_moved)) => {
+      if edition != state.edition { return let_go() }
+      if state.move_town(town, point, is_new_step: not has_moved) {
+        @drag = :moving(town, state.edition, true)
+      }
     }
     some(:drawing(stroke)) => extend(stroke, point)
     none => {}

@@ -27,7 +27,7 @@ pub fn open() { @is_open = true }
 pub fn press(event: KeyEvent) {
   chosen = @listener.press(event, commands) else return
 
-  // Undo could take away the very town that's being dragged.
+  // A stroke that was begun with one tool mustn't be finished with another.
   hand.let_go()
   match chosen {
     :pick_up(tool) => hand.pick_up(tool)
