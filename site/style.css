@@ -60,7 +60,15 @@ canvas.looking { cursor: grab; }
   h1 { font-size: 17px; }
   .sidebar :is(.lede, .tally, .story, .pieces, .fit) { display: none !important; }
   .toolbar { left: 0; }
+}
+
+/* The tools run out of room beside the sidebar a little sooner. */
+@media (max-width: 880px) {
   .toolbar .panel { gap: 0; }
   .tool { align-self: stretch; justify-content: end; flex-direction: column; gap: 0; height: auto; padding: 4px 6px; font-size: 11px; }
   .toolbar .icon { width: 32px; min-width: 0; }
+}
+
+@media (max-width: 350px) {
+  .tool { padding-inline: 3px; }
 }
