@@ -11,7 +11,20 @@ buds into separately wrapped pieces, which wait for each other at the next town.
 - **Draw** countries inside, beside or around others, and roads of four widths. The island grows to
   hold them. Anything can be erased or undone while the parcels keep moving.
 - **Send** a message of your own, and follow it.
-- Choose the speed, the amount of traffic, and one of four maps. A drawing isn't kept after a reload.
+- Choose the speed, the amount of traffic, and one of four maps. A drawing isn't kept after a
+  reload.
+
+## Open questions
+
+The spec doesn't settle these.
+
+- Should a drawing be kept after a reload? Today it's lost, with no warning.
+- Should a keyboard be enough? Today it picks tools, pans, zooms and undoes, but it takes a pointer
+  to draw, erase, send, move a town or choose a bead.
+- Should undoing the erasure of a town give it back its post? Today those parcels stay addressed to
+  the town that took them over.
+- Should the card's story tell of every piece's wrappers? Today it tells of the leading piece's. So
+  if a country is drawn behind that one, the story can have a split with no wrapper to explain it.
 
 ## The rules
 
@@ -19,9 +32,10 @@ buds into separately wrapped pieces, which wait for each other at the next town.
   letters, so it's only ever the wrappers that make a parcel too fat.
 - A parcel wears a wrapper for each country that it's in, with the smallest country's outermost. Its
   sender puts on those that it starts with, and its receiver takes off those that are left.
-- A parcel or piece that's waiting in a town is in that town's countries. If they change, its wrappers
-  begin to follow within a second at Steady speed, one at a time, and its story tells of it. It keeps
-  its place in line so long as it needs the same road. A receiver that has begun unwrapping carries on.
+- A parcel or piece that's waiting in a town is in that town's countries. If they change, its
+  wrappers begin to follow within a second at Steady speed, one at a time, and its story tells of
+  it. It keeps its place in line so long as it needs the same road. A receiver that has begun
+  unwrapping carries on.
 - A piece that has finished its road is in the town, even where a border runs between the road's end
   and the town's middle. It takes the town's wrappers while it waits, on a map that's left alone
   too.
@@ -34,15 +48,19 @@ buds into separately wrapped pieces, which wait for each other at the next town.
   finished its road, however thick it grows. A piece that has reached a town stays in it when the
   town is dragged, unless its road closes.
 - A road is a single track, so the two directions take turns. Roads that cross don't meet.
-- Borders can't cross, and countries nest up to five deep.
+- Borders can't cross or touch, and countries nest up to five deep. Where a road runs exactly along
+  a border, that part of it may count as inside or outside.
+- A tap goes to a town first, then to the nearest road, and then to the nearest border. A town
+  that's being dragged is let go if anything else changes the map.
 - Erasing loses no parcel. Pieces on an erased or closed road go back to the town that they left,
   where they're wrapped as the leading piece is and rejoin at once. An erased town's post passes to
   the nearest, and a parcel with no route waits for one. Choosing a map from the menu starts the
-  post afresh.
+  post afresh. Undoing that erases the chosen map, so its post passes to the earlier map's towns.
 
 ## What's proved
 
-`stet prove` proves these of the whole post, for every tick and every change to the map.
+`stet prove` proves these of the whole post, for every tick and every change to the map. Choosing a
+map from the menu isn't such a change, since it drops the parcels that were on their way.
 
 - **Wrappers come off in the reverse of the order that they went on,** on every piece and over its
   whole journey. A split gives both pieces the same wrappers, pieces rejoin only when they all wear
@@ -70,17 +88,20 @@ buds into separately wrapped pieces, which wait for each other at the next town.
   receiver only if that town has gone.
 - The post runs on the map as it's drawn now. It has the same towns, and the same roads with their
   widths, less just those that wrappers would fill. A town is in the countries around its middle. A
-  road is cut at each border that's found on it, and each stretch is in those around its own middle.
+  road is cut wherever it's found to meet a border, and each stretch is in those around its own
+  middle.
+- A new town or country never gets the number of an earlier one, even after Undo, Redo or the choice
+  of a map. Parcels know places by those numbers.
 - Two towns have at most one road, and no border is found to cross an earlier one. A bare message of
   12 letters fits every road.
 
 The rules are written out in site/src/post, in story.stet, ticks.stet and redraws.stet, and in
-`Network.is_of`.
+`Network.is_of` and `Revisions`.
 
 ### Where the proofs stop
 
-- They take the geometry as given: whether a border holds a point, where it crosses a line, and
-  which of two countries is larger. Nor do they cover the order of a road's stretches, the pace at
+- They take the geometry as given: whether a border holds a point, where it meets a line, and which
+  of two countries is larger. Nor do they cover the order of a road's stretches, the pace at
   which each begins, or the road's length.
 - They say what may happen to a parcel, and not that it moves on or arrives.
 - They take signposts and addresses as given, so they don't say where a parcel is delivered, or that
@@ -104,8 +125,10 @@ by side. map/survey.tests measures a map again with geometry and routing of its 
   has the same addresses.
 - That a line is served in order, and that no road is used in both directions at once. That parcels
   keep their distance is tested only on a map that's left alone.
-- That scribbled borders are kept apart, that countries don't nest too deeply, and the other
-  refusals of the drawing tools.
+- That a road has the right countries even where a border is drawn along it.
+- That borders are kept apart and don't nest too deeply, even if a loop is repeated exactly, and the
+  other refusals of the drawing tools.
+- That a tap acts on the road or border under it, and that Undo and Redo bring back what was there.
 - The picture and the page, including the words that the card makes of a parcel's events. Tests open
   it with a software GPU, read its colors and its words, and use its tools. It hasn't been tried on
   a real GPU.
@@ -117,7 +140,7 @@ Start with site/src/world.stet. Beside it are these folders.
 | Folder | What it has |
 |-|-|
 | rules | Wrappers and parcels, in whole numbers |
-| map | Borders, towns, roads and routes, and how a stroke changes them |
+| map | Borders, towns, roads and routes, how a stroke changes them, and Undo |
 | post | Journeys, queues, senders and reports, and the rules that they're proved to keep |
 | motion | The beads that follow the post smoothly |
 | picture | The shaders |

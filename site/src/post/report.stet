@@ -71,7 +71,8 @@ fn progress_of(trip: Trip, next: TownId, service: Service) -> Text {
   "On the road to {there}"
 }
 
-// The pieces all cross the same borders, so only the first one's wrappers are told of.
+// Only the first piece's wrappers are told of. The rest cross the same borders, unless the map is
+// changed between them.
 fn tell(event: Event, atlas: Atlas) -> Text? {
   match event {
     :changed(0, :wrapped(wrapper)) => "Put on {wrapper_of(atlas, wrapper.country)}."
