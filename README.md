@@ -106,6 +106,7 @@ The rules are written out in site/src/post, in story.stet, ticks.stet and redraw
 - They say what may happen to a parcel, and not that it moves on or arrives.
 - They take signposts and addresses as given, so they don't say where a parcel is delivered, or that
   the road which it "needs" is on a shortest route.
+- They stop short of the page, which is trusted to undo and load maps only through `Revisions`.
 - They cover the calls that return. A few things are checked as it runs, with a panic if they're
   false: that a parcel's town and road are on the map, and that a road has some length.
 
