@@ -15,6 +15,11 @@ pub fn open_world() -> BrowserTab {
   tab
 }
 
+pub fn reload(tab: BrowserTab) {
+  tab.reload()
+  wait(300ms)
+}
+
 // Draws the picture, so that its colors can be read. The page keeps the land that it painted while
 // drawing was off, so the window changes size for a frame, to make it paint that again.
 pub fn develop(tab: BrowserTab) {
@@ -66,4 +71,12 @@ pub fn open_quiet(map: Str) -> BrowserTab {
 
 pub fn await_status(tab: BrowserTab, status: Str) {
   expect becomes_true(30s, () => tab.texts(css(".parcel h2")) == [status])
+}
+
+// A page opens with parcels on their way, and these are left to arrive.
+pub fn await_quiet(tab: BrowserTab) {
+  tab.type("Traffic", "0")
+  tab.click("Fast")
+  expect becomes_true(60s, () => tab.texts(css(".tally"))[0].starts_with("0 on the way"))
+  tab.click("Steady")
 }
