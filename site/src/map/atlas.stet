@@ -98,14 +98,19 @@ pub fn Atlas.nearest_town(self, point: Vec2) -> TownId? {
   @towns.keys().min_by(id => (@towns[id].at - point).length().to_int_clamped())
 }
 
-pub fn Atlas.add_country(edit self, take outline: Outline) -> ignorable CountryId {
+// A country that's being brought back has its `former_hue`.
+pub fn Atlas.add_country(
+  edit self,
+  take outline: Outline,
+  former_hue: Hue? = none,
+) -> ignorable CountryId {
   if outline.area() < smallest_area { fail Refusal.too_small }
   if @countries.size >= most_countries { fail Refusal.too_many_countries }
   if @is_crossed_by(outline) { fail Refusal.borders_cross }
   if @deepest_within(outline) >= deepest_nesting { fail Refusal.too_deep }
 
   id = CountryId(@new_id())
-  hue = @hue_for(outline)
+  hue = former_hue else @hue_for(outline)
   @countries[id] = Country { outline, hue }
   id
 }
@@ -146,8 +151,10 @@ fn Atlas.distance_to_hue(self, outline: Outline, hue: Hue) -> F32 {
   nearest
 }
 
-pub fn Atlas.add_town(edit self, at: Vec2) -> ignorable TownId {
-  name = town_names.first_where(unused => @towns.all((_, town) => town.name != unused))
+// A town that's being brought back has its `former_name`, which has to be one of the unused ones.
+pub fn Atlas.add_town(edit self, at: Vec2, former_name: Str? = none) -> ignorable TownId {
+  unused = town_names.filter(name => @towns.all((_, town) => town.name != name))
+  name = unused.first_where(name => former_name is none or name == former_name)
     else fail Refusal.too_many_towns
   @check_site(at, none)
 
@@ -160,8 +167,13 @@ pub fn Atlas.move_town(edit self, id: TownId, to: Vec2) {
   @check_site(to, id)
   for _, road in @roads {
     if not road.touches(id) { continue }
-    far_end = if road.from == id { road.to } else { road.from }
-    @check_way(road, Segment { from: to, to: @towns[far_end].at })
+
+    // It's measured in its own direction, so that it rounds just as it will after a reload.
+    line = @line_of(road)
+    @check_way(
+      road,
+      if road.from == id { Segment { ..line, from: to } } else { Segment { ..line, to } },
+    )
   }
 
   @towns[id].at = to

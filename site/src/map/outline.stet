@@ -21,6 +21,13 @@ pub fn Outline.from_stroke(stroke: [Vec2]) -> Outline {
   Outline { edges: edges_of(untangled(corners)) }
 }
 
+// The outline that has just these corners, unless no stroke could have left them.
+pub fn Outline.with_corners(corners: [Vec2]) -> Outline? {
+  if corners.size > corner_count { return none }
+  edges = edges_of(corners)
+  if first_knot(edges) is none { Outline { edges } } else { none }
+}
+
 // A smooth curve that lies just inside these few corners.
 pub fn Outline.through(corners: [Vec2]) -> Outline { Outline.from_stroke(rounded(corners)) }
 
@@ -75,9 +82,9 @@ pub fn Outline.crosses(self, other: Outline) -> Bool {
     or other.edges.any(edge => @passes_near(edge.from, hairbreadth))
 }
 
-// Whether a smaller outline, which doesn't cross this one, is inside it.
+// Whether another outline, which doesn't cross this one, is inside it.
 pub fn Outline.surrounds(self, other: Outline) -> Bool {
-  @area() > other.area() and other.edges.first() is some(edge) and @contains(edge.from)
+  self != other and other.edges.first() is some(edge) and @contains(edge.from)
 }
 
 // Where up to a third of this outline strays over another, it's pushed back to its own side.
