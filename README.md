@@ -11,14 +11,13 @@ buds into separately wrapped pieces, which wait for each other at the next town.
 - **Draw** countries inside, beside or around others, and roads of four widths. The island grows to
   hold them. Anything can be erased or undone while the parcels keep moving.
 - **Send** a message of your own, and follow it.
-- Choose the speed, the amount of traffic, and one of four maps. A drawing isn't kept after a
-  reload.
+- Choose the speed, the amount of traffic, and one of four maps. The browser keeps the map, so it
+  can be prepared before a lesson.
 
 ## Open questions
 
 The spec doesn't settle these.
 
-- Should a drawing be kept after a reload? Today it's lost, with no warning.
 - Should a keyboard be enough? Today it picks tools, pans, zooms and undoes, but it takes a pointer
   to draw, erase, send, move a town or choose a bead.
 - Should undoing the erasure of a town give it back its post? Today those parcels stay addressed to
@@ -56,6 +55,15 @@ The spec doesn't settle these.
   where they're wrapped as the leading piece is and rejoin at once. An erased town's post passes to
   the nearest, and a parcel with no route waits for one. Choosing a map from the menu starts the
   post afresh. Undoing that erases the chosen map, so its post passes to the earlier map's towns.
+- The browser keeps the map after every change, including a town's drag, Undo, Redo and the choice
+  of a map, and the page reopens on it. Parcels, Undo's history, speed, traffic and the view start
+  afresh. A first visit opens Two empires.
+- Each open tab carries on with its own map, and the last one changed is the one that's kept.
+  Opening the page changes nothing, and nor does a tap that leaves the map as it was.
+- If what was kept can't be read, or breaks a rule or a limit of the map, the page opens Two empires
+  and says so. If the map can't be kept, the page says so once in that visit, and drawing goes on.
+  That happens when the browser's storage is full or refused, or while something lies over
+  10,000,000 units out, where its place is too rough to check. A ready-made map is 1,760 wide.
 
 ## What's proved
 

@@ -1,22 +1,23 @@
 // Steps that the page's tests share. They give places in the map's own units.
 import test_tabs { BrowserTab, TestColor, becomes_true, css, open_blank_tab, wait }
 
-// Drawing in software is slow. It's on while the page loads, in a small window, since the font's
-// mipmaps are drawn then. After that it's turned on only by `develop`.
 pub fn open_world() -> BrowserTab {
   tab = open_blank_tab()
   tab.add_gpu()
-  tab.resize(320, 240)
   tab.set_frame_rate(10)
-  tab.visit("/")
-  tab.set_gpu_drawing(false)
-  tab.resize(1180, 680)
-  wait(300ms)
+  load(tab, () => tab.visit("/"))
   tab
 }
 
-pub fn reload(tab: BrowserTab) {
-  tab.reload()
+pub fn reload(tab: BrowserTab) { load(tab, () => tab.reload()) }
+
+// Drawing in software is slow. It's on while the page loads, in a small window, since the font's
+// mipmaps are drawn then. After that it's turned on only by `develop`.
+fn load(tab: BrowserTab, open: fn()) {
+  tab.resize(320, 240)
+  open()
+  tab.set_gpu_drawing(false)
+  tab.resize(1180, 680)
   wait(300ms)
 }
 

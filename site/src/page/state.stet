@@ -7,6 +7,7 @@ import ../map/revisions { Revisions }
 import ../post/message { Message }
 import ../rules/ids { TownId }
 import ../world { World, ticks_per_second }
+import ./keeping
 import ./viewport
 
 const usual_bustle = 5
@@ -17,7 +18,7 @@ pub table Speed | title: Str | rate: F64 {
   fast          | "Fast"     | 3.0
 }
 
-pub var current = World(Preset.two_empires.atlas(), usual_bustle)
+pub var current = World(keeping.first_map(), usual_bustle)
 pub live edition = @current.edition
 pub var history = Revisions()
 
@@ -52,8 +53,15 @@ pub fn pass_time(seconds: F64) {
 pub fn load(preset: Preset) {
   var atlas = copy @current.service.atlas
   @history.load(edit atlas, preset)
+  keeping.keep(atlas)
   @current.start_over(atlas, @bustle)
   viewport.show_all()
+}
+
+// A tap that changes nothing mustn't replace what another tab has kept.
+fn redraw(take atlas: Atlas) {
+  if atlas != @current.service.atlas { keeping.keep(atlas) }
+  @current.redraw(atlas)
 }
 
 // Makes the whole of a change, or else none of it, and says why.
@@ -64,7 +72,7 @@ pub fn change_map(change: fn(edit Atlas) fails Refusal) {
   }
 
   closed_before = closed_roads()
-  @current.redraw(atlas)
+  redraw(atlas)
   if closed_roads() > closed_before {
     toasts.show(
       "A road has closed, since the wrappers alone would fill it. Widen it to open it again."
@@ -81,16 +89,16 @@ pub fn move_town(town: TownId, to: Vec2, is_new_step: Bool) -> Bool {
   var atlas = copy @current.service.atlas
   atlas.move_town(town, to) catch _ { return false }
   if is_new_step { @history.record(@current.service.atlas) }
-  @current.redraw(atlas)
+  redraw(atlas)
   true
 }
 
 pub fn undo_change() {
   var atlas = copy @current.service.atlas
-  if @history.undo(edit atlas) { @current.redraw(atlas) }
+  if @history.undo(edit atlas) { redraw(atlas) }
 }
 
 pub fn redo_change() {
   var atlas = copy @current.service.atlas
-  if @history.redo(edit atlas) { @current.redraw(atlas) }
+  if @history.redo(edit atlas) { redraw(atlas) }
 }
