@@ -64,6 +64,7 @@ The spec doesn't settle these.
   and says so. If the map can't be kept, the page says so once in that visit, and drawing goes on.
   That happens when the browser's storage is full or refused, or while something lies over
   10,000,000 units out, where its place is too rough to check. A ready-made map is 1,760 wide.
+- Woods stop being planted along the roads once they cover the area of about six ready-made maps.
 
 ## What's proved
 

@@ -186,3 +186,38 @@ test "a border that winds round several times doesn't hide a sixth country" {
   rings[0].corners = corners + corners + corners
   expect not opens(rings)
 }
+
+// Such numbers make borders touch and run along roads, and leave little for rounding to work with.
+fn awkward_place(edit rng: Rng) -> Place {
+  numbers: List<Coordinate> = [0, 1e-30, 42, 70, 150, -150, 300, 9_999_850, 10_000_000, -10_000_000]
+  (numbers[rng.below(numbers.size)], numbers[rng.below(numbers.size)])
+}
+
+test "whatever opens, the post can run on it, and nothing is over five countries deep" (seed: u32) {
+  var rng = random.new(seed), forged = KeptMap { countries: [], towns: [], roads: [] }
+  for k in 0..40 {
+    var next = copy forged
+    match k % 4 {
+      0 => next.towns.push(KeptTown { name: town_names[k], at: awkward_place(edit rng) })
+      1 => {
+        (from, to) = (town_names[4 * rng.below(k / 4 + 1)], town_names[k - 1])
+        next.roads.push(KeptRoad { from, to, gauge: Gauge.all[rng.below(4)] })
+      }
+      else => {
+        corners = List.filled_by(rng.below(6), _ => awkward_place(edit rng))
+        next.countries.push(KeptCountry { hue: :teal, corners })
+      }
+    }
+
+    if atlas_from(json.encode(next)) is not none { forged = next }
+  }
+
+  atlas = atlas_from(json.encode(forged)) else panic("it opened a moment ago")
+  expect_drawn_alike(reopened(atlas), atlas)
+  for _, town in atlas.towns { expect atlas.countries_at(town.at).size <= 5 }
+
+  var service = Service(atlas)
+  crowd(edit service, edit rng)
+  for _ in 0..300 { service.step() }
+  for trip in service.traffic.trips { expect trip.wrapping().layers.size <= 5 }
+}

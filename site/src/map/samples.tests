@@ -107,3 +107,20 @@ test "drawn maps have junctions, deep nests and countries side by side on one ro
 
   expect junctions >= 10 and nests >= 10 and neighbors >= 10
 }
+
+// As much as a map can hold: 48 towns in a ring, with every road that there's room for, over six
+// nests of five countries.
+pub fn fullest_map(radius: F32) -> Atlas {
+  var atlas = Atlas()
+  towns = List.filled_by(48, k => atlas.add_town(direction(F32(k) / 48 * tau) * radius))
+  for k, from in towns {
+    for to in towns[..k] { atlas.add_road(Road { from, to, gauge: :highway }) catch _ {} }
+  }
+
+  for k in 0..30 {
+    center = direction(F32(k / 5) / 6 * tau) * (0.6 * radius)
+    atlas.add_country(Outline.around(center, radius * F32(k % 5 + 2) * 0.04))
+  }
+
+  atlas
+}

@@ -1,5 +1,6 @@
 import shading { vec2 }
 import test_tabs { BoundingBox, BrowserTab, becomes_true, css, wait }
+import ../map/samples { fullest_map }
 import ./driver { await_quiet, await_status, open_quiet, open_world, reload, stroke }
 
 with test_tabs
@@ -145,4 +146,17 @@ test "with the storage full, drawing goes on after one warning, and is kept once
   tab.set_storage_full(false)
   stroke(tab, [(350.0, 540.0)])
   expect kept_in(tab).countries.size == 4
+}
+
+test "the fullest map opens and can be changed, however far it's spread" {
+  set_time_limit(5m)
+  tab = open_world()
+  tab.store(:local, key, kept.text_of(fullest_map(each(1200, 9_000_000))))
+  reload(tab)
+  expect tab.count(css(".town")) == 48 and tab.count(css(".country")) == 30
+  expect not tab.texts(css(".tally"))[0].starts_with("0 on the way")
+
+  carry_out(tab, :choose("Open country"))
+  tab.click("Undo")
+  expect kept_in(tab).towns.size == 48 and tab.count(css(".toast")) == 0
 }

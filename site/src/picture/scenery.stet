@@ -12,6 +12,10 @@ const pine = srgb(0x2f7d62)
 const lime = srgb(0x7fb25a)
 const tree_spacing: F32 = 27
 
+// This covers the area of six ready-made maps. Roads can be so long that planting along all of them
+// would hang the page, and a kept map would do that at every visit.
+const most_cells = 20_000
+
 pub data Prop { at: Vec2, size: F32, color: Rgb, is_house: Bool }
 
 // They're listed from back to front.
@@ -48,6 +52,7 @@ fn woods_of(atlas: Atlas) -> List<Prop> {
   for _, road in atlas.roads {
     line = atlas.line_of(road)
     for along in 0..line.length().to_int_clamped() by 20 {
+      if cells.size >= most_cells { break }
       for aside in [-84, -62, 62, 84] {
         cell = (
           (line.from + vec2(F32(along), F32(aside)).rotate(line.heading())) / tree_spacing
