@@ -1,4 +1,4 @@
-import test_tabs { css, wait }
+import test_tabs { BrowserTab, css, wait }
 import ./driver { await_status, open_quiet, stroke }
 
 with test_tabs
@@ -81,4 +81,34 @@ test "undoing the choice of a map passes a parcel to the nearest towns, and make
   expect tab.texts(css(".parcel h2")) == ["Being sorted in Cowes"]
   expect tab.texts(css(".address")) == ["HELLO THERE to Nairn"]
   expect tab.texts(css(".story li")) == ["Posted in a lost town."]
+}
+
+fn splits_in(tab: BrowserTab) -> List<Text> {
+  tab.texts(css(".story li")).filter(line => line.starts_with("Split")).reversed()
+}
+
+test "a country that's drawn around the second piece is named in that piece's split" {
+  set_time_limit(5m)
+  tab = open_quiet("Open country")
+  tab.click("Road")
+  stroke(tab, [(800.0, 540.0)])
+  tab.click("Country")
+  stroke(tab, [(100.0, 200.0), (1500.0, 200.0), (1500.0, 880.0), (100.0, 880.0)])
+  tab.click("Send")
+  stroke(tab, [(350.0, 540.0), (1250.0, 540.0)])
+  wait(6s)
+  tab.click("Pause")
+
+  // By now HELLO T is 744 across the map, and HERE is 710.
+  tab.click("Country")
+  stroke(tab, [(550.0, 440.0), (727.0, 440.0), (727.0, 640.0), (550.0, 640.0)])
+  tab.click("Play")
+  await_status(tab, "Delivered to Brill")
+  expect tab.is_visible("3 pieces rejoined in Brill.")
+  expect not tab.is_visible("Put on Teal's wrapper.")
+    and tab.is_visible("Put on Saffron's wrapper.")
+  expect splits_in(tab) == [
+    "Split “HELLO THERE”, wrapped by Saffron, since 16 won't fit in 12.",
+    "Split “HERE”, wrapped by Teal and Saffron, since 14 won't fit in 12.",
+  ]
 }
