@@ -22,8 +22,6 @@ The spec doesn't settle these.
   to draw, erase, send, move a town or choose a bead.
 - Should undoing the erasure of a town give it back its post? Today those parcels stay addressed to
   the town that took them over.
-- Should the card's story tell of every piece's wrappers? Today it tells of the leading piece's. So
-  if a country is drawn behind that one, the story can have a split with no wrapper to explain it.
 
 ## The rules
 
@@ -46,6 +44,9 @@ The spec doesn't settle these.
   wrappers alone would fill a road, it's closed. Nothing is split before it sets out or after it has
   finished its road, however thick it grows. A piece that has reached a town stays in it when the
   town is dragged, unless its road closes.
+- In the card's story, each split names the letters of the piece that was cut, and the wrappers that
+  it wore at that moment, outermost first. An erased country is "a lost country". The "Put on" and
+  "Took off" lines tell only of the leading piece.
 - A road is a single track, so the two directions take turns. Roads that cross don't meet.
 - Borders can't cross or touch, and countries nest up to five deep. Where a road runs exactly along
   a border, that part of it may count as inside or outside.

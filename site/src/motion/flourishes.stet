@@ -22,7 +22,7 @@ pub fn Flourish.of(event: Event, beads: [Bead], service: Service) -> Flourish? {
   match event {
     :changed(piece, :wrapped(wrapper)) => around(beads[piece], :wrap, wrapper.country)
     :changed(piece, :unwrapped(wrapper)) => around(beads[piece], :peel, wrapper.country)
-    :split(piece, _, _) => around(beads[piece], :ripple, none)
+    :split(piece, _) => around(beads[piece], :ripple, none)
     :rejoined(_, _) => around(beads[0], :ripple, none)
     :delivered(_, _) => none
     :was_read(junction, country, _, next) => {

@@ -17,5 +17,6 @@ figcaption { margin: 0; color: var(--ink); font: 700 12px/18px var(--letters); w
 .fit { font-size: 12px; text-align: center; }
 
 .story { margin: 0; padding: 8px 0 0; min-height: 60px; max-height: 190px; overflow-y: auto; list-style: none; border-top: 1px solid var(--border); }
-.story li { margin: 0; font-size: 12.5px; line-height: 1.6; color: var(--muted-foreground); }
+/* Spaces are letters too, so a run of them is shown in full. */
+.story li { margin: 0; white-space: pre-wrap; font-size: 12.5px; line-height: 1.6; color: var(--muted-foreground); }
 .story li:first-child { color: var(--ink); font-weight: 600; }

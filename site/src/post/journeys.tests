@@ -7,7 +7,7 @@ import ../map/samples { drawn_map }
 import ../map/survey { Survey }
 import ../rules/ids { CountryId, TownId }
 import ./service { Service }
-import ./trip { Trip }
+import ./trip { Cut, Trip }
 
 type Line =
   | put_on(CountryId)
@@ -90,7 +90,7 @@ fn recorded(trip: Trip) -> Journey {
         journey.tell(message, :read_by(junction, country))
         journey.labels.push(label)
       }
-      :split(piece, thickness, width) => {
+      :split(piece, Cut { thickness, width, .. }) => {
         letters = copy pieces[piece]
         journey.tell(letters, :cut(letters, thickness, width))
         front = letters.size - (thickness - width)

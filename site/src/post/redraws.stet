@@ -44,7 +44,7 @@ pub spec fn is_lawful(before: Trip, after: Trip, former: Network, network: Netwo
 
 pub spec fn splits_nothing(before: Trip, after: Trip) -> Bool {
   after.parcel.pieces.size <= before.parcel.pieces.size
-    and every n in before.events.size..after.events.size { after.events[n] is not :split(_, _, _) }
+    and every n in before.events.size..after.events.size { after.events[n] is not :split(_, _) }
 }
 
 pub spec fn keeps_its_place(before: Trip, after: Trip) -> Bool {

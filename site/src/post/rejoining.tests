@@ -19,7 +19,7 @@ fn expect_reverse_order(trip: Trip) {
     match event {
       :changed(piece, :wrapped(wrapper)) => stacks[piece].push(wrapper.country)
       :changed(piece, :unwrapped(wrapper)) => expect stacks[piece].pop() == wrapper.country
-      :split(piece, _, _) => stacks.insert(piece, copy stacks[piece])
+      :split(piece, _) => stacks.insert(piece, copy stacks[piece])
       :rejoined(_, pieces) => {
         expect stacks == List.filled(pieces, stacks[0])
         stacks.truncate(1)

@@ -3,7 +3,7 @@ import ../map/atlas { Atlas }
 import ../map/kinds { Hue }
 import ../rules/ids { CountryId, TownId }
 import ./service { Service }
-import ./trip { Event, Trip }
+import ./trip { Cut, Event, Trip }
 
 // A hue is none if its country has been erased.
 pub data Layer { hue: Hue?, label: Text }
@@ -71,8 +71,8 @@ fn progress_of(trip: Trip, next: TownId, service: Service) -> Text {
   "On the road to {there}"
 }
 
-// Only the first piece's wrappers are told of. The rest cross the same borders, unless the map is
-// changed between them.
+// Only the first piece's wrappers are told of as they go on and come off. The rest cross the same
+// borders unless the map is changed between them, so a split names the wrappers of its own piece.
 fn tell(event: Event, atlas: Atlas) -> Text? {
   match event {
     :changed(0, :wrapped(wrapper)) => "Put on {wrapper_of(atlas, wrapper.country)}."
@@ -82,16 +82,31 @@ fn tell(event: Event, atlas: Atlas) -> Text? {
       outside = country.map(id => wrapper_of(atlas, id)) else "the bare parcel"
       "{name_of(atlas, junction)} read {outside}: to {name_of(atlas, label)}."
     }
-    :split(_, thickness, width) => "Split, since {thickness} won't fit in {width}."
+    :split(_, cut) => tell_split(cut, atlas)
     :rejoined(town, pieces) => "{pieces} pieces rejoined in {name_of(atlas, town)}."
     :delivered(town, letters) => "{name_of(atlas, town)} opened “{letters.utf8_lossy()}”."
   }
 }
 
+fn tell_split(cut: Cut, atlas: Atlas) -> Text {
+  wrappers = listed(cut.countries.reversed().map(country => title_of(atlas, country)))
+  "Split “{cut.letters.utf8_lossy()}”, wrapped by {wrappers}, "
+    + "since {cut.thickness} won't fit in {cut.width}."
+}
+
+fn listed(names: [Text]) -> Text {
+  if names.size <= 2 { return names.join(" and ") }
+  "{names[..names.size - 1].join(", ")} and {names[names.size - 1]}"
+}
+
+expect listed(["Coral", "Teal", "Saffron"]) == "Coral, Teal and Saffron"
+
 fn name_of(atlas: Atlas, town: TownId) -> Text { atlas.towns.get(town)?.name else "a lost town" }
 
 fn hue_of(atlas: Atlas, country: CountryId) -> Hue? { atlas.countries.get(country)?.hue }
 
-fn wrapper_of(atlas: Atlas, country: CountryId) -> Text {
-  "{hue_of(atlas, country)?.title else "a lost country"}'s wrapper"
+fn title_of(atlas: Atlas, country: CountryId) -> Text {
+  hue_of(atlas, country)?.title else "a lost country"
 }
+
+fn wrapper_of(atlas: Atlas, country: CountryId) -> Text { "{title_of(atlas, country)}'s wrapper" }

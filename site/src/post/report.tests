@@ -1,4 +1,5 @@
 import random
+import ../map/presets { Preset }
 import ../map/samples { Valley, drawn_map }
 import ./service { crowd, redraw_at_random }
 
@@ -16,7 +17,7 @@ test "a report gives the layers from the outside in, and the story from the newe
     == [Layer { hue: :teal, label: "Dent" }, Layer { hue: :saffron, label: "Ely" }]
   expect report.pieces.map(piece => "{piece.letters} {piece.thickness}") == ["MARMALAD 18", "E 11"]
   expect report.story == [
-    "Split, since 19 won't fit in 18.",
+    "Split “MARMALADE”, wrapped by Teal and Saffron, since 19 won't fit in 18.",
     "Put on Teal's wrapper.",
     "Brill read Saffron's wrapper: to Ely.",
     "Put on Saffron's wrapper.",
@@ -60,6 +61,27 @@ fn Sighting.line(self, atlas: Atlas) -> Text {
 
 fn splits_in(report: Report) -> List<Text> {
   report.story.filter(line => line.starts_with("Split")).reversed()
+}
+
+test "a split still names its wrappers once they're off, and an erased country is a lost one" {
+  var service = Service(Preset.two_empires.atlas()), ended = List<Trip>()
+  (cowes, dent) = (service.atlas.towns.keys()[2], service.atlas.towns.keys()[3])
+  service.send("FEED THE CAT", cowes, dent)
+  while ended.is_empty() { ended = service.step() }
+
+  expect splits_in(Report(ended[0], service)) == [
+    "Split “FEED THE CAT”, wrapped by Teal and Saffron, since 22 won't fit in 12.",
+    "Split “ED THE CAT”, wrapped by Teal and Saffron, since 20 won't fit in 12.",
+    "Split “ THE CAT”, wrapped by Teal and Saffron, since 18 won't fit in 12.",
+    "Split “HE CAT”, wrapped by Teal and Saffron, since 16 won't fit in 12.",
+    "Split “ CAT”, wrapped by Teal and Saffron, since 14 won't fit in 12.",
+  ]
+
+  var atlas = copy service.atlas
+  atlas.remove_country(atlas.countries.keys()[1])
+  service.redraw(atlas)
+  expect splits_in(Report(ended[0], service))[0]
+    == "Split “FEED THE CAT”, wrapped by a lost country and Saffron, since 22 won't fit in 12."
 }
 
 test "however the map is changed, each split's line has the letters and wrappers that were cut" (

@@ -1,7 +1,7 @@
 // What a trip's events say, read from the first to the last. Only proofs use this. It's written
 // from the rules alone, and Trip claims that its events can be read so and end at its real pieces.
 import ../rules/parcel { Bundle }
-import ./trip { Event }
+import ./trip { Cut, Event }
 
 // The pieces that these events leave, or none if any event broke a rule.
 pub spec fn retell(message: [u8], events: [Event]) -> [Bundle]? {
@@ -26,9 +26,11 @@ pub spec fn after(message: [u8], pieces: [Bundle], event: Event) -> [Bundle]? {
       with_piece(pieces, index, [Bundle { ..piece, countries }])
     }
 
-    // The thickness is the piece's own, and is more than the width. The front part fits exactly.
-    :split(index, thickness, width) => {
+    // The letters, wrappers and thickness are the piece's own, and that's more than the width. The
+    // front part fits exactly.
+    :split(index, Cut { letters, countries, thickness, width }) => {
       piece = try pieces.get(index)
+      if letters != piece.letters or countries != piece.countries { return none }
       cut = width - 5 * piece.countries.size
       if thickness != piece.letters.size + 5 * piece.countries.size { return none }
       if thickness <= width or cut <= 0 { return none }

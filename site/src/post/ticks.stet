@@ -62,8 +62,8 @@ pub spec fn is_sorted_by_its_outside(
 pub spec fn splits_only_what_wont_fit(before: Trip, after: Trip, network: Network) -> Bool {
   (after.parcel.pieces.size <= before.parcel.pieces.size or cut_index(before, after) is not none)
     and every n in before.events.size..after.events.size {
-      if after.events[n] is :split(index, thickness, width) {
-        was_needed(before, after, index, thickness, width, network)
+      if after.events[n] is :split(index, cut) {
+        was_needed(before, after, index, cut.thickness, cut.width, network)
       }
     }
 }
@@ -159,7 +159,7 @@ pub spec fn follows(
 // The piece that was cut in two at the end of this tick, if any was.
 pub spec fn cut_index(before: Trip, after: Trip) -> Int? {
   if after.events.size <= before.events.size { return none }
-  if after.events[after.events.size - 1] is :split(index, _, _) { index } else { none }
+  if after.events[after.events.size - 1] is :split(index, _) { index } else { none }
 }
 
 // What the piece that's now at this index was before the tick, or was cut from.
@@ -172,9 +172,9 @@ pub spec fn source_of(index: Int, before: Trip, after: Trip) -> Piece? {
 pub spec fn is_split_only_for_its_road(before: Trip, after: Trip, atlas: Atlas) -> Bool {
   if after.parcel.pieces.size > before.parcel.pieces.size {
     before.stage is :crossing(next)
-      and after.events.last() is some(:split(_, thickness, width))
-      and thickness > width
-      and any _, road in atlas.roads { road.joins(before.town, next) and road.gauge.width == width }
+      and after.events.last() is some(:split(_, cut))
+      and cut.thickness > cut.width
+      and any _, road in atlas.roads { road.joins(before.town, next) and road.gauge.width == cut.width }
   }
 }
 

@@ -22,11 +22,15 @@ pub type Stage =
   | opening
   | delivered
 
+// A piece as it was just before it was split, and the width of the road that it didn't fit.
+// `countries` has those whose wrappers it wore, from the inside out.
+pub data Cut { letters: List<u8>, countries: List<CountryId>, thickness: Int, width: Int }
+
 // A junction that reads a parcel sees the wrapper of `country`, or the contents if that's none.
 pub type Event =
   | changed(piece: Int, change: Change)
   | was_read(junction: TownId, country: CountryId?, label: TownId, next: TownId)
-  | split(piece: Int, thickness: Int, width: Int)
+  | split(piece: Int, cut: Cut)
   | rejoined(town: TownId, pieces: Int)
   | delivered(town: TownId, letters: List<u8>)
 
@@ -46,9 +50,13 @@ pub type Trip {
   claim every event in @events {
     match event {
       :delivered(_, letters) => letters == @parcel.message
-      :split(_, thickness, width) => thickness > width
+      :split(_, cut) => cut.thickness > cut.width
       else => true
     }
+  }
+  // The letters and wrappers that a split tells of add up to the thickness that it gives.
+  claim every event in @events {
+    if event is :split(_, cut) { cut.letters.size + 5 * cut.countries.size == cut.thickness }
   }
   // Over the whole journey, each piece's wrappers came off in the reverse of the order that they
   // went on, and the events add up to the pieces that the parcel really has.
@@ -242,10 +250,17 @@ fn Trip.split_if_stuck(edit self, way: Way) {
       and not piece.fits(way.width)
       and piece.wrapping.suits(way.countries_at(piece.pace))
   ) else return
-  thickness = @parcel.pieces[index].thickness()
-  if @finishes_chore() and @parcel.split(index, way.width) {
-    @events.push(:split(index, thickness, way.width))
+  if not @finishes_chore() { return }
+
+  stuck = @parcel.pieces[index]
+  cut = Cut {
+    letters: stuck.letters,
+    countries: stuck.wrapping.countries(),
+    thickness: stuck.thickness(),
+    width: way.width,
   }
+
+  if @parcel.split(index, way.width) { @events.push(:split(index, cut)) }
 }
 
 fn Trip.arrive(edit self, town: TownId, way: Way) {
@@ -327,7 +342,7 @@ fn Trip.call_back(edit self, town: TownId, network: Network) {
 
   claim @town == town and @stage == :in_town
   claim countries_on(@parcel.pieces[0]) == countries_on(old @parcel.pieces[0])
-  claim every n in old @events.size..@events.size { @events[n] is not :split(_, _, _) }
+  claim every n in old @events.size..@events.size { @events[n] is not :split(_, _) }
 
   (pieces, countries) = (@parcel.pieces.size, @wrapping().countries())
   for index in 1..pieces {

@@ -16,7 +16,7 @@ fn story(gauge: Gauge, message: Str, from: Int, to: Int) -> List<Text> {
     :changed(_, :wrapped(wrapper)) => "+{countries[wrapper.country].hue.name}"
     :changed(_, :unwrapped(wrapper)) => "-{countries[wrapper.country].hue.name}"
     :was_read(junction, _, label, _) => "{towns[junction].name} reads {towns[label].name}"
-    :split(_, thickness, width) => "{thickness} > {width}"
+    :split(_, cut) => "{cut.thickness} > {cut.width}"
     :rejoined(town, pieces) => "{towns[town].name} joins {pieces}"
     :delivered(town, letters) => "{towns[town].name} gets {letters.utf8_lossy()}"
   })
