@@ -53,6 +53,14 @@ pub type Atlas {
       earlier_id >= id or not earlier.outline.crosses(country.outline)
     }
   }
+  // There aren't too many countries, and none is too small.
+  claim @countries.size <= most_countries
+  claim every _, country in @countries { not (country.outline.area() < smallest_area) }
+  // Each town has a name of its own from the list, so a kept road can give its towns by name.
+  claim every id, town in @towns {
+    town_names.has(town.name)
+      and every other_id, other in @towns { id == other_id or other.name != town.name }
+  }
   // Whatever is drawn next gets an id above `last_id`, and none in use is above it.
   claim every id, _ in @countries { Int(id) <= @last_id }
   claim every id, _ in @towns { Int(id) <= @last_id }

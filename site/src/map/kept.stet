@@ -45,6 +45,8 @@ pub fn text_of(atlas: Atlas) -> Text? {
 
 // It's none if the text can't be read, or breaks a rule or a limit of the map.
 pub fn atlas_from(text: Str) -> Atlas? {
+  claim if result is some(atlas) { atlas.towns.size > 0 }
+
   kept = try json.try_decode<KeptMap>(text)
   kept.draw() catch Refusal(_) { none }
 }

@@ -114,7 +114,9 @@ pub fn fullest_map(radius: F32) -> Atlas {
   var atlas = Atlas()
   towns = List.filled_by(48, k => atlas.add_town(direction(F32(k) / 48 * tau) * radius))
   for k, from in towns {
-    for to in towns[..k] { atlas.add_road(Road { from, to, gauge: :highway }) catch _ {} }
+    for to in towns[..k] {
+      atlas.add_road(Road { from, to, gauge: :highway }) catch _ {}
+    }
   }
 
   for k in 0..30 {

@@ -174,7 +174,9 @@ pub spec fn is_split_only_for_its_road(before: Trip, after: Trip, atlas: Atlas) 
     before.stage is :crossing(next)
       and after.events.last() is some(:split(_, cut))
       and cut.thickness > cut.width
-      and any _, road in atlas.roads { road.joins(before.town, next) and road.gauge.width == cut.width }
+      and any _, road in atlas.roads {
+        road.joins(before.town, next) and road.gauge.width == cut.width
+      }
   }
 }
 
