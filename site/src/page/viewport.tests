@@ -1,5 +1,5 @@
 import test_tabs { BoundingBox, BrowserTab, becomes_true, css, wait }
-import ./driver { open_quiet, stroke }
+import ./driver { await_status, open_quiet, stroke }
 
 with test_tabs
 
@@ -57,6 +57,52 @@ test "on a phone or a tablet, the whole card can be read, and the controls can b
     for control in ["Look", "Country", "Road", "Send", "Erase", "Play", "Pause"] {
       expect lies_within(tab.bounding_box(control), window)
       tab.click(control)
+    }
+  }
+}
+
+// This card has five wrappers and the longest heading, and the Road tool has the tallest toolbar.
+fn open_on_tallest_card() -> BrowserTab {
+  tab = open_quiet("The onion")
+  tab.click("Erase")
+  for x in [655.0, 945.0] { stroke(tab, [(x, 540.0)]) }
+  tab.click("Send")
+  stroke(tab, [(800.0, 540.0), (1090.0, 540.0)])
+  await_status(tab, "Stuck in Ashby, with no road onward")
+  tab.click("Road")
+  tab.click("Pause")
+  tab
+}
+
+fn map_as_first_shown(window: BoundingBox) -> BoundingBox {
+  Placement { x, y, scale } = fitted(window.width, window.height)
+  BoundingBox {
+    x: x + (map_middle_x - map_width / 2.0) * scale + 0.01,
+    y: y + (map_middle_y - map_height / 2.0) * scale + 0.01,
+    width: map_width * scale,
+    height: map_height * scale,
+  }
+}
+
+test "in any window, the card's top shows and the rest is in reach, clear of the map and tools" {
+  set_time_limit(10m)
+  tab = open_on_tallest_card()
+  for width in [320, 567, 568, 620, 800, 801, 900, 1400] {
+    for height in [320, 360, 400, 401, 567, 568, 800, 1100] {
+      if max(width, height) < 568 { continue }
+      window = resize_to(tab, (width, height))
+      tab.scroll_by(css(".parcel"), 0.0, -5000.0)
+      card = tab.bounding_box(css(".parcel"))
+      expect lies_within(card, window) and not card.overlaps(map_as_first_shown(window))
+      expect shows(tab, css(".parcel h2")) and shows(tab, css(".parcel > .layer > .address"))
+      for control in tab.bounding_boxes(css(".toolbar > *, .controls > *")) {
+        expect lies_within(control, window) and not control.overlaps(card)
+      }
+
+      expect not tab.overflows_horizontally(css(".sidebar .panel, .controls button"))
+      expect can_scroll_to(tab, css(".pieces")) and can_scroll_to(tab, css(".fit"))
+      tab.scroll_by(css(".parcel"), 0.0, 5000.0)
+      expect shows(tab, css(".story")) or shows(tab, css(".story li:last-child"))
     }
   }
 }
