@@ -14,15 +14,6 @@ buds into separately wrapped pieces, which wait for each other at the next town.
 - Choose the speed, the amount of traffic, and one of four maps. The browser keeps the map, so it
   can be prepared before a lesson.
 
-## Open questions
-
-The spec doesn't settle these.
-
-- Should a keyboard be enough? Today it picks tools, pans, zooms and undoes, but it takes a pointer
-  to draw, erase, send, move a town or choose a bead.
-- Should undoing the erasure of a town give it back its post? Today those parcels stay addressed to
-  the town that took them over.
-
 ## The rules
 
 - A letter is 1 thick, and a wrapper is 5. Roads take 12, 18, 23 or 28. A message has at most 12
@@ -50,12 +41,15 @@ The spec doesn't settle these.
 - A road is a single track, so the two directions take turns. Roads that cross don't meet.
 - Borders can't cross or touch, and countries nest up to five deep. Where a road runs exactly along
   a border, that part of it may count as inside or outside.
+- A pointer is needed to draw, erase, send, move a town and choose a bead. A keyboard picks tools,
+  pans, zooms and undoes.
 - A tap goes to a town first, then to the nearest road, and then to the nearest border. A town
   that's being dragged is let go if anything else changes the map.
 - Erasing loses no parcel. Pieces on an erased or closed road go back to the town that they left,
   where they're wrapped as the leading piece is and rejoin at once. An erased town's post passes to
-  the nearest, and a parcel with no route waits for one. Choosing a map from the menu starts the
-  post afresh. Undoing that erases the chosen map, so its post passes to the earlier map's towns.
+  the nearest, and a parcel with no route waits for one. Undoing a town's erasure doesn't give it
+  back its post. Choosing a map from the menu starts the post afresh. Undoing that erases the chosen
+  map, so its post passes to the earlier map's towns.
 - The browser keeps the map after every change, including a town's drag, Undo, Redo and the choice
   of a map, and the page reopens on it. Parcels, Undo's history, speed, traffic and the view start
   afresh. A first visit opens Two empires.
@@ -66,6 +60,9 @@ The spec doesn't settle these.
   That happens when the browser's storage is full or refused, or while something lies over
   10,000,000 units out, where its place is too rough to check. A ready-made map is 1,760 wide.
 - Woods stop being planted along the roads once they cover the area of about six ready-made maps.
+- In any window from 320 by 568 or 568 by 320 upward, the card shows its heading and the outermost
+  address, and the rest is reached by scrolling it. It goes back to its top for each new parcel. It
+  covers neither the controls nor the map as first shown.
 
 ## What's proved
 

@@ -53,22 +53,41 @@ canvas.looking { cursor: grab; }
 .help p { color: var(--ink); }
 .help dl { display: block; columns: 2 14rem; column-gap: 2rem; }
 
-/* In a narrow window, the sidebar shrinks to a strip along the top. */
-@media (max-width: 800px) {
-  .sidebar { inset: 0 0 auto; width: auto; max-height: 40%; padding: 6px; gap: 6px; }
+/* In a narrow or a low window, the controls shrink to leave room for the card. */
+@media (max-width: 800px), (max-height: 400px) {
+  .sidebar { width: 306px; padding: 6px; gap: 6px; }
   .sidebar .panel { padding: 8px 10px; gap: 5px; }
   h1 { font-size: 17px; }
-  .sidebar :is(.lede, .tally, .story, .pieces, .fit) { display: none !important; }
+  .sidebar :is(.lede, .tally) { display: none; }
+}
+
+/* A narrow window that's on its side has a slimmer sidebar. viewport.stet fits the map beside it. */
+@media (min-width: 568px) and (max-width: 800px) and (orientation: landscape) {
+  .sidebar { width: 254px; }
+  h1 { font-size: 15px; }
+  .controls button { padding-inline: 4px; font-size: 13px; }
+  .controls .segmented button { flex: auto; }
+  .toolbar { left: 248px; }
+}
+
+/* Any other narrow window has it as a strip along the top. */
+@media (max-width: 567.9px), (max-width: 800px) and (orientation: portrait) {
+  .sidebar { inset: 0 0 auto; width: auto; max-height: 40%; }
   .toolbar { left: 0; }
 }
 
-/* The tools run out of room beside the sidebar a little sooner. */
-@media (max-width: 880px) {
+/* The shortest strips give the title's room to the card. Screen readers still find it. */
+@media (max-width: 567.9px) and (max-height: 640px), (max-height: 640px) and (orientation: portrait) {
+  h1 { position: absolute; opacity: 0; pointer-events: none; }
+}
+
+/* The tools run out of room beside the sidebar a little sooner, and a touch screen's are larger. */
+@media (max-width: 880px), (max-width: 980px) and (pointer: coarse) {
   .toolbar .panel { gap: 0; }
   .tool { align-self: stretch; justify-content: end; flex-direction: column; gap: 0; height: auto; padding: 4px 6px; font-size: 11px; }
   .toolbar .icon { width: 32px; min-width: 0; }
 }
 
-@media (max-width: 350px) {
+@media (max-width: 350px), (min-width: 568px) and (max-width: 600px) and (orientation: landscape) {
   .tool { padding-inline: 3px; }
 }

@@ -20,3 +20,15 @@ figcaption { margin: 0; color: var(--ink); font: 700 12px/18px var(--letters); w
 /* Spaces are letters too, so a run of them is shown in full. */
 .story li { margin: 0; white-space: pre-wrap; font-size: 12.5px; line-height: 1.6; color: var(--muted-foreground); }
 .story li:first-child { color: var(--ink); font-weight: 600; }
+
+/* A small card scrolls as a whole, since it has no room for a part that scrolls by itself. A shadow
+   along its foot shows while there's more below. */
+@media (max-width: 800px), (max-height: 400px) {
+  .parcel {
+    background:
+      linear-gradient(var(--chalk), var(--chalk)) bottom / 100% 16px no-repeat local,
+      linear-gradient(transparent, #1f243859) bottom / 100% 16px no-repeat var(--chalk);
+  }
+
+  .story { flex: none; max-height: none; }
+}

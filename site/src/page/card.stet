@@ -10,8 +10,11 @@ import ./state
 pub view Card() {
   live followed = state.current.followed().map(trip => Report(trip, state.current.service))
 
+  // With another parcel, the card is scrolled back to its heading.
+  live number = state.current.followed().map(trip => Int(trip.id))
+
   if @followed is some(parcel) {
-    <section class="panel parcel" aria-label="The parcel being followed">
+    <section class="panel parcel" key={@number} aria-label="The parcel being followed">
       <h2>{parcel.status}</h2>
       <Nest layers={parcel.layers} parcel={parcel}/>
       <div class="pieces">

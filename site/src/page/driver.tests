@@ -1,8 +1,9 @@
 // Steps that the page's tests share. They give places in the map's own units.
 import test_tabs { BrowserTab, TestColor, becomes_true, css, open_blank_tab, wait }
 
-pub fn open_world() -> BrowserTab {
+pub fn open_world(has_touch_screen: Bool = false) -> BrowserTab {
   tab = open_blank_tab()
+  if has_touch_screen { tab.add_touch_screen() }
   tab.add_gpu()
   tab.set_frame_rate(10)
   load(tab, () => tab.visit("/"))
@@ -62,8 +63,8 @@ pub fn stroke(tab: BrowserTab, places: [(F64, F64)]) {
 
 // A ready-made map with no traffic. "Open country" has just Ashby at (350, 540) and Brill at
 // (1250, 540), with a lane between them.
-pub fn open_quiet(map: Str) -> BrowserTab {
-  tab = open_world()
+pub fn open_quiet(map: Str, has_touch_screen: Bool = false) -> BrowserTab {
+  tab = open_world(has_touch_screen: has_touch_screen)
   tab.type("Traffic", "0")
   tab.click("Maps")
   tab.click(map)

@@ -8,10 +8,13 @@ const map_height = 1240.0
 const map_middle_x = 820.0
 const map_middle_y = 550.0
 
-// The room that style.css gives the controls. In a narrow window the sidebar goes along the top.
+// The room that style.css gives the controls. In a narrow window the sidebar is slimmer, or else
+// goes along the top, and takes up to a share of the height.
 const narrow_window = 800.0
+const narrowest_with_sidebar = 568.0
 const sidebar_width = 300.0
-const top_strip_height = 220.0
+const slim_sidebar_width = 248.0
+const top_strip_share = 0.4
 const toolbar_height = 60.0
 
 var width = 1.0
@@ -52,8 +55,10 @@ pub fn camera() -> Camera2d {
 fn fitted(right: F64, window_height: F64) -> Placement {
   (left, top) = if right > narrow_window {
     (sidebar_width, 0.0)
+  } else if right >= narrowest_with_sidebar and right > window_height {
+    (slim_sidebar_width, 0.0)
   } else {
-    (0.0, min(top_strip_height, window_height / 3.0))
+    (0.0, window_height * top_strip_share)
   }
 
   bottom = max(window_height - toolbar_height, top + 1.0)

@@ -5,7 +5,7 @@ with test_tabs
 
 // FEED THE CAT, paused on the road from Cowes to Dent once it's in six pieces.
 fn open_on_six_pieces() -> BrowserTab {
-  tab = open_quiet("Two empires")
+  tab = open_quiet("Two empires", has_touch_screen: true)
   tab.click("Send")
   tab.type("Message", "feed the cat")
   stroke(tab, [(250.0, 600.0), (570.0, 510.0)])
@@ -62,15 +62,14 @@ test "on a phone or a tablet, the whole card can be read, and the controls can b
 }
 
 // This card has five wrappers and the longest heading, and the Road tool has the tallest toolbar.
-fn open_on_tallest_card() -> BrowserTab {
-  tab = open_quiet("The onion")
+fn open_on_tallest_card(has_touch_screen: Bool) -> BrowserTab {
+  tab = open_quiet("The onion", has_touch_screen: has_touch_screen)
   tab.click("Erase")
   for x in [655.0, 945.0] { stroke(tab, [(x, 540.0)]) }
   tab.click("Send")
   stroke(tab, [(800.0, 540.0), (1090.0, 540.0)])
   await_status(tab, "Stuck in Ashby, with no road onward")
   tab.click("Road")
-  tab.click("Pause")
   tab
 }
 
@@ -86,9 +85,11 @@ fn map_as_first_shown(window: BoundingBox) -> BoundingBox {
 
 test "in any window, the card's top shows and the rest is in reach, clear of the map and tools" {
   set_time_limit(10m)
-  tab = open_on_tallest_card()
-  for width in [320, 567, 568, 620, 800, 801, 900, 1400] {
-    for height in [320, 360, 400, 401, 567, 568, 800, 1100] {
+  tab = open_on_tallest_card(each(false, true))
+
+  // These lie on both sides of the sizes at which style.css changes the layout.
+  for width in [320, 567, 568, 601, 800, 801, 881, 981] {
+    for height in [320, 400, 401, 567, 568, 641, 1100] {
       if max(width, height) < 568 { continue }
       window = resize_to(tab, (width, height))
       tab.scroll_by(css(".parcel"), 0.0, -5000.0)
@@ -101,8 +102,24 @@ test "in any window, the card's top shows and the rest is in reach, clear of the
 
       expect not tab.overflows_horizontally(css(".sidebar .panel, .controls button"))
       expect can_scroll_to(tab, css(".pieces")) and can_scroll_to(tab, css(".fit"))
+
+      // In a wide window the story is a box that scrolls by itself.
       tab.scroll_by(css(".parcel"), 0.0, 5000.0)
       expect shows(tab, css(".story")) or shows(tab, css(".story li:last-child"))
     }
   }
+}
+
+test "a card that was scrolled shows its heading again for the next parcel" {
+  set_time_limit(5m)
+  tab = open_on_six_pieces()
+  _ = resize_to(tab, (390, 568))
+  tab.scroll_by(css(".parcel"), 0.0, 5000.0)
+  expect not shows(tab, css(".parcel h2"))
+
+  cowes = tab.bounding_box(css(".town", text: "Cowes"))
+  tab.point_at(css("canvas"), cowes.x + cowes.width, cowes.y)
+  tab.pointer_down()
+  tab.pointer_up()
+  expect tab.texts(css(".story li")) == ["Posted in Cowes."] and shows(tab, css(".parcel h2"))
 }
