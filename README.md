@@ -74,8 +74,9 @@ map from the menu isn't such a change, since it drops the parcels that were on t
   the same ones, and none is left at delivery. A wrapper is known here by its country, since its
   address can be rewritten.
 - **A piece is split only when it won't fit** the road that it's part way along, inside the wrappers
-  of the countries there. The split's event has that piece's thickness and the width that the road
-  was drawn with. The front piece then fits exactly, and neither is empty.
+  of the countries there. The split's event has that piece's own letters and wrappers, the thickness
+  that they add up to, and the width that the road was drawn with. The front piece then fits
+  exactly, and neither is empty. The card's words for it are only tested.
 - **Contents are complete and in order.** The pieces' letters, read in order, are always exactly the
   parcel's message, and whatever is delivered is that message.
 - **No parcel is lost or doubled.** Each one that was sent is either on its way or was delivered,
@@ -101,6 +102,9 @@ map from the menu isn't such a change, since it drops the parcels that were on t
   of a map. Parcels know places by those numbers.
 - Two towns have at most one road, and no border is found to cross an earlier one. A bare message of
   12 letters fits every road.
+- A map has at most 30 countries, none too small, and each town has a name of its own from the list
+  of 48. These and the rules on roads and borders above hold of a kept map too, whatever text the
+  browser gives back, and one that opens has a town.
 
 The rules are written out in site/src/post, in story.stet, ticks.stet and redraws.stet, and in
 `Network.is_of` and `Revisions`.
@@ -136,6 +140,12 @@ by side. map/survey.tests measures a map again with geometry and routing of its 
 - That a road has the right countries even where a border is drawn along it.
 - That borders are kept apart and don't nest too deeply, even if a loop is repeated exactly, and the
   other refusals of the drawing tools.
+- That a map comes back from a reload just as it was drawn, and that parcels have the same stories
+  on it. That the page keeps it after every kind of change, and what two tabs do.
+- That a kept map is refused if it's nested too deeply, crowds its towns or is spoiled in some other
+  way, and that one that opens doesn't crash the page, up to the fullest and the farthest.
+- That each split's line has the letters and wrappers of the piece that was cut, on changing maps.
+- That the card and the controls are in reach in small windows, with a mouse or a touch screen.
 - That a tap acts on the road or border under it, and that Undo and Redo bring back what was there.
 - The picture and the page, including the words that the card makes of a parcel's events. Tests open
   it with a software GPU, read its colors and its words, and use its tools. It hasn't been tried on
@@ -148,12 +158,15 @@ Start with site/src/world.stet. Beside it are these folders.
 | Folder | What it has |
 |-|-|
 | rules | Wrappers and parcels, in whole numbers |
-| map | Borders, towns, roads and routes, how a stroke changes them, and Undo |
+| map | Borders, towns, roads and routes, how a stroke changes them, Undo, and the map as text |
 | post | Journeys, queues, senders and reports, and the rules that they're proved to keep |
 | motion | The beads that follow the post smoothly |
 | picture | The shaders |
-| page | The controls, the labels and the card |
+| page | The controls, the labels, the card, and keeping the map in the browser |
 
 The page uses Stet's look, icons, menus, dialog, toasts, tooltips, shortcuts, gestures and undo. It
 leaves out extra/zoomable, which is for a picture that has edges. This map has none, and the same
-pointer has to draw on it.
+pointer has to draw on it. It also uses `Storage` in place of `storage.slot`, which makes every tab
+follow one value.
+
+saved/ records the form of a kept map, so that `stet check` stops a change that would lose one.
