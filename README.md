@@ -169,4 +169,4 @@ leaves out extra/zoomable, which is for a picture that has edges. This map has n
 pointer has to draw on it. It also uses `Storage` in place of `storage.slot`, which makes every tab
 follow one value.
 
-saved/ records the form of a kept map, so that `stet check` stops a change that would lose one.
+saved/ records the form of a kept map, so that `stet check` refuses a form that can't read one.
