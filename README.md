@@ -11,6 +11,7 @@ buds into separately wrapped pieces, which wait for each other at the next town.
 - **Draw** countries inside, beside or around others, and roads of four widths. The island grows to
   hold them. Anything can be erased or undone while the parcels keep moving.
 - **Send** a message of your own, and follow it.
+- **Drop** a piece on its road, and watch the post recover.
 - Choose the speed, the amount of traffic, and one of four maps. The browser keeps the map, so it
   can be prepared before a lesson.
 
@@ -38,11 +39,26 @@ buds into separately wrapped pieces, which wait for each other at the next town.
 - In the card's story, each split names the letters of the piece that was cut, and the wrappers that
   it wore at that moment, outermost first. An erased country is "a lost country". The "Put on" and
   "Took off" lines tell only of the leading piece.
+- A piece is numbered by its letters' places in the message, from 1 and counting spaces. The card
+  shows the pieces in that order, and marks a space as ␣. The leading piece has the first letter.
+- Drop loses the nearest bead in reach, if that's on a road. It isn't a change to the map, so it's
+  neither undone nor kept. The lost piece holds nothing up, and its parcel is still on the way.
+- Three seconds later at Steady speed, the town that the piece left makes one copy of it, in that
+  town's present wrappers. The copy joins the line for the same road without being read, and is then
+  like any other piece. Copies join in the order of their drops, behind any parcel that joins at the
+  same moment. Until its copy sets out a piece is missing, and the card gives it the thickness and
+  addresses that it last had, or its copy's once that's made.
+- The far town rejoins the pieces by number. If they finished the road in another order the story
+  gives that, with ties by number.
+- When pieces go back, any copy that's owed is made at once, and none follows. If the town that owed
+  it was erased, the town that takes over its post makes it.
 - A road is a single track, so the two directions take turns. Roads that cross don't meet.
 - Borders can't cross or touch, and countries nest up to five deep. Where a road runs exactly along
   a border, that part of it may count as inside or outside.
-- A pointer is needed to draw, erase, send, move a town and choose a bead. A keyboard picks tools,
-  pans, zooms and undoes.
+- A pointer is needed to draw, erase, send, drop, move a town and choose a bead. A keyboard picks
+  tools, pans, zooms and undoes.
+- In any window, a tool's hint goes five seconds after the page opens or a tool is picked, even
+  while paused.
 - A tap goes to a town first, then to the nearest road, and then to the nearest border. A town
   that's being dragged is let go if anything else changes the map.
 - Erasing loses no parcel. Pieces on an erased or closed road go back to the town that they left,
