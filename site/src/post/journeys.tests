@@ -6,7 +6,8 @@ import ../map/presets { Preset }
 import ../map/samples { drawn_map }
 import ../map/survey { Survey }
 import ../rules/ids { CountryId, TownId }
-import ./service { Service }
+import ./senders
+import ./service { Service, redraw_at_random }
 import ./trip { Cut, Trip }
 
 type Line =
@@ -161,4 +162,29 @@ test "on a ready-made map, each letter is wrapped and cut just as the map calls 
 test "on a drawn map, each letter is wrapped and cut just as the map calls for" (seed: u32) {
   var rng = random.new(seed)
   expect_journeys(drawn_map(edit rng), 6, edit rng)
+}
+
+// Sums up where every piece is and what it wears, at each tick of a busy minute on a changing map.
+fn fingerprint(preset: Preset) -> Int {
+  var rng = random.new(1), earlier = List<Atlas>(), service = Service(preset.atlas()), sum = 0
+  for tick in 0..3600 {
+    senders.write_letters(edit service, edit rng, 8)
+    if tick % 200 == 199 { redraw_at_random(edit service, edit earlier, edit rng) }
+    service.step()
+    for trip in service.traffic.trips {
+      for piece in trip.parcel.pieces {
+        for part in [Int(trip.id), Int(trip.town), piece.pace, piece.thickness()] {
+          sum = (sum * 31 + part) % 1_000_000_007
+        }
+      }
+    }
+  }
+
+  sum
+}
+
+// These were recorded before pieces could be dropped.
+test "with nothing dropped, the post keeps the very same time as it always has" {
+  set_time_limit(2m)
+  expect Preset.all.map(fingerprint) == [669089507, 246011342, 552561429, 519639614]
 }
