@@ -14,6 +14,7 @@ h2 { font: 700 15px/1.3 var(--font-heading); }
 figure { position: relative; margin: 0; display: grid; flex: none; gap: 0; justify-items: center; }
 circle { stroke: #1f243880; stroke-width: 0.6; }
 figcaption { margin: 0; color: var(--ink); font: 700 12px/18px var(--letters); white-space: pre; }
+.numbers { order: 1; color: var(--muted-foreground); font-size: 11px; line-height: 12px; }
 .fit { font-size: 12px; text-align: center; }
 
 .story { margin: 0; padding: 8px 0 0; min-height: 60px; max-height: 190px; overflow-y: auto; list-style: none; border-top: 1px solid var(--border); }

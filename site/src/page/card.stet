@@ -62,7 +62,8 @@ view Piece(piece: PieceReport) {
         />
       }
     </svg>
-    <figcaption>{piece.letters}</figcaption>
+    <p class="numbers">{piece.numbers}</p>
+    <figcaption>{piece.letters.replace(" ", "␣")}</figcaption>
   </figure>
 }
 

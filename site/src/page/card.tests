@@ -16,6 +16,7 @@ test "a message of one's own is wrapped, split, rejoined and delivered, and the 
 
   await_status(tab, "2 of 4 pieces in Dent")
   expect tab.texts(css("figcaption")) == ["PE", "AC", "HE", "S"]
+  expect tab.texts(css(".numbers")) == ["1–2", "3–4", "5–6", "7"]
 
   await_status(tab, "Delivered to Ely")
   expect tab.texts(css(".delivery")) == ["PEACHES"]

@@ -85,7 +85,7 @@ test "pieces are strung on a thread, and a tap on either follows their parcel" {
 
   // A second parcel takes the halos away, since they would hide the thread.
   stroke(tab, [(350.0, 540.0)])
-  expect tab.texts(css("figcaption")) == ["HELLO THERE"]
+  expect tab.texts(css("figcaption")) == ["HELLO␣THERE"] and tab.texts(css(".numbers")) == ["1–11"]
   develop(tab)
   along = List.filled_by(60, k => color_at(tab, 610.0 + F64(k) * 2.0, 540.0))
   between_beads = along.chunks_by(is_saffron)[4]
@@ -93,5 +93,6 @@ test "pieces are strung on a thread, and a tap on either follows their parcel" {
 
   tab.click("Look")
   stroke(tab, [(670.0, 540.0)])
-  expect tab.texts(css("figcaption")) == ["HELLO T", "HERE"]
+  expect tab.texts(css("figcaption")) == ["HELLO␣T", "HERE"]
+  expect tab.texts(css(".numbers")) == ["1–7", "8–11"]
 }

@@ -2,12 +2,13 @@
 import ../map/atlas { Atlas }
 import ../map/kinds { Hue }
 import ../rules/ids { CountryId, TownId }
+import ../rules/parcel { Span }
 import ./service { Service }
 import ./trip { Cut, Event, Trip }
 
 // A hue is none if its country has been erased.
 pub data Layer { hue: Hue?, label: Text }
-pub data PieceReport { letters: Text, hues: List<Hue?>, thickness: Int }
+pub data PieceReport { letters: Text, numbers: Text, hues: List<Hue?>, thickness: Int }
 
 // `layers` and `hues` run from the outermost in, and `story` from the newest back. `width` is that
 // of the road that the parcel is on or waiting for.
@@ -31,11 +32,7 @@ pub fn Report.new(trip: Trip, service: Service) -> Report {
       hue: hue_of(atlas, layer.country),
       label: name_of(atlas, layer.label),
     }),
-    pieces: trip.parcel.pieces.map(piece => PieceReport {
-      letters: piece.letters.utf8_lossy(),
-      hues: piece.wrapping.layers.reversed().map(layer => hue_of(atlas, layer.country)),
-      thickness: piece.thickness(),
-    }),
+    pieces: List.filled_by(trip.parcel.pieces.size, index => piece_of(trip, index, atlas)),
     width: if trip.stage is :queuing(next) | :crossing(next) {
       service.network.way(trip.town, next)?.width
     } else {
@@ -44,6 +41,20 @@ pub fn Report.new(trip: Trip, service: Service) -> Report {
     story: trip.events.filter_map(event => tell(event, atlas)).reversed()
       + ["Posted in {name_of(atlas, trip.origin)}."],
   }
+}
+
+fn piece_of(trip: Trip, index: Int, atlas: Atlas) -> PieceReport {
+  piece = trip.parcel.pieces[index]
+  PieceReport {
+    letters: piece.letters.utf8_lossy(),
+    numbers: numbers_of(trip.parcel.span_of(index)),
+    hues: piece.wrapping.layers.reversed().map(layer => hue_of(atlas, layer.country)),
+    thickness: piece.thickness(),
+  }
+}
+
+fn numbers_of(span: Span) -> Text {
+  if span.first == span.last { "{span.first}" } else { "{span.first}–{span.last}" }
 }
 
 fn status_of(trip: Trip, service: Service) -> Text {

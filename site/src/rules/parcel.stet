@@ -16,6 +16,9 @@ pub fn Piece.thickness(self) -> Int {
 
 pub fn Piece.fits(self, width: Int) -> Bool { @thickness() <= width }
 
+// A piece's numbers: the places of its first and last letters in the message, counting from 1.
+pub data Span { first: Int, last: Int }
+
 // How many letters can go down a road of this width inside this many wrappers.
 pub fn room(width: Int, wrappers: Int) -> Int { width - wrapper_thickness * wrappers }
 
@@ -59,6 +62,14 @@ pub fn Parcel.is_whole(self) -> Bool {
   claim result == (@pieces.size == 1)
 
   @pieces.size == 1
+}
+
+pub fn Parcel.span_of(self, index: Int) -> Span {
+  claim @message[result.first - 1..result.last] == @pieces[index].letters
+  claim result.first == 1 + letters_in(@pieces[..index]).size
+
+  before = @pieces[..index].sum(piece => piece.letters.size)
+  Span { first: before + 1, last: before + @pieces[index].letters.size }
 }
 
 // Puts one wrapper on a piece or takes one off, as Wrapping.adjust does.

@@ -33,6 +33,7 @@ test "each piece has wrappers of its own" {
   expect parcel.split(1, 13)
   expect words(parcel) == ["MAR", "IGO", "LD"]
   expect parcel.pieces.map(piece => piece.thickness()) == [13, 13, 12]
+  expect parcel.span_of(1) == Span { first: 4, last: 6 }
 }
 
 test "splitting is no help where the wrappers alone fill the road" {
