@@ -40,7 +40,7 @@ pub fn Strand.witness(edit self, event: Event) {
 }
 
 pub fn Strand.follow(edit self, trip: Trip, service: Service) {
-  @is_merging = trip.stage is :crossing(_) and not trip.is_on_road(service.network)
+  @is_merging = trip.stage is :crossing(_) and trip.paces_on_road(service.network).is_empty()
   leader = @beads[0].at
   for k, piece in trip.parcel.pieces {
     edit bead = @beads[k]

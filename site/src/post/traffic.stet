@@ -112,8 +112,8 @@ fn adapt_all(
   for edit trip in trips { trip.adapt(former, network, heir) }
 }
 
-// One direction of a road: the pace of its hindmost piece, and when its oldest waiting parcel came.
-data Flow { tail: Int? = none, queued_since: Int? = none }
+// One direction of a road: the paces of the pieces on it, and when its oldest waiting parcel came.
+data Flow { paces: List<Int> = [], queued_since: Int? = none }
 
 type Flows = Map<(TownId, TownId), Flow>
 
@@ -134,33 +134,41 @@ fn move_in_order(edit trips: [Trip], network: Network, tick: Int) {
     trips[k].id == was.id and ticks.is_lawful(was, trips[k], network, tick)
   }
 
-  var before: Flows = Map()
-  for trip in trips { note(edit before, trip, network) }
+  var flows: Flows = Map()
+  for trip in trips { note(edit flows, trip, network) }
   for k, edit trip in trips {
     invariant every j, was in old trips {
       identical(trips[j], was) or (j < k and identical(trips[j], was.let_onto_road()))
     }
 
-    admit(edit trip, edit before, network)
+    admit(edit trip, edit flows, network)
   }
 
   spec admitted = trips
-  var ahead: Flows = Map()
   for k, edit trip in trips {
     invariant every j in k..trips.size { identical(trips[j], admitted[j]) }
     invariant every j in 0..k { ticks.is_lawful((old trips)[j], trips[j], network, tick) }
 
-    in_front = if trip.stage is :crossing(next) { ahead.get((trip.town, next))?.tail } else { none }
-    trip.step(network, tick, in_front)
-    note(edit ahead, trip, network)
+    trip.step(network, tick, leave_out(edit flows, trip, network))
+    note(edit flows, trip, network)
   }
 }
 
 fn note(edit flows: Flows, trip: Trip, network: Network) {
   :crossing(next) | :queuing(next) = trip.stage else return
   edit flow = flows.get_or_insert((trip.town, next), Flow {})
-  if trip.is_on_road(network) { flow.tail = trip.tail() }
+  flow.paces.append(trip.paces_on_road(network))
   if trip.stage is :queuing(_) and flow.queued_since is none { flow.queued_since = trip.queued_at }
+}
+
+// Forgets where a trip's pieces were, and returns the paces of the others on its road. Two parcels
+// are never at the same pace.
+fn leave_out(edit flows: Flows, trip: Trip, network: Network) -> List<Int> {
+  :crossing(next) = trip.stage else return []
+  own = trip.paces_on_road(network)
+  edit paces = flows[(trip.town, next)].paces
+  paces.retain(pace => not own.has(pace))
+  paces
 }
 
 // Lets a waiting parcel onto its road, if that's clear and it's this direction's turn.
@@ -171,11 +179,11 @@ fn admit(edit trip: Trip, edit flows: Flows, network: Network) {
   way = network.way(trip.town, next) else panic("a parcel leaves the queue when its road goes")
 
   oncoming = flows.get((next, trip.town)) else Flow {}
-  if oncoming.tail is not none { return }
+  if not oncoming.paces.is_empty() { return }
   if oncoming.queued_since is some(since) and trip.queued_at - since > longest_head_start { return }
 
   edit flow = flows.get_or_insert((trip.town, next), Flow {})
-  if flow.tail is some(tail) and tail < sizes.headway(way.width) + parcel_gap { return }
-  flow.tail = 0
+  if flow.paces.any(pace => pace < sizes.headway(way.width) + parcel_gap) { return }
+  flow.paces.push(0)
   trip.set_out()
 }

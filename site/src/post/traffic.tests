@@ -5,12 +5,13 @@ type Stop = Int where 0 <= it <= 4
 type Length = Int where 1 <= it <= 12
 
 fn expect_no_collision(traffic: Traffic, network: Network) {
-  moving = traffic.trips.filter(trip => trip.is_on_road(network))
+  moving = traffic.trips.filter(trip => not trip.paces_on_road(network).is_empty())
   for k, leader in moving {
     for other in moving[k + 1..] {
       expect not (leader.stage == :crossing(other.town) and other.stage == :crossing(leader.town))
       if other.town == leader.town and other.stage == leader.stage {
-        expect leader.tail() - other.parcel.pieces[0].pace >= 23
+        tail = leader.parcel.pieces[leader.parcel.pieces.size - 1]
+        expect tail.pace - other.parcel.pieces[0].pace >= 23
       }
     }
   }

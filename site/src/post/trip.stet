@@ -91,12 +91,11 @@ pub fn Trip.wrapping(self) -> read Wrapping {
   @parcel.pieces[0].wrapping
 }
 
-// How far the last piece has gone along the road.
-pub fn Trip.tail(self) -> Int { @parcel.pieces[@parcel.pieces.size - 1].pace }
-
-// Whether any piece is still between two towns.
-pub fn Trip.is_on_road(self, network: Network) -> Bool {
-  @stage is :crossing(next) and network.way(@town, next) is some(way) and @tail() < way.paces
+// How far each piece that's still between two towns has gone.
+pub fn Trip.paces_on_road(self, network: Network) -> List<Int> {
+  :crossing(next) = @stage else return []
+  way = network.way(@town, next) else panic("a parcel is called back when its road goes")
+  @parcel.pieces.filter_map(piece => if piece.pace < way.paces { Int(piece.pace) } else { none })
 }
 
 pub spec fn Trip.let_onto_road(self) -> Trip {
@@ -109,8 +108,8 @@ pub fn Trip.set_out(edit self) {
   if @stage is :queuing(next) { @stage = :crossing(next) }
 }
 
-// `ahead` is the pace of the nearest piece in front on the same road, if there is one.
-pub fn Trip.step(edit self, network: Network, tick: Int, ahead: Int?) {
+// `others` has the paces of other parcels' pieces on the same road.
+pub fn Trip.step(edit self, network: Network, tick: Int, others: [Int]) {
   // However long a parcel waits in line, it isn't split, and doesn't lose its place.
   claim if old @stage is :queuing(_) {
     @parcel.pieces.size == old @parcel.pieces.size
@@ -121,7 +120,7 @@ pub fn Trip.step(edit self, network: Network, tick: Int, ahead: Int?) {
   // Nor is it split in the tick in which it sets out.
   claim if old @stage is :crossing(_)
       and old @effort == 0
-      and old @tail() == 0
+      and old @parcel.pieces[0].pace == 0
       and old @parcel.is_whole() {
     @parcel.is_whole() and @stage == old @stage and @queued_at == old @queued_at
   }
@@ -136,7 +135,7 @@ pub fn Trip.step(edit self, network: Network, tick: Int, ahead: Int?) {
 
   match @stage {
     :in_town => if @finishes_chore() { @sort(network, tick) }
-    :crossing(next) => @cross(network, next, ahead)
+    :crossing(next) => @cross(network, next, others)
     :opening => if @finishes_chore() { @unpack(network) }
     :queuing(_) | :stranded | :delivered => {}
   }
@@ -200,7 +199,7 @@ fn Trip.sort(edit self, network: Network, tick: Int) {
   }
 }
 
-fn Trip.cross(edit self, network: Network, next: TownId, ahead: Int?) {
+fn Trip.cross(edit self, network: Network, next: TownId, others: [Int]) {
   proved require @stage == :crossing(next)
 
   claim ticks.splits_only_what_wont_fit(old self, self, network)
@@ -210,29 +209,37 @@ fn Trip.cross(edit self, network: Network, next: TownId, ahead: Int?) {
   way = network.way(@town, next) else panic("a parcel is called back when its road goes")
   if @parcel.pieces.all(piece => piece.pace >= way.paces) { return @arrive(next, way) }
 
-  @move_pieces(way, network, next, ahead)
+  @move_pieces(way, network, next, others)
   @split_if_stuck(way)
 }
 
-fn Trip.move_pieces(edit self, way: Way, network: Network, next: TownId, ahead: Int?) {
+fn Trip.move_pieces(edit self, way: Way, network: Network, next: TownId, others: [Int]) {
   proved require @stage == :crossing(next)
 
   claim only_rewrapped(old self, self)
   claim every k, was in old @parcel.pieces { has_moved(was, @parcel.pieces[k], way) }
 
-  var in_front = ahead
+  var moved = others.list()
   for index in 0..@parcel.pieces.size {
     pace = @parcel.pieces[index].pace
     if pace >= way.paces { continue }
 
     countries = way.countries_at(pace)
     _ = @adjust(index, countries, network, next)
-    if in_front is not some(other) or other - pace > sizes.headway(way.width) {
+    if has_headway(pace, moved, @parcel.pieces[index + 1..], way) {
       @parcel.advance(index, way.width, countries)
     }
 
-    in_front = @parcel.pieces[index].pace
+    moved.push(@parcel.pieces[index].pace)
   }
+}
+
+// Whether the road is clear in front of a piece. `later` has its fellows with later numbers, which
+// let it go first if they've just been cut from it, and `taken` has the paces of all the rest.
+fn has_headway(pace: Int, taken: [Int], later: [Piece], way: Way) -> Bool {
+  reach = pace + sizes.headway(way.width)
+  not taken.any(other => pace <= other <= reach)
+    and not later.any(other => pace < other.pace <= reach and other.pace < way.paces)
 }
 
 // A piece that still has wrappers to shed isn't stuck, since it may fit without them.

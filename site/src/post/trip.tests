@@ -8,7 +8,7 @@ fn story(gauge: Gauge, message: Str, from: Int, to: Int) -> List<Text> {
   var trip = Trip(TripId(0), message, valley.towns[from], valley.towns[to])
   for tick in 0..3000 {
     trip.set_out()
-    trip.step(network, tick, none)
+    trip.step(network, tick, [])
   }
 
   (countries, towns) = (valley.atlas.countries, valley.atlas.towns)
