@@ -7,7 +7,7 @@ import ./post/message { Message }
 import ./post/senders
 import ./post/service { Service }
 import ./post/spotlight { Spotlight }
-import ./post/trip { Trip, TripId, chore_ticks }
+import ./post/trip { Trip, TripId, chore_ticks, resend_ticks }
 import ./rules/ids { TownId }
 
 pub const ticks_per_second = 60
@@ -16,6 +16,9 @@ const delivery_ticks: F32 = 110
 
 // Whatever waits in a town is rewrapped at each chore, so it begins to follow within a second.
 claim chore_ticks <= ticks_per_second
+
+// A dropped piece is sent again after three seconds.
+claim resend_ticks == 3 * ticks_per_second
 
 // A message that has just been opened floats over its town, while `age` goes from 0 to 1.
 pub data Delivery { trip: TripId, text: Text, at: Vec2, age: F32 = 0 }

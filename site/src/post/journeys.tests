@@ -98,6 +98,7 @@ fn recorded(trip: Trip) -> Journey {
         pieces[piece] = letters[front..]
         pieces.insert(piece, letters[..front])
       }
+      :dropped(_, _, _) | :resent(_, _, _, _) => panic("nothing is dropped here")
       :rejoined(town, count) => {
         journey.rejoinings.push((town, count))
         pieces = [message]

@@ -10,16 +10,30 @@ import ../rules/parcel { Piece }
 import ./service { Service, crowd, redraw_at_random }
 import ./trip { Trip }
 
-fn worn_by(piece: Piece) -> List<CountryId> { piece.wrapping.layers.map(layer => layer.country) }
+// This stands for the wrappers of a lost piece, which have gone with it.
+const lost = CountryId(-1)
+
+fn worn_by(piece: Piece) -> List<CountryId> {
+  if piece.presence is :lost(_) {
+    [lost]
+  } else {
+    piece.wrapping.layers.map(layer => layer.country)
+  }
+}
 
 // Follows each piece's wrappers through the trip's events, and ends at those that it really wears.
-fn expect_reverse_order(trip: Trip) {
+pub fn expect_reverse_order(trip: Trip) {
   var stacks: List<List<CountryId>> = [[]]
   for event in trip.events {
     match event {
       :changed(piece, :wrapped(wrapper)) => stacks[piece].push(wrapper.country)
       :changed(piece, :unwrapped(wrapper)) => expect stacks[piece].pop() == wrapper.country
       :split(piece, _) => stacks.insert(piece, copy stacks[piece])
+      :dropped(piece, _, _) => stacks[piece] = [lost]
+      :resent(piece, _, _, countries) => {
+        expect stacks[piece] == [lost]
+        stacks[piece] = countries
+      }
       :rejoined(_, pieces) => {
         expect stacks == List.filled(pieces, stacks[0])
         stacks.truncate(1)

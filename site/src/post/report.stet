@@ -38,7 +38,7 @@ pub fn Report.new(trip: Trip, service: Service) -> Report {
     } else {
       none
     },
-    story: trip.events.filter_map(event => tell(event, atlas)).reversed()
+    story: trip.events.filter_map(event => tell(event, trip.parcel.message, atlas)).reversed()
       + ["Posted in {name_of(atlas, trip.origin)}."],
   }
 }
@@ -70,6 +70,9 @@ fn status_of(trip: Trip, service: Service) -> Text {
 }
 
 fn progress_of(trip: Trip, next: TownId, service: Service) -> Text {
+  missing = trip.parcel.spans_where(piece => piece.is_missing())
+  if not missing.is_empty() { return "Missing {missing.map(numbers_of).join(", ")}" }
+
   way = service.network.way(trip.town, next)
     else panic("a parcel is called back when its road goes")
   (pieces, there) = (trip.parcel.pieces[..], name_of(service.atlas, next))
@@ -84,7 +87,7 @@ fn progress_of(trip: Trip, next: TownId, service: Service) -> Text {
 
 // Only the first piece's wrappers are told of as they go on and come off. The rest cross the same
 // borders unless the map is changed between them, so a split names the wrappers of its own piece.
-fn tell(event: Event, atlas: Atlas) -> Text? {
+fn tell(event: Event, message: [u8], atlas: Atlas) -> Text? {
   match event {
     :changed(0, :wrapped(wrapper)) => "Put on {wrapper_of(atlas, wrapper.country)}."
     :changed(0, :unwrapped(wrapper)) => "Took off {wrapper_of(atlas, wrapper.country)}."
@@ -94,9 +97,16 @@ fn tell(event: Event, atlas: Atlas) -> Text? {
       "{name_of(atlas, junction)} read {outside}: to {name_of(atlas, label)}."
     }
     :split(_, cut) => tell_split(cut, atlas)
+    :dropped(_, span, next) =>
+      "{quoted(span, message)} was dropped on the road to {name_of(atlas, next)}."
+    :resent(_, span, town, _) => "{name_of(atlas, town)} sent {quoted(span, message)} again."
     :rejoined(town, pieces) => "{pieces} pieces rejoined in {name_of(atlas, town)}."
     :delivered(town, letters) => "{name_of(atlas, town)} opened “{letters.utf8_lossy()}”."
   }
+}
+
+fn quoted(span: Span, message: [u8]) -> Text {
+  "“{message[span.first - 1..span.last].utf8_lossy()}” ({numbers_of(span)})"
 }
 
 fn tell_split(cut: Cut, atlas: Atlas) -> Text {

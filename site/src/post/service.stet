@@ -27,6 +27,11 @@ pub fn Service.send(edit self, message: [u8], from: TownId, to: TownId) -> ignor
   @traffic.send(message, from, to)
 }
 
+// Loses a piece, if it's on a road. The town that it left will send it again.
+pub fn Service.drop_piece(edit self, id: TripId, piece: Int) -> Bool {
+  @traffic.drop_piece(id, piece, @network)
+}
+
 // Returns the trips that have just ended.
 pub fn Service.step(edit self) -> ignorable List<Trip> {
   claim identical(@atlas, old @atlas) and @traffic.posted == old @traffic.posted

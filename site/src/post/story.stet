@@ -1,6 +1,6 @@
 // What a trip's events say, read from the first to the last. Only proofs use this. It's written
 // from the rules alone, and Trip claims that its events can be read so and end at its real pieces.
-import ../rules/parcel { Bundle }
+import ../rules/parcel { Bundle, Span }
 import ./trip { Cut, Event }
 
 // The pieces that these events leave, or none if any event broke a rule.
@@ -12,7 +12,7 @@ pub spec fn retell(message: [u8], events: [Event]) -> [Bundle]? {
 pub spec fn after(message: [u8], pieces: [Bundle], event: Event) -> [Bundle]? {
   match event {
     :changed(index, :wrapped(wrapper)) => {
-      piece = try pieces.get(index)
+      piece = try piece_at(pieces, index)
       with_piece(pieces, index, [
         Bundle { ..piece, countries: piece.countries + [wrapper.country] },
       ])
@@ -20,7 +20,7 @@ pub spec fn after(message: [u8], pieces: [Bundle], event: Event) -> [Bundle]? {
 
     // A wrapper comes off only if it's the last that went on.
     :changed(index, :unwrapped(wrapper)) => {
-      piece = try pieces.get(index)
+      piece = try piece_at(pieces, index)
       if piece.countries.last() != wrapper.country { return none }
       countries = piece.countries[..piece.countries.size - 1]
       with_piece(pieces, index, [Bundle { ..piece, countries }])
@@ -29,7 +29,7 @@ pub spec fn after(message: [u8], pieces: [Bundle], event: Event) -> [Bundle]? {
     // The letters, wrappers and thickness are the piece's own, and that's more than the width. The
     // front part fits exactly.
     :split(index, Cut { letters, countries, thickness, width }) => {
-      piece = try pieces.get(index)
+      piece = try piece_at(pieces, index)
       if letters != piece.letters or countries != piece.countries { return none }
       cut = width - 5 * piece.countries.size
       if thickness != piece.letters.size + 5 * piece.countries.size { return none }
@@ -38,11 +38,25 @@ pub spec fn after(message: [u8], pieces: [Bundle], event: Event) -> [Bundle]? {
       with_piece(pieces, index, [front, Bundle { ..piece, letters: piece.letters[cut..] }])
     }
 
-    // All the pieces wear the same wrappers, so no letter gains or loses one.
+    // The numbers are the piece's own.
+    :dropped(index, span, _) => {
+      piece = try piece_at(pieces, index)
+      if span != span_in(pieces, index) { return none }
+      with_piece(pieces, index, [Bundle { ..piece, is_lost: true }])
+    }
+
+    // Only a lost piece is copied, and just once. The copy has the same letters and numbers.
+    :resent(index, span, _, countries) => {
+      piece = try pieces.get(index)
+      if not piece.is_lost or span != span_in(pieces, index) { return none }
+      with_piece(pieces, index, [Bundle { letters: piece.letters, countries }])
+    }
+
+    // No piece is lost and all wear the same wrappers, so no letter gains or loses one.
     :rejoined(_, count) => {
       leader = try pieces.first()
       if count != pieces.size { return none }
-      if pieces.any(piece => piece.countries != leader.countries) { return none }
+      if pieces.any(piece => piece.is_lost or piece.countries != leader.countries) { return none }
       [Bundle { ..leader, letters: message }]
     }
 
@@ -56,6 +70,19 @@ pub spec fn after(message: [u8], pieces: [Bundle], event: Event) -> [Bundle]? {
       if pieces == [Bundle { letters, countries: [] }] { pieces } else { none }
     }
   }
+}
+
+// Nothing happens to a lost piece, except that it's copied.
+pub spec fn piece_at(pieces: [Bundle], index: Int) -> Bundle? {
+  piece = try pieces.get(index)
+  if piece.is_lost { none } else { piece }
+}
+
+pub spec fn span_in(pieces: [Bundle], index: Int) -> Span {
+  require 0 <= index < pieces.size
+
+  before = pieces[..index].sum(piece => piece.letters.size)
+  Span { first: before + 1, last: before + pieces[index].letters.size }
 }
 
 pub spec fn with_piece(pieces: [Bundle], index: Int, parts: [Bundle]) -> [Bundle] {

@@ -2,6 +2,7 @@
 import ../map/network { Network }
 import ../map/sizes
 import ../rules/ids { TownId }
+import ../rules/parcel { Turn }
 import ./redraws
 import ./ticks
 import ./trip { Trip, TripId }
@@ -30,6 +31,7 @@ pub type Traffic {
   pub readonly sent: Int = 0,
   pub readonly delivered: Int = 0,
   pub readonly tick: Int = 0,
+  pub readonly drops: Int = 0,
   pub readonly posted: ProofOnly<List<Posting>> = proof_only([]),
   pub readonly handed_over: ProofOnly<List<Posting>> = proof_only([]),
 }
@@ -53,6 +55,14 @@ pub fn Traffic.send(edit self, message: [u8], from: TownId, to: TownId) -> ignor
   @posted = proof_only(@posted + [Posting { number: @sent, origin: from, message }])
   @sent += 1
   id
+}
+
+// Loses a piece, if it's on a road.
+pub fn Traffic.drop_piece(edit self, id: TripId, piece: Int, network: Network) -> Bool {
+  k = @trips.find_where(trip => trip.id == id) else return false
+  if not @trips[k].drop_piece(piece, network, @tick, @drops + 1) { return false }
+  @drops += 1
+  true
 }
 
 // Moves everything on by a tick, and returns the trips that have just ended.
@@ -112,10 +122,14 @@ fn adapt_all(
   for edit trip in trips { trip.adapt(former, network, heir) }
 }
 
-// One direction of a road: the paces of the pieces on it, and when its oldest waiting parcel came.
-data Flow { paces: List<Int> = [], queued_since: Int? = none }
+// One direction of a road: the paces of the pieces on it, when its oldest waiter came, and whether
+// one has been let onto it in this tick.
+data Flow { paces: List<Int> = [], queued_since: Int? = none, is_entered: Bool = false }
 
 type Flows = Map<(TownId, TownId), Flow>
+
+// A parcel, or the copy of a piece, that's in line for a road.
+data Waiter { trip: TripId, piece: Int, from: TownId, to: TownId, turn: Turn }
 
 fn move_all(edit trips: [Trip], network: Network, tick: Int) {
   proved require trips.all_distinct(trip => trip.id)
@@ -136,29 +150,26 @@ fn move_in_order(edit trips: [Trip], network: Network, tick: Int) {
 
   var flows: Flows = Map()
   for trip in trips { note(edit flows, trip, network) }
-  for k, edit trip in trips {
-    invariant every j, was in old trips {
-      identical(trips[j], was) or (j < k and identical(trips[j], was.let_onto_road()))
-    }
 
-    admit(edit trip, edit flows, network)
+  var leaving = Map<TripId, Int>()
+  for waiter in line_of(trips) {
+    if admit(waiter, edit flows, network) { leaving[waiter.trip] = waiter.piece }
   }
 
-  spec admitted = trips
   for k, edit trip in trips {
-    invariant every j in k..trips.size { identical(trips[j], admitted[j]) }
+    invariant every j in k..trips.size { identical(trips[j], (old trips)[j]) }
     invariant every j in 0..k { ticks.is_lawful((old trips)[j], trips[j], network, tick) }
 
-    trip.step(network, tick, leave_out(edit flows, trip, network))
+    piece = leaving.get(trip.id)
+    if piece is not none { trip.set_out() }
+    trip.step(network, tick, leave_out(edit flows, trip, network), leaving: piece)
     note(edit flows, trip, network)
   }
 }
 
 fn note(edit flows: Flows, trip: Trip, network: Network) {
-  :crossing(next) | :queuing(next) = trip.stage else return
-  edit flow = flows.get_or_insert((trip.town, next), Flow {})
-  flow.paces.append(trip.paces_on_road(network))
-  if trip.stage is :queuing(_) and flow.queued_since is none { flow.queued_since = trip.queued_at }
+  :crossing(next) = trip.stage else return
+  flows.get_or_insert((trip.town, next), Flow {}).paces.append(trip.paces_on_road(network))
 }
 
 // Forgets where a trip's pieces were, and returns the paces of the others on its road. Two parcels
@@ -171,19 +182,45 @@ fn leave_out(edit flows: Flows, trip: Trip, network: Network) -> List<Int> {
   paces
 }
 
-// Lets a waiting parcel onto its road, if that's clear and it's this direction's turn.
-fn admit(edit trip: Trip, edit flows: Flows, network: Network) {
-  claim identical(trip, old trip) or identical(trip, (old trip).let_onto_road())
+// All that are waiting for any road, in the order that they came.
+fn line_of(trips: [Trip]) -> List<Waiter> {
+  var line = List<Waiter>()
+  for trip in trips {
+    :queuing(to) | :crossing(to) = trip.stage else continue
+    parcel = Waiter {
+      trip: trip.id,
+      piece: 0,
+      from: trip.town,
+      to,
+      turn: Turn { tick: trip.queued_at },
+    }
 
-  :queuing(next) = trip.stage else return
-  way = network.way(trip.town, next) else panic("a parcel leaves the queue when its road goes")
+    if trip.stage is :queuing(_) { line.push(parcel) }
+    for index, piece in trip.parcel.pieces {
+      if piece.presence is :in_line(turn) { line.push(Waiter { ..parcel, piece: index, turn }) }
+    }
+  }
 
-  oncoming = flows.get((next, trip.town)) else Flow {}
-  if not oncoming.paces.is_empty() { return }
-  if oncoming.queued_since is some(since) and trip.queued_at - since > longest_head_start { return }
+  line.sorted_by(waiter => (waiter.turn.tick, waiter.turn.drop))
+}
 
-  edit flow = flows.get_or_insert((trip.town, next), Flow {})
-  if flow.paces.any(pace => pace < sizes.headway(way.width) + parcel_gap) { return }
-  flow.paces.push(0)
-  trip.set_out()
+// Whether a waiter's road is clear, and it's this direction's turn. Ask in the order of the line.
+fn admit(waiter: Waiter, edit flows: Flows, network: Network) -> Bool {
+  Waiter { from, to, turn, .. } = waiter
+  way = network.way(from, to) else panic("a parcel leaves the queue when its road goes")
+
+  oncoming = flows.get((to, from)) else Flow {}
+  edit flow = flows.get_or_insert((from, to), Flow {})
+  if flow.queued_since is none { flow.queued_since = turn.tick }
+  if oncoming.is_entered or not oncoming.paces.is_empty() { return false }
+  if oncoming.queued_since is some(since) and turn.tick - since > longest_head_start {
+    return false
+  }
+
+  if flow.is_entered or flow.paces.any(pace => pace < sizes.headway(way.width) + parcel_gap) {
+    return false
+  }
+
+  flow.is_entered = true
+  true
 }

@@ -3,7 +3,7 @@ import ../map/network { Network }
 import ../map/sizes
 import ../map/way { Way }
 import ../rules/ids { CountryId, TownId }
-import ../rules/parcel { Parcel, Piece, countries_on, is_a_step }
+import ../rules/parcel { Parcel, Piece, Span, Turn, countries_on, is_a_step }
 import ../rules/wrapping { Change, Wrapping }
 import ./redraws
 import ./story
@@ -11,6 +11,9 @@ import ./ticks
 
 // Each of a town's chores takes this many ticks, so that there's time to see it.
 pub const chore_ticks = 26
+
+// A town sends a piece again this many ticks after it was dropped.
+pub const resend_ticks = 180
 
 pub type TripId = distinct Int
 
@@ -26,11 +29,14 @@ pub type Stage =
 // `countries` has those whose wrappers it wore, from the inside out.
 pub data Cut { letters: List<u8>, countries: List<CountryId>, thickness: Int, width: Int }
 
-// A junction that reads a parcel sees the wrapper of `country`, or the contents if that's none.
+// A junction that reads a parcel sees the wrapper of `country`, or the contents if that's none. A
+// copy starts in the wrappers of `countries`.
 pub type Event =
   | changed(piece: Int, change: Change)
   | was_read(junction: TownId, country: CountryId?, label: TownId, next: TownId)
   | split(piece: Int, cut: Cut)
+  | dropped(piece: Int, span: Span, next: TownId)
+  | resent(piece: Int, span: Span, town: TownId, countries: List<CountryId>)
   | rejoined(town: TownId, pieces: Int)
   | delivered(town: TownId, letters: List<u8>)
 
@@ -63,6 +69,7 @@ pub type Trip {
   claim story.retell(@parcel.message, @events) == some(@parcel.bundles())
   // A parcel is in pieces only between setting out on a road and rejoining.
   claim @stage is :crossing(_) or @parcel.is_whole()
+  claim @stage is :crossing(_) or @parcel.pieces[0].presence == :present
   // Every road is begun at its start, and with no chore half done.
   claim @stage is :crossing(_) or @parcel.pieces[0].pace == 0
   claim if @stage is :queuing(_) { @effort == 0 }
@@ -95,7 +102,11 @@ pub fn Trip.wrapping(self) -> read Wrapping {
 pub fn Trip.paces_on_road(self, network: Network) -> List<Int> {
   :crossing(next) = @stage else return []
   way = network.way(@town, next) else panic("a parcel is called back when its road goes")
-  @parcel.pieces.filter_map(piece => if piece.pace < way.paces { Int(piece.pace) } else { none })
+  @parcel.pieces.filter_map(piece => if piece.is_on_road(way.paces) {
+    Int(piece.pace)
+  } else {
+    none
+  })
 }
 
 pub spec fn Trip.let_onto_road(self) -> Trip {
@@ -108,8 +119,20 @@ pub fn Trip.set_out(edit self) {
   if @stage is :queuing(next) { @stage = :crossing(next) }
 }
 
-// `others` has the paces of other parcels' pieces on the same road.
-pub fn Trip.step(edit self, network: Network, tick: Int, others: [Int]) {
+// Loses a piece, if it's on a road. `number` counts the drops of all parcels.
+pub fn Trip.drop_piece(edit self, index: Int, network: Network, tick: Int, number: Int) -> Bool {
+  :crossing(next) = @stage else return false
+  way = network.way(@town, next) else panic("a parcel is called back when its road goes")
+  if not @parcel.pieces[index].is_on_road(way.paces) { return false }
+
+  @events.push(:dropped(index, @parcel.span_of(index), next))
+  @parcel.lose(index, Turn { tick: tick + resend_ticks, drop: number })
+  true
+}
+
+// `others` has the paces of other parcels' pieces on the same road. `leaving` is the piece whose
+// turn it is to set out, if any.
+pub fn Trip.step(edit self, network: Network, tick: Int, others: [Int], leaving: Int? = none) {
   // However long a parcel waits in line, it isn't split, and doesn't lose its place.
   claim if old @stage is :queuing(_) {
     @parcel.pieces.size == old @parcel.pieces.size
@@ -130,6 +153,9 @@ pub fn Trip.step(edit self, network: Network, tick: Int, others: [Int]) {
   claim ticks.travels_fairly(old self, self, network)
   claim ticks.wrappers_follow(old self, self, network, tick % chore_ticks == 0)
 
+  if leaving is some(index) { @parcel.let_out(index) }
+  if @stage is :crossing(junction) { @send_again(@town, junction, network, tick) }
+
   // This goes by the clock and not by `effort`, which a split or a rejoining may be using.
   if tick % chore_ticks == 0 { @adjust_waiting(network) }
 
@@ -141,8 +167,25 @@ pub fn Trip.step(edit self, network: Network, tick: Int, others: [Int]) {
   }
 }
 
-// Takes a parcel that's in line, or each piece that's waiting for its fellows, one wrapper nearer
-// to those of the town that it's in.
+// Has a town make the copies that are due by this tick, in the order of their drops. `junction` is
+// the next town to read them.
+fn Trip.send_again(edit self, town: TownId, junction: TownId, network: Network, tick: Int) {
+  while @parcel.first_owed(tick) is some(index) {
+    countries = network.countries_of(town)
+    @events.push(:resent(index, @parcel.span_of(index), town, countries))
+    @parcel.copy_lost(
+      index,
+      Wrapping.inside(
+        countries,
+        @wrapping().destination,
+        (country, beneath) => network.label_for(country, junction, beneath),
+      ),
+    )
+  }
+}
+
+// Takes a parcel or a copy that's in line, or each piece that's waiting for its fellows, one
+// wrapper nearer to those of the town that it's in.
 fn Trip.adjust_waiting(edit self, network: Network) {
   claim only_rewrapped(old self, self)
   claim every k, was in old @parcel.pieces { @parcel.pieces[k].pace == was.pace }
@@ -156,7 +199,7 @@ fn Trip.adjust_waiting(edit self, network: Network) {
 
   match @stage {
     :queuing(next) => _ = @adjust(0, network.countries_of(@town), network, next)
-    :crossing(next) if not @parcel.is_whole() => {
+    :crossing(next) => {
       way = network.way(@town, next) else panic("a parcel is called back when its road goes")
       for index in 0..@parcel.pieces.size {
         invariant every k, was in old @parcel.pieces {
@@ -167,8 +210,11 @@ fn Trip.adjust_waiting(edit self, network: Network) {
           }
         }
 
-        if @parcel.pieces[index].pace < way.paces { continue }
-        _ = @adjust(index, network.countries_of(next), network, next)
+        if @parcel.pieces[index].presence is :in_line(_) {
+          _ = @adjust(index, network.countries_of(@town), network, next)
+        } else if @parcel.pieces[index].pace >= way.paces and not @parcel.is_whole() {
+          _ = @adjust(index, network.countries_of(next), network, next)
+        }
       }
     }
     else => {}
@@ -221,9 +267,9 @@ fn Trip.move_pieces(edit self, way: Way, network: Network, next: TownId, others:
 
   var moved = others.list()
   for index in 0..@parcel.pieces.size {
-    pace = @parcel.pieces[index].pace
-    if pace >= way.paces { continue }
+    if not @parcel.pieces[index].is_on_road(way.paces) { continue }
 
+    pace = @parcel.pieces[index].pace
     countries = way.countries_at(pace)
     _ = @adjust(index, countries, network, next)
     if has_headway(pace, moved, @parcel.pieces[index + 1..], way) {
@@ -253,7 +299,7 @@ fn Trip.split_if_stuck(edit self, way: Way) {
   }
 
   index = @parcel.pieces.find_where(
-    piece => piece.pace < way.paces
+    piece => piece.is_on_road(way.paces)
       and not piece.fits(way.width)
       and piece.wrapping.suits(way.countries_at(piece.pace))
   ) else return
@@ -342,8 +388,9 @@ pub fn Trip.adapt(edit self, former: Network, network: Network, heir: pure fn(To
   @parcel.relabel(destination, (country, beneath) => network.label_for(country, junction, beneath))
 }
 
-// Brings the parcel to a town at once, to be sorted afresh. Its pieces may be on both sides of a
-// border, so the others are first wrapped as the leading one is.
+// Brings the parcel to a town at once, to be sorted afresh, with a copy of each piece that's
+// lost. Its pieces may be on both sides of a border, so the others are first wrapped as the leading
+// one is.
 fn Trip.call_back(edit self, town: TownId, network: Network) {
   proved require @stage is not :delivered
 
@@ -351,6 +398,7 @@ fn Trip.call_back(edit self, town: TownId, network: Network) {
   claim countries_on(@parcel.pieces[0]) == countries_on(old @parcel.pieces[0])
   claim every n in old @events.size..@events.size { @events[n] is not :split(_, _) }
 
+  @send_again(town, town, network, Int.max_value())
   (pieces, countries) = (@parcel.pieces.size, @wrapping().countries())
   for index in 1..pieces {
     invariant only_rewrapped(old self, self)

@@ -12,22 +12,22 @@ import ./trip { Trip, TripId }
 
 const in_line = "Waiting for the road to Brill"
 
-fn town(service: Service, name: Str) -> TownId {
+pub fn town(service: Service, name: Str) -> TownId {
   service.network.towns().first_where(id => service.atlas.towns[id].name == name)
     else panic("there's no such town")
 }
 
-fn post(edit service: Service, message: Str, from: Str, to: Str) -> ignorable TripId {
+pub fn post(edit service: Service, message: Str, from: Str, to: Str) -> ignorable TripId {
   service.send(message, town(service, from), town(service, to))
 }
 
-fn surround(edit service: Service, name: Str) {
+pub fn surround(edit service: Service, name: Str) {
   var atlas = copy service.atlas
   drafting.draw_country(edit atlas, [service.atlas.towns[town(service, name)].at])
   service.redraw(atlas)
 }
 
-fn erase(edit service: Service, title: Str) {
+pub fn erase(edit service: Service, title: Str) {
   var atlas = copy service.atlas
   for id, country in service.atlas.countries {
     if country.hue.title == title { atlas.remove_country(id) }
@@ -36,31 +36,31 @@ fn erase(edit service: Service, title: Str) {
   service.redraw(atlas)
 }
 
-fn drag(edit service: Service, name: Str, offset: Vec2) {
+pub fn drag(edit service: Service, name: Str, offset: Vec2) {
   var atlas = copy service.atlas
   id = town(service, name)
   atlas.move_town(id, service.atlas.towns[id].at + offset)
   service.redraw(atlas)
 }
 
-fn pass_seconds(edit service: Service, seconds: Int) -> ignorable List<Trip> {
+pub fn pass_seconds(edit service: Service, seconds: Int) -> ignorable List<Trip> {
   var ended = List<Trip>()
   for _ in 0..seconds * ticks_per_second { ended.append(service.step()) }
 
   ended
 }
 
-fn card(service: Service, id: TripId) -> Report {
+pub fn card(service: Service, id: TripId) -> Report {
   trip =
     service.traffic.trips.first_where(other => other.id == id) else panic("it's been delivered")
   Report(trip, service)
 }
 
-fn thicknesses(service: Service, id: TripId) -> List<Int> {
+pub fn thicknesses(service: Service, id: TripId) -> List<Int> {
   card(service, id).pieces.map(piece => piece.thickness)
 }
 
-fn await_status(edit service: Service, id: TripId, status: Str) {
+pub fn await_status(edit service: Service, id: TripId, status: Str) {
   while card(service, id).status != status {
     service.step()
     expect service.traffic.tick < 5000
@@ -68,7 +68,7 @@ fn await_status(edit service: Service, id: TripId, status: Str) {
 }
 
 // Runs the post until it's all delivered, and gives one parcel's story from the start.
-fn whole_story(edit service: Service, id: TripId) -> List<Text> {
+pub fn whole_story(edit service: Service, id: TripId) -> List<Text> {
   ended = pass_seconds(edit service, 60)
   [trip] = ended.filter(other => other.id == id) else panic("it should be delivered once")
   Report(trip, service).story.reversed()

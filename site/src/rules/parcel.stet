@@ -5,8 +5,30 @@ import ./wrapping { Change, Wrapping }
 // Thickness is measured in letters, and so is the width of a road.
 pub const wrapper_thickness = 5
 
-// `pace` is how many paces the piece has gone along its road.
-pub data Piece { letters: List<u8>, wrapping: Wrapping, pace: Size = 0 }
+// A place in the line for a road: the tick of joining it, and for a copy, the number of its drop.
+// Drops are numbered from 1.
+pub data Turn { tick: Int, drop: Int = 0 }
+
+// A dropped piece is `lost` until its copy is made, and that's `in_line` until it sets out.
+pub type Presence = present | lost(Turn) | in_line(Turn)
+
+// `pace` is how many paces the piece has gone along its road. A lost piece is just a record of what
+// was lost.
+pub data Piece {
+  letters: List<u8>,
+  wrapping: Wrapping,
+  pace: Size = 0,
+  presence: Presence = :present,
+}
+
+pub fn Piece.is_missing(self) -> Bool { @presence != :present }
+
+// Whether it's out on a road of this many paces, and hasn't finished it.
+pub fn Piece.is_on_road(self, paces: Int) -> Bool {
+  claim result == (@presence == :present and @pace < paces)
+
+  not @is_missing() and @pace < paces
+}
 
 pub fn Piece.thickness(self) -> Int {
   claim result == @letters.size + 5 * @wrapping.layers.size
@@ -27,6 +49,8 @@ pub type Parcel { pub readonly message: List<u8>, pub readonly pieces: List<Piec
   // Every letter is in exactly one piece, and they're in order.
   claim letters_in(@pieces) == @message
   claim @pieces.size >= 1
+  // A copy has the whole road to go.
+  claim every piece in @pieces { piece.presence == :present or piece.pace == 0 }
 
 spec fn letters_in(pieces: [Piece]) -> [u8] { pieces.flat_map(piece => piece.letters) }
 
@@ -45,11 +69,16 @@ pub spec fn is_a_step(was: Piece, piece: Piece, countries: [CountryId]) -> Bool 
   countries_on(piece) == countries[..min(worn.size + 1, countries.size)]
 }
 
-// A piece as its story tells of it: its letters, and whose wrappers it wears from the inside out.
-pub spec data Bundle { letters: [u8], countries: [CountryId] }
+// A piece as its story tells of it: its letters, whose wrappers it wears from the inside out, and
+// whether a copy of it is owed.
+pub spec data Bundle { letters: [u8], countries: [CountryId], is_lost: Bool = false }
 
 pub spec fn Parcel.bundles(self) -> [Bundle] {
-  @pieces.map(piece => Bundle { letters: piece.letters, countries: countries_on(piece) })
+  @pieces.map(piece => Bundle {
+    letters: piece.letters,
+    countries: countries_on(piece),
+    is_lost: piece.presence is :lost(_),
+  })
 }
 
 pub fn Parcel.new(message: [u8], destination: TownId) -> Parcel {
@@ -70,6 +99,15 @@ pub fn Parcel.span_of(self, index: Int) -> Span {
 
   before = @pieces[..index].sum(piece => piece.letters.size)
   Span { first: before + 1, last: before + @pieces[index].letters.size }
+}
+
+pub fn Parcel.spans_where(self, is_wanted: pure fn(Piece) -> Bool) -> List<Span> {
+  var spans = List<Span>()
+  for index, piece in @pieces {
+    if is_wanted(piece) { spans.push(@span_of(index)) }
+  }
+
+  spans
 }
 
 // Puts one wrapper on a piece or takes one off, as Wrapping.adjust does.
@@ -104,6 +142,7 @@ pub fn Parcel.relabel(
   claim every k, piece in @pieces {
     piece.letters == old @pieces[k].letters
       and piece.pace == old @pieces[k].pace
+      and piece.presence == old @pieces[k].presence
       and piece.wrapping.destination == destination
   }
 
@@ -112,6 +151,8 @@ pub fn Parcel.relabel(
 
 // Moves a piece one pace, unless it's too thick for the road or wrongly wrapped for where it is.
 pub fn Parcel.advance(edit self, index: Int, width: Int, countries: [CountryId]) -> ignorable Bool {
+  proved require @pieces[index].presence == :present
+
   spec before = old @pieces[index]
   claim result == (before.thickness() <= width and before.wrapping.suits(countries))
   claim @pieces[index].pace == before.pace + (if result { 1 } else { 0 })
@@ -126,6 +167,8 @@ pub fn Parcel.advance(edit self, index: Int, width: Int, countries: [CountryId])
 
 // Keeps the pieces that have finished a road at its end, when its length changes.
 pub fn Parcel.move_road_end(edit self, from: Size, to: Size) {
+  proved require from > 0
+
   claim @message == old @message and @pieces.size == old @pieces.size
   claim every k, before in old @pieces {
     @pieces[k] == Piece { ..before, pace: if before.pace >= from { to } else { before.pace } }
@@ -139,6 +182,8 @@ pub fn Parcel.move_road_end(edit self, from: Size, to: Size) {
 // Cuts as many letters as will fit from the front of a piece that's too thick, and wraps them
 // separately. What's left may still be too thick, and is then split again.
 pub fn Parcel.split(edit self, index: Int, width: Int) -> ignorable Bool {
+  proved require @pieces[index].presence == :present
+
   spec before = old @pieces[index]
   claim result == (before.thickness() > width and before.thickness() - before.letters.size < width)
   claim if not result { identical(self, old self) }
@@ -180,9 +225,41 @@ pub fn Parcel.split(edit self, index: Int, width: Int) -> ignorable Bool {
   true
 }
 
+// `turn` is when its copy is due.
+pub fn Parcel.lose(edit self, index: Int, turn: Turn) {
+  edit piece = @pieces[index]
+  (piece.pace, piece.presence) = (0, :lost(turn))
+}
+
+// Of the lost pieces whose copies are due by this tick, the one that was dropped first.
+pub fn Parcel.first_owed(self, tick: Int) -> Int? {
+  var first: Int? = none, first_drop = 0
+  for index, piece in @pieces {
+    :lost(turn) = piece.presence else continue
+    if turn.tick <= tick and (first is none or turn.drop < first_drop) {
+      (first, first_drop) = (index, turn.drop)
+    }
+  }
+
+  first
+}
+
+// Puts a copy in line in place of a lost piece.
+pub fn Parcel.copy_lost(edit self, index: Int, take wrapping: Wrapping) {
+  edit piece = @pieces[index]
+  :lost(turn) = copy piece.presence else panic("only a lost piece is copied")
+  (piece.wrapping, piece.presence) = (wrapping, :in_line(turn))
+}
+
+pub fn Parcel.let_out(edit self, index: Int) {
+  if @pieces[index].presence is :in_line(_) { @pieces[index].presence = :present }
+}
+
 // Joins the pieces again, once they have all gone this many paces and wear the same countries'
 // wrappers. So no letter gains or loses a wrapper by it.
 pub fn Parcel.rejoin(edit self, paces: Int) -> ignorable Bool {
+  proved require every piece in @pieces { piece.presence is not :lost(_) }
+
   claim result == every piece in old @pieces {
     piece.pace >= paces and countries_on(piece) == countries_on(old @pieces[0])
   }

@@ -10,6 +10,21 @@ pub type Wrapping { pub readonly destination: TownId, pub readonly layers: List<
 
 pub fn Wrapping.new(destination: TownId) -> Wrapping { Wrapping { destination, layers: [] } }
 
+// Already wrapped for a place inside these countries. `address` is as for `adjust`.
+pub fn Wrapping.inside(
+  countries: [CountryId],
+  destination: TownId,
+  address: pure fn(CountryId, TownId) -> TownId,
+) -> Wrapping {
+  claim result.destination == destination
+  claim result.layers.map(layer => layer.country) == countries
+
+  var wrapping = Wrapping(destination)
+  while wrapping.adjust(countries, address) is not none {}
+
+  wrapping
+}
+
 // The address that can be seen from outside, which is all that a junction reads.
 pub fn Wrapping.label(self) -> TownId {
   claim if @layers.is_empty() { result == @destination }
