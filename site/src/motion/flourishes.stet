@@ -23,7 +23,7 @@ pub fn Flourish.of(event: Event, beads: [Bead], service: Service) -> Flourish? {
     :changed(piece, :wrapped(wrapper)) => around(beads[piece], :wrap, wrapper.country)
     :changed(piece, :unwrapped(wrapper)) => around(beads[piece], :peel, wrapper.country)
     :split(piece, _) => around(beads[piece], :ripple, none)
-    :rejoined(_, _) => around(beads[0], :ripple, none)
+    :rejoined(_, _, _) => around(beads[0], :ripple, none)
     :dropped(_, _, _) | :resent(_, _, _, _) | :delivered(_, _) => none
     :was_read(junction, country, _, next) => {
       heading = (try service.network.way(junction, next)).line.heading()

@@ -34,7 +34,7 @@ pub fn Strand.witness(edit self, event: Event) {
   @events_seen += 1
   match event {
     :split(piece, _) => @beads.insert(piece, Bead { ..@beads[piece], letters: 0, strain: 0 })
-    :rejoined(_, _) => @beads.truncate(1)
+    :rejoined(_, _, _) => @beads.truncate(1)
     else => {}
   }
 }

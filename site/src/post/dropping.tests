@@ -7,7 +7,7 @@ import ./report { Layer }
 import ./service { Service }
 import ./trip { TripId }
 import ./waiting {
-  await_status, card, pass_seconds, post, surround, thicknesses, town, whole_story,
+  await_status, card, drag, pass_seconds, post, surround, thicknesses, town, whole_story,
 }
 
 const dropped_line = "“HELLO T” (1–7) was dropped on the road to Brill."
@@ -185,4 +185,79 @@ test "a piece that has finished its road can't be dropped, and a copy outlasts i
   service.redraw(bare)
   story = whole_story(edit service, id)
   expect copies_in(story) == [resent_line] and story.last() == "Brill opened “HELLO THERE”."
+}
+
+test "the story gives the order of arrival only if the copy came in after a later piece" {
+  var service = Service(tunnel_map())
+  id = lose_midway(edit service, "HELLO T")
+  expect whole_story(edit service, id)[3..] == [
+    "Split “HELLO THERE”, wrapped by Saffron, since 16 won't fit in 12.",
+    dropped_line,
+    resent_line,
+    "2 pieces rejoined in Brill, after arriving as 8–11, 1–7.",
+    "Took off Saffron's wrapper.",
+    "Brill opened “HELLO THERE”.",
+  ]
+
+  expect whole_story(edit service, lose_midway(edit service, "HERE"))
+    .has("2 pieces rejoined in Brill.")
+}
+
+test "a copy starts in a new country's wrapper, and is split like any piece" {
+  var service = Service(tunnel_map())
+  id = lose_midway(edit service, "HELLO T")
+  surround(edit service, "Ashby")
+  pass_seconds(edit service, 3)
+  expect card(service, id).layers.map(layer => layer.hue) == [:teal, :saffron]
+  expect whole_story(edit service, id)[4..] == [
+    dropped_line,
+    resent_line,
+    "Split “HELLO T”, wrapped by Teal and Saffron, since 17 won't fit in 12.",
+    "Split “LLO T”, wrapped by Teal and Saffron, since 15 won't fit in 12.",
+    "Split “O T”, wrapped by Teal and Saffron, since 13 won't fit in 12.",
+    "Took off Teal's wrapper.",
+    "5 pieces rejoined in Brill, after arriving as 8–11, 1–2, 3–4, 5–6, 7.",
+    "Took off Saffron's wrapper.",
+    "Brill opened “HELLO THERE”.",
+  ]
+}
+
+test "missing pieces are listed by number, and sent again in the order of their drops" {
+  var service = Service(Preset.two_empires.atlas())
+  id = post(edit service, "FEED THE CAT", "Cowes", "Dent")
+  while card(service, id).pieces.size < 6 { service.step() }
+
+  for letters in ["HE", "ED"] { lose(edit service, id, letters) }
+
+  expect card(service, id).status == "Missing 3–4, 7–8"
+  story = whole_story(edit service, id)
+  expect copies_in(story) == ["Cowes sent “HE” (7–8) again.", "Cowes sent “ED” (3–4) again."]
+  expect story.has("6 pieces rejoined in Dent, after arriving as 1–2, 5–6, 9–10, 11–12, 7–8, 3–4.")
+  expect story.last() == "Dent opened “FEED THE CAT”."
+}
+
+test "pieces that finish together when their road is shortened go by number" {
+  (drags, rejoining) = each(
+    ([-700].list(), "2 pieces rejoined in Brill."),
+    ([-350, -350].list(), "2 pieces rejoined in Brill, after arriving as 8–11, 1–7."),
+  )
+
+  var service = Service(tunnel_map())
+  id = lose_midway(edit service, "HELLO T")
+  pass_seconds(edit service, 5)
+  for across in drags { drag(edit service, "Brill", vec2(F32(across), 0)) }
+
+  expect card(service, id).status == "2 of 2 pieces in Brill"
+  expect whole_story(edit service, id).has(rejoining)
+}
+
+test "pieces that go back have the plain line, whatever order they had arrived in" {
+  var service = Service(tunnel_map()), cut = tunnel_map()
+  id = lose_midway(edit service, "HELLO T")
+  await_status(edit service, id, "2 of 2 pieces in Brill")
+  drafting.erase(edit cut, vec2(800, 540))
+  service.redraw(cut)
+  service.redraw(tunnel_map())
+  expect whole_story(edit service, id).filter(line => line.contains("rejoined"))
+    == ["2 pieces rejoined in Ashby.", "2 pieces rejoined in Brill."]
 }

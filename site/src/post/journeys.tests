@@ -99,7 +99,8 @@ fn recorded(trip: Trip) -> Journey {
         pieces.insert(piece, letters[..front])
       }
       :dropped(_, _, _) | :resent(_, _, _, _) => panic("nothing is dropped here")
-      :rejoined(town, count) => {
+      :rejoined(town, count, arrivals) => {
+        expect arrivals.map(span => message[span.first - 1..span.last].list()) == pieces
         journey.rejoinings.push((town, count))
         pieces = [message]
       }

@@ -6,7 +6,7 @@ import ../map/atlas { Atlas, Road }
 import ../map/outline { Outline }
 import ../map/samples { Valley, drawn_map }
 import ../rules/ids { CountryId }
-import ../rules/parcel { Piece }
+import ../rules/parcel { Piece, Span }
 import ./service { Service, crowd, redraw_at_random }
 import ./trip { Trip }
 
@@ -34,7 +34,7 @@ pub fn expect_reverse_order(trip: Trip) {
         expect stacks[piece] == [lost]
         stacks[piece] = countries
       }
-      :rejoined(_, pieces) => {
+      :rejoined(_, pieces, _) => {
         expect stacks == List.filled(pieces, stacks[0])
         stacks.truncate(1)
       }
@@ -62,7 +62,8 @@ test "pieces wait to rejoin until the last has caught up with its town's wrapper
   service.send("HELLO THERE", ashby, brill)
   while service.traffic.trips[0].town == ashby { service.step() }
   trip = service.traffic.trips[0]
-  expect trip.events.last() == :rejoined(brill, 2)
+  expect trip.events.last()
+    == :rejoined(brill, 2, [Span { first: 1, last: 7 }, Span { first: 8, last: 11 }])
   expect trip.parcel.pieces.map(worn_by) == [[outer, inner]]
   expect_reverse_order(trip)
 }
@@ -78,7 +79,7 @@ test "pieces that are called back from both sides of a border are first wrapped 
   cut.remove_road(cut.roads.keys()[2])
   service.redraw(cut)
   trip = service.traffic.trips[0]
-  expect trip.events.last() == :rejoined(valley.towns[2], 3)
+  expect trip.events.last() == :rejoined(valley.towns[2], 3, [])
   expect trip.parcel.pieces.map(worn_by) == [[valley.outer]]
   expect_reverse_order(trip)
 }

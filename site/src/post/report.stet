@@ -100,9 +100,14 @@ fn tell(event: Event, message: [u8], atlas: Atlas) -> Text? {
     :dropped(_, span, next) =>
       "{quoted(span, message)} was dropped on the road to {name_of(atlas, next)}."
     :resent(_, span, town, _) => "{name_of(atlas, town)} sent {quoted(span, message)} again."
-    :rejoined(town, pieces) => "{pieces} pieces rejoined in {name_of(atlas, town)}."
+    :rejoined(town, pieces, arrivals) => "{pieces} pieces rejoined in {name_of(atlas, town)}{tell_disorder(arrivals)}."
     :delivered(town, letters) => "{name_of(atlas, town)} opened “{letters.utf8_lossy()}”."
   }
+}
+
+fn tell_disorder(arrivals: [Span]) -> Text {
+  if arrivals == arrivals.sorted_by(span => span.first) { return "" }
+  ", after arriving as {arrivals.map(numbers_of).join(", ")}"
 }
 
 fn quoted(span: Span, message: [u8]) -> Text {

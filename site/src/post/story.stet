@@ -53,7 +53,7 @@ pub spec fn after(message: [u8], pieces: [Bundle], event: Event) -> [Bundle]? {
     }
 
     // No piece is lost and all wear the same wrappers, so no letter gains or loses one.
-    :rejoined(_, count) => {
+    :rejoined(_, count, _) => {
       leader = try pieces.first()
       if count != pieces.size { return none }
       if pieces.any(piece => piece.is_lost or piece.countries != leader.countries) { return none }

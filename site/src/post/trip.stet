@@ -30,18 +30,19 @@ pub type Stage =
 pub data Cut { letters: List<u8>, countries: List<CountryId>, thickness: Int, width: Int }
 
 // A junction that reads a parcel sees the wrapper of `country`, or the contents if that's none. A
-// copy starts in the wrappers of `countries`.
+// copy starts in the wrappers of `countries`. Pieces that went back have no `arrivals`.
 pub type Event =
   | changed(piece: Int, change: Change)
   | was_read(junction: TownId, country: CountryId?, label: TownId, next: TownId)
   | split(piece: Int, cut: Cut)
   | dropped(piece: Int, span: Span, next: TownId)
   | resent(piece: Int, span: Span, town: TownId, countries: List<CountryId>)
-  | rejoined(town: TownId, pieces: Int)
+  | rejoined(town: TownId, pieces: Int, arrivals: List<Span>)
   | delivered(town: TownId, letters: List<u8>)
 
 // `town` is where the parcel is, or the town that it last left. `queued_at` is the tick at which it
-// joined the line for its present road.
+// joined the line for its present road. `arrivals` has the pieces that have finished that road, in
+// the order that they did.
 pub type Trip {
   pub readonly id: TripId,
   pub readonly parcel: Parcel,
@@ -50,6 +51,7 @@ pub type Trip {
   pub readonly stage: Stage = :in_town,
   pub readonly queued_at: Int = 0,
   pub readonly events: List<Event> = [],
+  arrivals: List<Span> = [],
   effort: Int = 0,
 }
   // Nobody receives anything but the message that was sent, and nothing is split needlessly.
@@ -256,7 +258,15 @@ fn Trip.cross(edit self, network: Network, next: TownId, others: [Int]) {
   if @parcel.pieces.all(piece => piece.pace >= way.paces) { return @arrive(next, way) }
 
   @move_pieces(way, network, next, others)
+  note_arrivals(edit @arrivals, @parcel, way)
   @split_if_stuck(way)
+}
+
+// Pieces that finish together, as they do when a drag shortens the road, go by number.
+fn note_arrivals(edit arrivals: List<Span>, parcel: Parcel, way: Way) {
+  for span in parcel.spans_where(piece => piece.pace >= way.paces) {
+    if not arrivals.has(span) { arrivals.push(span) }
+  }
 }
 
 fn Trip.move_pieces(edit self, way: Way, network: Network, next: TownId, others: [Int]) {
@@ -322,8 +332,8 @@ fn Trip.arrive(edit self, town: TownId, way: Way) {
   pieces = @parcel.pieces.size
   if pieces > 1 and not @finishes_chore() { return }
   if not @parcel.rejoin(way.paces) { return }
-  if pieces > 1 { @events.push(:rejoined(town, pieces)) }
-  (@town, @stage) = (town, :in_town)
+  if pieces > 1 { @events.push(:rejoined(town, pieces, @arrivals)) }
+  (@town, @stage, @arrivals) = (town, :in_town, [])
 }
 
 fn Trip.unpack(edit self, network: Network) {
@@ -378,6 +388,7 @@ pub fn Trip.adapt(edit self, former: Network, network: Network, heir: pure fn(To
   if @stage is :crossing(next) and network.way(@town, next) is some(way) {
     former_way = former.way(@town, next) else panic("a parcel is called back when its road goes")
     @parcel.move_road_end(former_way.paces, way.paces)
+    note_arrivals(edit @arrivals, @parcel, way)
     junction = next
   } else if not @can_keep_waiting(network, destination) {
     @call_back(junction, network)
@@ -410,8 +421,8 @@ fn Trip.call_back(edit self, town: TownId, network: Network) {
     }
   }
 
-  if @parcel.rejoin(0) and pieces > 1 { @events.push(:rejoined(town, pieces)) }
-  (@town, @stage) = (town, :in_town)
+  if @parcel.rejoin(0) and pieces > 1 { @events.push(:rejoined(town, pieces, [])) }
+  (@town, @stage, @arrivals) = (town, :in_town, [])
 }
 
 fn Trip.can_keep_waiting(self, network: Network, destination: TownId) -> Bool {
