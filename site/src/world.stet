@@ -58,7 +58,18 @@ pub fn World.redraw(edit self, take atlas: Atlas) {
 pub fn World.followed(self) -> read Trip? { @spotlight.trip(@service) }
 
 pub fn World.follow_bead_at(edit self, point: Vec2) {
-  if @flock.trip_near(point) is some(id) { @spotlight = Spotlight.on(id) }
+  if @flock.body_near(point) is some(body) { @spotlight = Spotlight.on(body.trip) }
+}
+
+// Drops the nearest bead in reach and follows its parcel, or returns false if that isn't on a road.
+pub fn World.drop_bead_at(edit self, point: Vec2) -> Bool {
+  body = @flock.body_near(point) else return false
+  if not @service.drop_piece(body.trip, body.piece) { return false }
+  @spotlight = Spotlight.on(body.trip)
+
+  // The bead has to go even if time is paused.
+  @flock.step(@service)
+  true
 }
 
 pub fn World.send_and_follow(edit self, text: Message, from: TownId, to: TownId) {

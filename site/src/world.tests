@@ -1,4 +1,6 @@
+import shading { vec2 }
 import ./map/presets { Preset }
+import ./post/dropping { tunnel_map }
 import ./post/report { Report }
 
 test "a tap follows the bead under it, and the spotlight moves on some time after its delivery" {
@@ -26,6 +28,73 @@ test "parcels survive the whole map being swapped for another" {
   }
 
   while not world.service.traffic.trips.is_empty() {
+    world.step(0)
+    expect world.service.traffic.tick < 20_000
+  }
+}
+
+fn run(edit world: World, ticks: Int) {
+  for _ in 0..ticks { world.step(0) }
+}
+
+fn send_east(edit world: World, text: Message) -> TripId {
+  towns = world.service.atlas.towns.keys()
+  world.send_and_follow(text, towns[0], towns[1])
+  world.followed()?.id else panic("it has just been sent")
+}
+
+test "a dropped bead goes at once, its fellow waits in the far town, and its copy starts afresh" {
+  var world = World(tunnel_map(), 0)
+  id = send_east(edit world, "HELLO THERE")
+  run(edit world, 6 * ticks_per_second)
+  _ = send_east(edit world, "HI")
+  [front, back] = world.flock.strands[id].beads.map(bead => bead.at) else panic("it's in two")
+  expect world.drop_bead_at(front.mix(back, 0.4)) and world.followed()?.id == id
+  expect world.flock.strands[id].shown().map(bead => bead.letters.round()) == [4]
+  expect world.flock.flourishes.filter(sign => sign.kind == :burst).map(sign => sign.at) == [front]
+
+  (ashby, brill) = (vec2(350, 540), vec2(1250, 540))
+  run(edit world, 3 * ticks_per_second - 1)
+  expect not world.drop_bead_at(ashby) and world.flock.strands[id].shown().size == 1
+  run(edit world, 1)
+  expect (world.flock.strands[id].shown()[0].at - ashby).length() < 5
+  expect not world.drop_bead_at(ashby)
+
+  run(edit world, 5 * ticks_per_second)
+  expect (world.flock.strands[id].beads[1].at - brill).length() < 5
+  expect not world.drop_bead_at(brill) and not world.drop_bead_at(vec2(800, 0))
+  expect world.service.traffic.drops == 1 and world.edition == 0
+}
+
+test "a tap where a bead was lost goes to the next one in reach" {
+  var world = World(tunnel_map(), 0)
+  id = send_east(edit world, "HELLO THERE")
+  run(edit world, 6 * ticks_per_second)
+  at = world.flock.strands[id].beads[0].at - vec2(10, 0)
+  expect world.drop_bead_at(at) and world.drop_bead_at(at) and not world.drop_bead_at(at)
+  expect world.followed().map(trip => Report(trip, world.service).status) == "Missing 1–7, 8–11"
+}
+
+test "beads that are dropped all over a busy map survive its being swapped for another" {
+  var world = World(Preset.two_empires.atlas(), 8)
+  for wait in [120, 100, 0] {
+    for at in world.flock.strands.values().flat_map(strand => strand.shown().map(bead => bead.at)) {
+      _ = world.drop_bead_at(at)
+    }
+
+    run(edit world, wait)
+  }
+
+  expect world.service.traffic.drops > 20
+  world.redraw(
+    each(Preset.two_empires, Preset.onion).atlas(ids_above: each(0, world.service.atlas.last_id))
+  )
+  while not world.service.traffic.trips.is_empty() {
+    for trip in world.service.traffic.trips {
+      expect world.flock.strands[trip.id].beads.map(bead => bead.is_lost)
+        == trip.parcel.pieces.map(piece => piece.presence is :lost(_))
+    }
+
     world.step(0)
     expect world.service.traffic.tick < 20_000
   }

@@ -20,10 +20,10 @@ pub fn Flock.new() -> Flock { Flock {} }
 
 pub fn Flock.square_radius(self, town: TownId) -> F32 { @squares.get(town) else smallest_square }
 
-// A moving bead is hard to hit, so a near miss counts.
-pub fn Flock.trip_near(self, point: Vec2) -> TripId? {
+// The nearest bead in reach. A moving one is hard to hit, so a near miss counts.
+pub fn Flock.body_near(self, point: Vec2) -> Body? {
   near = @bodies().filter(body => (body.at - point).length() < body.radius + 25)
-  near.min_by(body => (body.at - point).length().to_int_clamped())?.trip
+  near.min_by(body => (body.at - point).length().to_int_clamped())
 }
 
 pub fn Flock.forget(edit self, trip: TripId) { _ = @strands.swap_remove(trip) }
@@ -45,7 +45,7 @@ pub fn Flock.step(edit self, service: Service) {
   flourishes.fade(edit @flourishes)
 }
 
-data Body { trip: TripId, piece: Int, at: Vec2, radius: F32 }
+pub data Body { trip: TripId, piece: Int, at: Vec2, radius: F32 }
 
 // Beads in a square make way for each other, and for those on the roads.
 fn Flock.jostle(edit self) {
@@ -74,6 +74,7 @@ fn Flock.bodies(self) -> List<Body> {
   var bodies = List<Body>()
   for trip, strand in @strands {
     for piece, bead in strand.beads {
+      if bead.is_lost { continue }
       bodies.push(Body { trip, piece, at: bead.at, radius: bead.radius() })
     }
   }
@@ -85,7 +86,9 @@ fn Flock.fit_squares(edit self, service: Service) {
   var crowds = Map<TownId, F32>()
   for _, strand in @strands {
     for bead in strand.beads {
-      if bead.square is some(town) { crowds.get_or_insert(town, 0) += bead.radius().powi(2) }
+      if not bead.is_lost and bead.square is some(town) {
+        crowds.get_or_insert(town, 0) += bead.radius().powi(2)
+      }
     }
   }
 

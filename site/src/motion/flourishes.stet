@@ -6,7 +6,7 @@ import ../rules/ids { CountryId, TownId }
 import ./strand { Bead }
 
 // A `signal` lights the road that a junction chose, in the color of the one wrapper that it read.
-pub type Kind = wrap | peel | ripple | signal(TownId)
+pub type Kind = wrap | peel | ripple | burst | signal(TownId)
 
 // `age` goes from 0 to 1. A flourish that has no country is white.
 pub data Flourish {
@@ -24,7 +24,12 @@ pub fn Flourish.of(event: Event, beads: [Bead], service: Service) -> Flourish? {
     :changed(piece, :unwrapped(wrapper)) => around(beads[piece], :peel, wrapper.country)
     :split(piece, _) => around(beads[piece], :ripple, none)
     :rejoined(_, _, _) => around(beads[0], :ripple, none)
-    :dropped(_, _, _) | :resent(_, _, _, _) | :delivered(_, _) => none
+    :dropped(piece, _, _) => around(beads[piece], :burst, none)
+    :resent(piece, _, town, _) => Flourish {
+      ..around(beads[piece], :ripple, none),
+      at: service.atlas.towns[town].at,
+    }
+    :delivered(_, _) => none
     :was_read(junction, country, _, next) => {
       heading = (try service.network.way(junction, next)).line.heading()
       Flourish {
@@ -46,6 +51,7 @@ table ticks_to_live(kind: Kind) -> F32 {
   :wrap      => 16
   :peel      => 50
   :ripple    => 30
+  :burst     => 60
   :signal(_) => 80
 }
 

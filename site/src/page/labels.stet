@@ -73,7 +73,7 @@ view Deliveries() {
 view Pin() {
   trip = state.current.followed() else return
   strand = state.current.flock.strands.get(trip.id) else return
-  bead = strand.beads[0]
+  bead = strand.shown().first() else return
 
   <span class="pin" style.left="{bead.at.x}px" style.top="{bead.at.y - bead.radius() - 18}px">
     {trip.parcel.message.utf8_lossy()}

@@ -1,11 +1,11 @@
 // Parts of rings, which are what every flourish is drawn with.
 import gpu
 import graphics { RenderPass }
-import math { pi }
+import math { pi, tau }
 import shading { Quad, Rgb, Vec2, abs, direction, smoothstep, transparent, vec2 }
 import ../motion/flourishes { Flourish }
 import ../world { World }
-import ./paint { Lens, chalk, color_of, over }
+import ./paint { Lens, chalk, color_of, over, warning }
 
 // The arc reaches `spread` radians to each side of `facing`, and has round ends.
 pub data Arc {
@@ -30,6 +30,7 @@ fn arcs_for(flourish: Flourish, world: World) -> List<Arc> {
   match kind {
     :wrap => [Arc { ..ring, radius: radius + 22 - 18 * eased }]
     :ripple => [Arc { ..ring, radius: radius + 22 * eased, thickness: 2.5 * (1 - age) }]
+    :burst => shards(ring, eased)
     :peel => [shell(ring, heading, -1, eased), shell(ring, heading, 1, eased)]
     :signal(town) => [
       Arc {
@@ -52,6 +53,20 @@ fn shell(ring: Arc, heading: Vec2, side: F32, progress: F32) -> Arc {
     facing: outward.rotate(direction(side * progress * 0.7)),
     spread: pi / 2 - progress * 0.8,
   }
+}
+
+// A dropped bead leaves a broken ring, which shows even if time is paused, and then flies apart.
+fn shards(ring: Arc, progress: F32) -> List<Arc> {
+  List.filled_by(6, k => {
+    facing = direction(F32(k) / 6 * tau)
+    Arc {
+      ..ring,
+      center: ring.center + facing * (30 * progress),
+      color: warning,
+      facing,
+      spread: 0.26,
+    }
+  })
 }
 
 pub fn draw(edit pass: RenderPass, arcs: [Arc], lens: Lens) {

@@ -45,10 +45,11 @@ pub fn draw(edit pass: RenderPass, world: World, font: Texture, lens: Lens) {
   for trip in world.service.traffic.trips {
     strand = world.flock.strands.get(trip.id) else continue
     for k, piece in trip.parcel.pieces {
+      if strand.beads[k].is_lost { continue }
       marbles.push(Marble(strand.beads[k], piece, world.service.atlas, world.seconds()))
     }
 
-    threads.append(lines.through(strand.beads.map(bead => bead.at), 1.1, chalk))
+    threads.append(lines.through(strand.shown().map(bead => bead.at), 1.1, chalk))
   }
 
   lines.draw(edit pass, threads, lens)

@@ -13,7 +13,8 @@ import ./paint { Lens, ink, lamplight }
 pub fn draw(edit pass: RenderPass, world: World, lens: Lens) {
   trip = world.followed() else return
   strand = world.flock.strands.get(trip.id) else return
-  stops = [strand.beads[0].at].list() + stops_ahead(trip, world)
+  start = strand.shown().first()?.at else world.service.atlas.towns[trip.town].at
+  stops = [start].list() + stops_ahead(trip, world)
   lines.draw(edit pass, lines.through(stops, 2, lamplight), lens)
   arcs.draw(edit pass, goal_ring(trip, world) + halos_of(strand, world.seconds()), lens)
 }
@@ -35,7 +36,7 @@ fn stops_ahead(trip: Trip, world: World) -> List<Vec2> {
 
 fn halos_of(strand: Strand, time: F32) -> List<Arc> {
   gap = 6 + sin(time * 5)
-  halos = strand.beads.map(bead => Arc {
+  halos = strand.shown().map(bead => Arc {
     center: bead.at,
     radius: bead.radius() + gap,
     color: lamplight,

@@ -8,6 +8,7 @@ pub const chalk = srgb(0xfffcf2)
 pub const ink = srgb(0x1f2438)
 pub const asphalt = srgb(0x343b54)
 pub const lamplight = srgb(0xfff27a)
+pub const warning = srgb(0xe8483c)
 const shade = srgb(0x2a1c38)
 
 // The part of the map that's in view, and the size of one pixel in the map's units.

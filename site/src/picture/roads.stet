@@ -7,10 +7,9 @@ import ../map/kinds { Gauge }
 import ../map/segment { Segment }
 import ../map/sizes { half_width }
 import ../post/service { Service }
-import ./paint { Lens, asphalt, chalk, distance_to_box, ink, over, shadow }
+import ./paint { Lens, asphalt, chalk, distance_to_box, ink, over, shadow, warning }
 
 const stone = srgb(0x8d8496)
-const warning = srgb(0xe8483c)
 
 pub data Strip { line: Segment, radius: F32, is_tunnel: Bool, is_closed: Bool }
 

@@ -100,7 +100,8 @@ fn tell(event: Event, message: [u8], atlas: Atlas) -> Text? {
     :dropped(_, span, next) =>
       "{quoted(span, message)} was dropped on the road to {name_of(atlas, next)}."
     :resent(_, span, town, _) => "{name_of(atlas, town)} sent {quoted(span, message)} again."
-    :rejoined(town, pieces, arrivals) => "{pieces} pieces rejoined in {name_of(atlas, town)}{tell_disorder(arrivals)}."
+    :rejoined(town, pieces, arrivals) =>
+      "{pieces} pieces rejoined in {name_of(atlas, town)}{tell_disorder(arrivals)}."
     :delivered(town, letters) => "{name_of(atlas, town)} opened “{letters.utf8_lossy()}”."
   }
 }
