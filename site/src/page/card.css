@@ -15,6 +15,8 @@ figure { position: relative; margin: 0; display: grid; flex: none; gap: 0; justi
 circle { stroke: #1f243880; stroke-width: 0.6; }
 figcaption { margin: 0; color: var(--ink); font: 700 12px/18px var(--letters); white-space: pre; }
 .numbers { order: 1; color: var(--muted-foreground); font-size: 11px; line-height: 12px; }
+.missing circle { stroke: #f4584a; stroke-width: 2; stroke-dasharray: 5 3; }
+.missing figcaption { color: var(--muted-foreground); font-weight: 400; }
 .fit { font-size: 12px; text-align: center; }
 
 .story { margin: 0; padding: 8px 0 0; min-height: 60px; max-height: 190px; overflow-y: auto; list-style: none; border-top: 1px solid var(--border); }

@@ -51,15 +51,19 @@ view Nest(layers: [Layer], parcel: Report) {
 view Piece(piece: PieceReport) {
   radius = radius_of(F32(piece.thickness))
 
-  <figure>
+  <figure class.missing={piece.is_missing}>
     <svg width={radius * 2 + 2} height="78" aria-hidden="true">
-      for depth in 0..=piece.hues.size {
-        <circle
-          cx="50%"
-          cy="50%"
-          r={radius_of(F32(piece.thickness - depth * wrapper_thickness))}
-          fill={piece.hues.get(depth).map(color_of) else colors.rgb(255, 255, 255)}
-        />
+      if piece.is_missing {
+        <circle cx="50%" cy="50%" r={radius} fill="none"/>
+      } else {
+        for depth in 0..=piece.hues.size {
+          <circle
+            cx="50%"
+            cy="50%"
+            r={radius_of(F32(piece.thickness - depth * wrapper_thickness))}
+            fill={piece.hues.get(depth).map(color_of) else colors.rgb(255, 255, 255)}
+          />
+        }
       }
     </svg>
     <p class="numbers">{piece.numbers}</p>

@@ -1,5 +1,5 @@
 import test_tabs { BrowserTab, css, wait }
-import ./driver { await_status, open_quiet, stroke }
+import ./driver { await_status, open_on_two_pieces, open_quiet, stroke }
 
 with test_tabs
 
@@ -90,17 +90,7 @@ fn splits_in(tab: BrowserTab) -> List<Text> {
 
 test "a country that's drawn around the second piece is named in that piece's split" {
   set_time_limit(5m)
-  tab = open_quiet("Open country")
-  tab.click("Road")
-  stroke(tab, [(800.0, 540.0)])
-  tab.click("Country")
-  stroke(tab, [(100.0, 200.0), (1500.0, 200.0), (1500.0, 880.0), (100.0, 880.0)])
-  tab.click("Send")
-  stroke(tab, [(350.0, 540.0), (1250.0, 540.0)])
-  wait(6s)
-  tab.click("Pause")
-
-  // By now HELLO T is 744 across the map, and HERE is 710.
+  tab = open_on_two_pieces()
   tab.click("Country")
   stroke(tab, [(550.0, 440.0), (727.0, 440.0), (727.0, 640.0), (550.0, 640.0)])
   tab.click("Play")

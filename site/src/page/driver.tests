@@ -82,3 +82,18 @@ pub fn await_quiet(tab: BrowserTab) {
   expect becomes_true(60s, () => tab.texts(css(".tally"))[0].starts_with("0 on the way"))
   tab.click("Steady")
 }
+
+// On Open country with a tunnel, inside Saffron, HELLO THERE is paused six seconds out of Ashby.
+// HELLO T is 744 across the map, and HERE is 710.
+pub fn open_on_two_pieces(has_touch_screen: Bool = false) -> BrowserTab {
+  tab = open_quiet("Open country", has_touch_screen: has_touch_screen)
+  tab.click("Road")
+  stroke(tab, [(800.0, 540.0)])
+  tab.click("Country")
+  stroke(tab, [(100.0, 200.0), (1500.0, 200.0), (1500.0, 880.0), (100.0, 880.0)])
+  tab.click("Send")
+  stroke(tab, [(350.0, 540.0), (1250.0, 540.0)])
+  wait(6s)
+  tab.click("Pause")
+  tab
+}

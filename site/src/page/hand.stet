@@ -19,6 +19,7 @@ pub table Tool | title: Str | hint: Str {
   country      | "Country"  | "Draw a loop inside, beside or around the others, or just tap."
   road         | "Road"     | "Drag to lay a road, with a town at each end. Tap a road to give it this width."
   send         | "Send"     | "Drag from one town to another, or tap a town to send as far as the roads go."
+  drop         | "Drop"     | "Tap a bead on a road to lose it, and watch its town send it again."
   erase        | "Erase"    | "Tap a town, a road or a country."
 }
 
@@ -50,7 +51,7 @@ fn sketch_of(stroke: [Vec2]) -> List<Line> {
     :country => sketches.border(state.current.service.atlas, stroke)
     :road => sketches.road(state.current.service.atlas, stroke, @gauge)
     :send => sketches.letter(stroke)
-    :look | :erase => []
+    :look | :drop | :erase => []
   }
 }
 
@@ -115,6 +116,7 @@ fn use_tool(stroke: [Vec2]) {
   match @tool {
     :look => {}
     :send => send_along(stroke)
+    :drop => state.drop_bead_at(stroke[0])
     :country => state.change_map((edit atlas) => drafting.draw_country(edit atlas, stroke))
     :road => state.change_map((edit atlas) => drafting.draw_road(edit atlas, stroke, @gauge))
     :erase => state.change_map((edit atlas) => drafting.erase(edit atlas, stroke[0]))

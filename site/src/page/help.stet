@@ -12,6 +12,7 @@ const commands: List<Command<Action>> = [
   Command { id: :pick_up(:country), label: "Draw a country", keys: "c" },
   Command { id: :pick_up(:road), label: "Lay a road", keys: "r" },
   Command { id: :pick_up(:send), label: "Send a parcel", keys: "s" },
+  Command { id: :pick_up(:drop), label: "Drop a piece", keys: "d" },
   Command { id: :pick_up(:erase), label: "Erase", keys: "e" },
   Command { id: :pause, label: "Pause or play", keys: "p" },
   Command { id: :undo, label: "Undo", keys: "mod+z" },
@@ -59,6 +60,11 @@ pub view Help() {
       <b>"fragmentation"</b>
       ". They wait for each other at the next town, for "
       <b>"reassembly"</b> "."
+    </p>
+    <p>
+      "A piece is numbered by its letters' places in the message, counting spaces, so HELLO THERE "
+      "may split into 1–7 and 8–11. The numbers put the pieces back in order, however they arrive. "
+      "If you drop one, the town that it left sends a copy, which is " <b>"retransmission"</b> "."
     </p>
     <p>"Try drawing a country around a busy town, and watch what happens to its roads."</p>
     <shortcuts.Sheet commands={commands}/>

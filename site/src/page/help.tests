@@ -12,6 +12,10 @@ test "keys pick tools, undo and open the help, but not while a message is being 
   tab.press_in("Message", "e")
   expect tab.texts(css(".tool[aria-pressed=true]")) == ["Send"]
   tab.click("Look")
+  tab.press("d")
+  expect tab.texts(css(".tool[aria-pressed=true]")) == ["Drop"]
   tab.press("?")
   expect tab.has_text(css("dialog"), "A letter is 1 thick, and a wrapper is 5.")
+  expect tab.has_text(css("dialog"), "numbered by its letters' places in the message")
+  expect tab.has_text(css("dialog"), "sends a copy, which is retransmission.")
 }

@@ -37,6 +37,12 @@ pub fn set_bustle(level: Int) { @bustle = level }
 
 pub fn follow_bead_at(point: Vec2) { @current.follow_bead_at(point) }
 
+pub fn drop_bead_at(point: Vec2) {
+  if not @current.drop_bead_at(point) {
+    toasts.show("Only a piece that's on a road can be dropped.", kind: :warning)
+  }
+}
+
 pub fn send(text: Message, from: TownId, to: TownId) { @current.send_and_follow(text, from, to) }
 
 // A hidden tab gets no frames, so a long gap counts as a short one.

@@ -12,6 +12,7 @@ table icon_of(tool: Tool) -> Drawing {
   :country => icons.lasso
   :road    => icons.route
   :send    => icons.send
+  :drop    => icons.package_x
   :erase   => icons.eraser
 }
 

@@ -8,7 +8,7 @@ import ./trip { Cut, Event, Trip }
 
 // A hue is none if its country has been erased.
 pub data Layer { hue: Hue?, label: Text }
-pub data PieceReport { letters: Text, numbers: Text, hues: List<Hue?>, thickness: Int }
+pub data PieceReport { letters: Text, numbers: Text, hues: List<Hue?>, thickness: Int, is_missing: Bool }
 
 // `layers` and `hues` run from the outermost in, and `story` from the newest back. `width` is that
 // of the road that the parcel is on or waiting for.
@@ -50,6 +50,7 @@ fn piece_of(trip: Trip, index: Int, atlas: Atlas) -> PieceReport {
     numbers: numbers_of(trip.parcel.span_of(index)),
     hues: piece.wrapping.layers.reversed().map(layer => hue_of(atlas, layer.country)),
     thickness: piece.thickness(),
+    is_missing: piece.is_missing(),
   }
 }
 

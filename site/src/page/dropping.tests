@@ -1,0 +1,77 @@
+// The Drop tool. post/dropping.tests has more of what then happens to the parcel.
+import test_tabs { BrowserTab, css, wait }
+import ./driver { await_status, color_at, develop, is_like, open_on_two_pieces, stroke }
+
+with test_tabs
+
+const refusal = "Only a piece that's on a road can be dropped."
+
+fn story_in(tab: BrowserTab) -> List<Text> { tab.texts(css(".story li")).reversed() }
+
+fn drop_at(tab: BrowserTab, x: F64, y: F64) {
+  tab.click("Drop")
+  stroke(tab, [(x, y)])
+}
+
+test "a dropped piece is lost from the map and the card, until its town sends it again" {
+  set_time_limit(5m)
+  tab = open_on_two_pieces()
+  expect tab.texts(css(".numbers")) == ["1–7", "8–11"] and tab.count(css(".missing")) == 0
+  drop_at(tab, 744.0, 540.0)
+  wait(4s)
+  expect tab.texts(css(".parcel h2")) == ["Missing 1–7"] and not tab.is_visible(refusal)
+  expect tab.texts(css(".missing .numbers")) == ["1–7"]
+  expect tab.attribute(css(".missing circle"), "fill") == "none"
+  expect tab.texts(css(".tally")) == ["1 on the way, 0 delivered"]
+
+  // The road shows through a broken ring, where the bead's letters and wrapper were.
+  develop(tab)
+  expect is_like(color_at(tab, 744.0, 534.0), 0x343b54)
+  expect [756.0, 758.0, 760.0, 762.0].any(x => is_like(color_at(tab, x, 540.0), 0xe8483c))
+
+  tab.click("Play")
+  wait(2800ms)
+  expect tab.texts(css(".parcel h2")) == ["Missing 1–7"]
+  wait(400ms)
+  expect tab.texts(css(".parcel h2")) == ["On the road to Brill"]
+    and tab.count(css(".missing")) == 0
+
+  await_status(tab, "Delivered to Brill")
+  expect tab.texts(css(".tally")) == ["0 on the way, 1 delivered"]
+  expect story_in(tab)[4..] == [
+    "“HELLO T” (1–7) was dropped on the road to Brill.",
+    "Ashby sent “HELLO T” (1–7) again.",
+    "2 pieces rejoined in Brill, after arriving as 8–11, 1–7.",
+    "Took off Saffron's wrapper.",
+    "Brill opened “HELLO THERE”.",
+  ]
+}
+
+test "only a piece on a road can be dropped, and a drop is neither kept nor undone" {
+  set_time_limit(5m)
+  tab = open_on_two_pieces()
+  tab.store(:local, "map", "another tab's")
+  drop_at(tab, 744.0, 540.0)
+  expect tab.stored(:local, "map") == "another tab's"
+  tab.click("Play")
+  await_status(tab, "1 of 2 pieces in Brill")
+  wait(1s)
+
+  story = story_in(tab)
+  for (x, y) in [(1250.0, 540.0), (1650.0, 0.0)] {
+    expect not tab.is_visible(refusal)
+    tab.click("Pause")
+    drop_at(tab, x, y)
+    expect tab.is_visible(refusal) and story_in(tab) == story
+    tab.click(css(".toast button"))
+    tab.click("Play")
+    wait(500ms)
+  }
+
+  tab.click("Undo")
+  expect tab.count(css(".country")) == 0
+  await_status(tab, "Delivered to Brill")
+  expect story_in(tab).count(line => line.ends_with("again.")) == 1
+  expect story_in(tab).last() == "Brill opened “HELLO THERE”."
+  expect tab.texts(css(".tally")) == ["0 on the way, 1 delivered"]
+}
