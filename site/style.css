@@ -82,12 +82,12 @@ canvas.looking { cursor: grab; }
 }
 
 /* The tools run out of room beside the sidebar a little sooner, and a touch screen's are larger. */
-@media (max-width: 880px), (max-width: 980px) and (pointer: coarse) {
-  .toolbar .panel { gap: 0; }
-  .tool { align-self: stretch; justify-content: end; flex-direction: column; gap: 0; height: auto; padding: 4px 6px; font-size: 11px; }
-  .toolbar .icon { width: 32px; min-width: 0; }
+@media (max-width: 980px), (max-width: 1080px) and (pointer: coarse) {
+  .toolbar .panel:not(.draft) { gap: 0; max-width: calc(100% - 4px); box-sizing: border-box; }
+  .tool { flex: none; align-self: stretch; justify-content: end; flex-direction: column; gap: 0; height: auto; padding: 4px 6px; font-size: 11px; }
+  .toolbar .icon { flex: 0 1 auto; width: 32px; min-width: 24px; }
 }
 
-@media (max-width: 350px), (min-width: 568px) and (max-width: 600px) and (orientation: landscape) {
+@media (max-width: 390px), (min-width: 568px) and (max-width: 640px) and (orientation: landscape) {
   .tool { padding-inline: 3px; }
 }

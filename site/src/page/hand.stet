@@ -14,6 +14,9 @@ import ./viewport
 // Smaller moves than this add nothing to a stroke but work.
 const shortest_move: F32 = 10
 
+// A hint lies over the map, so it doesn't stay.
+const hint_time = 5s
+
 pub table Tool | title: Str | hint: Str {
   look         | "Look"     | "Tap a bead to follow it. Drag a town or the map, and scroll or pinch to zoom."
   country      | "Country"  | "Draw a loop inside, beside or around the others, or just tap."
@@ -26,6 +29,17 @@ pub table Tool | title: Str | hint: Str {
 pub var tool = Tool.look
 pub var gauge = Gauge.tunnel
 pub var draft = "HELLO THERE"
+
+pub var is_hinting = true
+var picks = 0
+
+task show_hint {
+  restart on @picks
+
+  @is_hinting = true
+  await sleep(hint_time)
+  @is_hinting = false
+}
 
 // A town is held only on one edition of the map, since any other change may have taken it away.
 type Drag =
@@ -55,7 +69,7 @@ fn sketch_of(stroke: [Vec2]) -> List<Line> {
   }
 }
 
-pub fn pick_up(chosen: Tool) { @tool = chosen }
+pub fn pick_up(chosen: Tool) { (@tool, @picks) = (chosen, @picks + 1) }
 
 pub fn let_go() { (@drag, @sketch) = (none, []) }
 

@@ -18,7 +18,7 @@ table icon_of(tool: Tool) -> Drawing {
 
 pub view Toolbar() {
   <div class="toolbar">
-    <p class="hint">{hand.tool.hint}</p>
+    if hand.is_hinting { <p class="hint">{hand.tool.hint}</p> }
     if hand.tool == :road { <Gauges/> }
     if hand.tool == :send { <Draft/> }
     <div class="panel" role="group" aria-label="Tools">
@@ -65,7 +65,7 @@ view Gauges() {
 
 view Draft() {
   <label class="panel draft">
-    "Message"
+    <span>"Message"</span>
     <input maxlength={longest_message} value={hand.draft} on.input={hand.set_draft(value)}/>
   </label>
 }

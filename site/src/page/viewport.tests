@@ -1,5 +1,5 @@
 import test_tabs { BoundingBox, BrowserTab, becomes_true, css, wait }
-import ./driver { await_status, open_quiet, stroke }
+import ./driver { await_status, open_on_two_pieces, open_quiet, stroke }
 
 with test_tabs
 
@@ -54,7 +54,7 @@ test "on a phone or a tablet, the whole card can be read, and the controls can b
     )
     expect can_scroll_to(tab, css(".story li:first-child"))
     expect can_scroll_to(tab, css(".story li", text: "Posted in Cowes."))
-    for control in ["Look", "Country", "Road", "Send", "Erase", "Play", "Pause"] {
+    for control in ["Look", "Country", "Road", "Send", "Drop", "Erase", "Play", "Pause"] {
       expect lies_within(tab.bounding_box(control), window)
       tab.click(control)
     }
@@ -88,10 +88,11 @@ test "in any window, the card's top shows and the rest is in reach, clear of the
   tab = open_on_tallest_card(each(false, true))
 
   // These lie on both sides of the sizes at which style.css changes the layout.
-  for width in [320, 567, 568, 601, 800, 801, 881, 981] {
+  for width in [320, 391, 567, 568, 641, 800, 801, 981, 1081] {
     for height in [320, 400, 401, 567, 568, 641, 1100] {
       if max(width, height) < 568 { continue }
       window = resize_to(tab, (width, height))
+      tab.press("r")  // This brings its hint back.
       tab.scroll_by(css(".parcel"), 0.0, -5000.0)
       card = tab.bounding_box(css(".parcel"))
       expect lies_within(card, window) and not card.overlaps(map_as_first_shown(window))
@@ -122,4 +123,37 @@ test "a card that was scrolled shows its heading again for the next parcel" {
   tab.pointer_down()
   tab.pointer_up()
   expect tab.texts(css(".story li")) == ["Posted in Cowes."] and shows(tab, css(".parcel h2"))
+}
+
+test "on the smallest phones, every tool can be pressed, and a piece dropped and seen to be missing" {
+  set_time_limit(5m)
+  tab = open_on_two_pieces(has_touch_screen: true)
+  window = resize_to(tab, each((320, 568), (568, 320)))
+  for button in tab.bounding_boxes(css("[aria-label=Tools] button")) {
+    expect lies_within(button, window) and button.width >= 24.0
+  }
+
+  for control in ["Look", "Country", "Road", "Send", "Erase", "Drop"] {
+    tab.tap(control)
+    expect tab.texts(css("[aria-label=Tools] [aria-pressed=true]")) == [control]
+  }
+
+  for control in ["Play", "Pause"] { tab.tap(control) }
+
+  Placement { x, y, scale } = fitted(window.width, window.height)
+  tab.finger_down(css("canvas"), x + 750.0 * scale, y + 540.0 * scale)
+  tab.finger_up()
+  expect shows(tab, css(".parcel h2", text: "Missing 1–7"))
+  expect shows(tab, css(".address", text: "Saffron to Brill"))
+  for numbers in ["1–7", "8–11"] { expect can_scroll_to(tab, css(".numbers", text: numbers)) }
+
+  tab.tap("Send")
+  word = tab.bounding_box(css(".draft span"))
+  expect tab.bounding_box(css(".draft input")).x >= word.x + word.width + 6.0
+  expect can_scroll_to(tab, css(".pieces"))
+  expect tab.is_visible(css(".hint"))
+  wait(5100ms)
+  expect not tab.is_visible(css(".hint"))
+  tab.tap("Road")
+  expect tab.has_text(css(".hint"), "Drag to lay a road")
 }
