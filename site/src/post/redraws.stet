@@ -2,6 +2,7 @@
 import ../map/network { Network }
 import ../rules/ids { CountryId, TownId }
 import ../rules/parcel { countries_on }
+import ./ticks
 import ./trip { Trip }
 
 // The trips are in the same order, each has changed lawfully, and it's bound for its town's heir.
@@ -22,7 +23,8 @@ pub spec fn all_adapted(
 pub spec fn is_lawful(before: Trip, after: Trip, former: Network, network: Network) -> Bool {
   after.id == before.id
     and splits_nothing(before, after)
-    and countries_on(after.parcel.pieces[0]) == countries_on(before.parcel.pieces[0])
+    and ticks.drops_nothing(before, after, after.town)
+    and keeps_leading_wrappers(before, after, network)
     and match before.stage {
       :crossing(next) if network.way(before.town, next) is not none => {
         stays_on_its_road(before, after, former, network)
@@ -42,6 +44,14 @@ pub spec fn is_lawful(before: Trip, after: Trip, former: Network, network: Netwo
     }
 }
 
+// If the leading piece was lost and is copied now, it has its town's wrappers instead.
+pub spec fn keeps_leading_wrappers(before: Trip, after: Trip, network: Network) -> Bool {
+  (was, piece) = (before.parcel.pieces[0], after.parcel.pieces[0])
+  is_copied = was.presence is :lost(_) and piece.presence is not :lost(_)
+  countries_on(piece)
+    == if is_copied { network.countries_of(after.town) } else { countries_on(was) }
+}
+
 pub spec fn splits_nothing(before: Trip, after: Trip) -> Bool {
   after.parcel.pieces.size <= before.parcel.pieces.size
     and every n in before.events.size..after.events.size { after.events[n] is not :split(_, _) }
@@ -51,11 +61,15 @@ pub spec fn keeps_its_place(before: Trip, after: Trip) -> Bool {
   after.town == before.town and after.stage == before.stage and after.queued_at == before.queued_at
 }
 
+// No copy is still owed or in line.
 pub spec fn is_sorted_afresh(after: Trip) -> Bool {
-  after.stage == :in_town and after.parcel.is_whole()
+  after.stage == :in_town
+    and after.parcel.is_whole()
+    and after.parcel.pieces[0].presence == :present
 }
 
-// Each piece keeps its letters and wrappers, and one that had finished the road still has.
+// Each piece keeps its letters and wrappers, one that had finished the road still has, and a copy
+// keeps its turn.
 pub spec fn stays_on_its_road(
   before: Trip,
   after: Trip,
@@ -70,6 +84,7 @@ pub spec fn stays_on_its_road(
     and every k, was in before.parcel.pieces {
       piece = after.parcel.pieces[k]
       piece.letters == was.letters
+        and piece.presence == was.presence
         and countries_on(piece) == countries_on(was)
         and piece.pace == if was.pace >= former_way.paces { way.paces } else { was.pace }
     }

@@ -8,7 +8,14 @@ import ./trip { Cut, Event, Trip }
 
 // A hue is none if its country has been erased.
 pub data Layer { hue: Hue?, label: Text }
-pub data PieceReport { letters: Text, numbers: Text, hues: List<Hue?>, thickness: Int, is_missing: Bool }
+
+pub data PieceReport {
+  letters: Text,
+  numbers: Text,
+  hues: List<Hue?>,
+  thickness: Int,
+  is_missing: Bool,
+}
 
 // `layers` and `hues` run from the outermost in, and `story` from the newest back. `width` is that
 // of the road that the parcel is on or waiting for.

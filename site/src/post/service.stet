@@ -2,10 +2,11 @@
 import ../map/atlas { Atlas, Road }
 import ../map/network { Network }
 import ../rules/ids { TownId }
+import ../rules/parcel { Turn }
 import ./redraws
 import ./ticks
-import ./traffic { Posting, Traffic, postings_of }
-import ./trip { Trip, TripId }
+import ./traffic { Posting, Traffic, drops_one, postings_of }
+import ./trip { Trip, TripId, resend_ticks }
 
 pub type Service {
   pub readonly atlas: Atlas,
@@ -29,6 +30,16 @@ pub fn Service.send(edit self, message: [u8], from: TownId, to: TownId) -> ignor
 
 // Loses a piece, if it's on a road. The town that it left will send it again.
 pub fn Service.drop_piece(edit self, id: TripId, piece: Int) -> Bool {
+  spec turn = Turn { tick: old @traffic.tick + resend_ticks, drop: old @traffic.drops + 1 }
+  claim identical(@atlas, old @atlas)
+  claim result
+    == any trip in old @traffic.trips { trip.id == id and trip.can_drop(piece, @network) }
+  claim if result {
+    drops_one(old @traffic.trips, @traffic.trips, id, piece, turn)
+  } else {
+    identical(self, old self)
+  }
+
   @traffic.drop_piece(id, piece, @network)
 }
 

@@ -41,14 +41,14 @@ pub spec fn after(message: [u8], pieces: [Bundle], event: Event) -> [Bundle]? {
     // The numbers are the piece's own.
     :dropped(index, span, _) => {
       piece = try piece_at(pieces, index)
-      if span != span_in(pieces, index) { return none }
+      if not is_span_of(span, pieces, index) { return none }
       with_piece(pieces, index, [Bundle { ..piece, is_lost: true }])
     }
 
     // Only a lost piece is copied, and just once. The copy has the same letters and numbers.
     :resent(index, span, _, countries) => {
       piece = try pieces.get(index)
-      if not piece.is_lost or span != span_in(pieces, index) { return none }
+      if not piece.is_lost or not is_span_of(span, pieces, index) { return none }
       with_piece(pieces, index, [Bundle { letters: piece.letters, countries }])
     }
 
@@ -78,11 +78,11 @@ pub spec fn piece_at(pieces: [Bundle], index: Int) -> Bundle? {
   if piece.is_lost { none } else { piece }
 }
 
-pub spec fn span_in(pieces: [Bundle], index: Int) -> Span {
+pub spec fn is_span_of(span: Span, pieces: [Bundle], index: Int) -> Bool {
   require 0 <= index < pieces.size
 
   before = pieces[..index].sum(piece => piece.letters.size)
-  Span { first: before + 1, last: before + pieces[index].letters.size }
+  span.first == before + 1 and span.last == before + pieces[index].letters.size
 }
 
 pub spec fn with_piece(pieces: [Bundle], index: Int, parts: [Bundle]) -> [Bundle] {

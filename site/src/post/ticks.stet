@@ -3,6 +3,7 @@
 import ../map/atlas { Atlas }
 import ../map/network { Network }
 import ../map/way { Way }
+import ../rules/ids { TownId }
 import ../rules/parcel { Piece, countries_on, is_a_step }
 import ./trip { Trip, chore_ticks }
 
@@ -26,6 +27,34 @@ pub spec fn is_lawful(before: Trip, after: Trip, network: Network, tick: Int) ->
     and splits_only_what_wont_fit(start, after, network)
     and travels_fairly(start, after, network)
     and wrappers_follow(start, after, network, tick % chore_ticks == 0)
+    and copies_keep_time(start, after, tick)
+}
+
+// Nothing is dropped by a tick. A lost piece is copied just when that's due, by the town that it
+// left, and the copy keeps its turn until it sets out.
+pub spec fn copies_keep_time(before: Trip, after: Trip, tick: Int) -> Bool {
+  drops_nothing(before, after, before.town) and every index, piece in after.parcel.pieces {
+    source_of(index, before, after) is some(was) and keeps_time(was, piece, tick)
+  }
+}
+
+// No new event is a drop, and any new copy is this town's.
+pub spec fn drops_nothing(before: Trip, after: Trip, sender: TownId) -> Bool {
+  every n in before.events.size..after.events.size {
+    match after.events[n] {
+      :dropped(_, _, _) => false
+      :resent(_, _, town, _) => town == sender
+      else => true
+    }
+  }
+}
+
+pub spec fn keeps_time(was: Piece, piece: Piece, tick: Int) -> Bool {
+  match was.presence {
+    :present => piece.presence == :present
+    :lost(turn) => piece.presence == if turn.tick <= tick { :in_line(turn) } else { was.presence }
+    :in_line(_) => piece.presence == was.presence or piece.presence == :present
+  }
 }
 
 // A parcel that was in line is still whole, and is in the same place in that line or on that road.
@@ -82,6 +111,7 @@ pub spec fn was_needed(
     and network.way(before.town, next) is some(way)
     and before.parcel.pieces.get(index) is some(was)
     and after.parcel.pieces.get(index) is some(front)
+    and front.presence == :present
     and front.pace < way.paces
     and thickness == was.letters.size + 5 * way.countries_at(front.pace).size
     and thickness > way.width
@@ -96,7 +126,7 @@ pub spec fn travels_fairly(before: Trip, after: Trip, network: Network) -> Bool 
   if after.stage != before.stage {
     return after.stage == :in_town
       and after.town == next
-      and every was in before.parcel.pieces { was.pace >= way.paces }
+      and every was in before.parcel.pieces { was.presence == :present and was.pace >= way.paces }
   }
 
   after.town == before.town and every index, piece in after.parcel.pieces {
@@ -109,6 +139,7 @@ pub spec fn travels_fairly(before: Trip, after: Trip, network: Network) -> Bool 
 pub spec fn moves_fairly(was: Piece, piece: Piece, way: Way) -> Bool {
   if piece.pace == was.pace { return true }
   piece.pace == was.pace + 1
+    and piece.presence == :present
     and was.pace < way.paces
     and countries_on(piece) == way.countries_at(was.pace)
     and was.letters.size + 5 * countries_on(piece).size <= way.width
@@ -139,6 +170,15 @@ pub spec fn follows(
   match trip.stage {
     :crossing(next) => {
       way = network.way(trip.town, next) else return false
+      if piece.presence is :lost(_) { return is_unchanged }
+
+      // A copy starts in its town's wrappers, and follows them while it's in line.
+      if piece.presence is :in_line(_) {
+        home = network.countries_of(trip.town)
+        if was.presence is :lost(_) { return countries_on(piece) == home }
+        return if is_chore_tick { is_a_step(was, piece, home) } else { is_unchanged }
+      }
+
       if was.pace < way.paces { return is_a_step(was, piece, way.countries_at(was.pace)) }
 
       // A piece that has finished its road is in the town, whatever countries the road ends in.

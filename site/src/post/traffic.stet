@@ -5,7 +5,7 @@ import ../rules/ids { TownId }
 import ../rules/parcel { Turn }
 import ./redraws
 import ./ticks
-import ./trip { Trip, TripId }
+import ./trip { Trip, TripId, is_dropped, resend_ticks }
 
 // A parcel may go before one at the far end that has waited longer, but by no more ticks than this.
 // That lets several cross together, and still gives everyone a turn.
@@ -59,10 +59,33 @@ pub fn Traffic.send(edit self, message: [u8], from: TownId, to: TownId) -> ignor
 
 // Loses a piece, if it's on a road.
 pub fn Traffic.drop_piece(edit self, id: TripId, piece: Int, network: Network) -> Bool {
+  claim @posted == old @posted and @handed_over == old @handed_over and @tick == old @tick
+  claim result == any trip in old @trips { trip.id == id and trip.can_drop(piece, network) }
+  claim if not result { identical(self, old self) }
+  claim if result {
+    drops_one(old @trips, @trips, id, piece, Turn { tick: @tick + resend_ticks, drop: @drops })
+      and @drops == old @drops + 1
+  }
+
+  prove @trips.all_distinct(trip => trip.id)
   k = @trips.find_where(trip => trip.id == id) else return false
   if not @trips[k].drop_piece(piece, network, @tick, @drops + 1) { return false }
+  prove postings_of(@trips) == postings_of(old @trips)
   @drops += 1
   true
+}
+
+// That piece of that trip is dropped, and every other trip is as it was.
+pub spec fn drops_one(earlier: [Trip], later: [Trip], id: TripId, piece: Int, turn: Turn) -> Bool {
+  later.size == earlier.size
+    and any trip in earlier { trip.id == id }
+    and every k, before in earlier {
+      if before.id == id {
+        is_dropped(before, later[k], piece, turn)
+      } else {
+        identical(later[k], before)
+      }
+    }
 }
 
 // Moves everything on by a tick, and returns the trips that have just ended.
@@ -160,11 +183,20 @@ fn move_in_order(edit trips: [Trip], network: Network, tick: Int) {
     invariant every j in k..trips.size { identical(trips[j], (old trips)[j]) }
     invariant every j in 0..k { ticks.is_lawful((old trips)[j], trips[j], network, tick) }
 
-    piece = leaving.get(trip.id)
-    if piece is not none { trip.set_out() }
-    trip.step(network, tick, leave_out(edit flows, trip, network), leaving: piece)
-    note(edit flows, trip, network)
+    move_one(edit trip, edit flows, network, tick, leaving.get(trip.id))
   }
+}
+
+// `leaving` is the piece whose turn it is to set out, if any.
+fn move_one(edit trip: Trip, edit flows: Flows, network: Network, tick: Int, leaving: Int?) {
+  claim trip.id == old trip.id
+    and trip.origin == old trip.origin
+    and trip.parcel.message == old trip.parcel.message
+  claim ticks.is_lawful(old trip, trip, network, tick)
+
+  if leaving is not none { trip.set_out() }
+  trip.step(network, tick, leave_out(edit flows, trip, network), leaving: leaving)
+  note(edit flows, trip, network)
 }
 
 fn note(edit flows: Flows, trip: Trip, network: Network) {

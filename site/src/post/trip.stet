@@ -69,7 +69,11 @@ pub type Trip {
   // Over the whole journey, each piece's wrappers came off in the reverse of the order that they
   // went on, and the events add up to the pieces that the parcel really has.
   claim story.retell(@parcel.message, @events) == some(@parcel.bundles())
-  // A parcel is in pieces only between setting out on a road and rejoining.
+  // There has been just one copy for each drop, apart from those that are still owed.
+  claim @events.count(event => event is :dropped(_, _, _))
+    == @events.count(event => event is :resent(_, _, _, _))
+      + @parcel.bundles().count(bundle => bundle.is_lost)
+  // A parcel is in pieces, or missing any, only between setting out on a road and rejoining.
   claim @stage is :crossing(_) or @parcel.is_whole()
   claim @stage is :crossing(_) or @parcel.pieces[0].presence == :present
   // Every road is begun at its start, and with no chore half done.
@@ -121,8 +125,23 @@ pub fn Trip.set_out(edit self) {
   if @stage is :queuing(next) { @stage = :crossing(next) }
 }
 
+pub spec fn Trip.can_drop(self, index: Int, network: Network) -> Bool {
+  @stage is :crossing(next)
+    and network.way(@town, next) is some(way)
+    and @parcel.pieces.get(index) is some(piece)
+    and piece.presence == :present
+    and piece.pace < way.paces
+}
+
 // Loses a piece, if it's on a road. `number` counts the drops of all parcels.
 pub fn Trip.drop_piece(edit self, index: Int, network: Network, tick: Int, number: Int) -> Bool {
+  claim result == (old self).can_drop(index, network)
+  claim if result {
+    is_dropped(old self, self, index, Turn { tick: tick + resend_ticks, drop: number })
+  } else {
+    identical(self, old self)
+  }
+
   :crossing(next) = @stage else return false
   way = network.way(@town, next) else panic("a parcel is called back when its road goes")
   if not @parcel.pieces[index].is_on_road(way.paces) { return false }
@@ -154,9 +173,9 @@ pub fn Trip.step(edit self, network: Network, tick: Int, others: [Int], leaving:
   claim ticks.splits_only_what_wont_fit(old self, self, network)
   claim ticks.travels_fairly(old self, self, network)
   claim ticks.wrappers_follow(old self, self, network, tick % chore_ticks == 0)
+  claim ticks.copies_keep_time(old self, self, tick)
 
-  if leaving is some(index) { @parcel.let_out(index) }
-  if @stage is :crossing(junction) { @send_again(@town, junction, network, tick) }
+  if @stage is :crossing(junction) { @tend_copies(junction, network, tick, leaving) }
 
   // This goes by the clock and not by `effort`, which a split or a rejoining may be using.
   if tick % chore_ticks == 0 { @adjust_waiting(network) }
@@ -169,21 +188,64 @@ pub fn Trip.step(edit self, network: Network, tick: Int, others: [Int], leaving:
   }
 }
 
+fn Trip.tend_copies(edit self, next: TownId, network: Network, tick: Int, leaving: Int?) {
+  proved require @stage == :crossing(next)
+
+  claim only_copied(old self, self, @town)
+  claim every k, was in old @parcel.pieces {
+    piece = @parcel.pieces[k]
+    ticks.keeps_time(was, piece, tick)
+      and countries_on(piece)
+        == if was.presence is :lost(_) and piece.presence is :in_line(_) {
+          network.countries_of(@town)
+        } else {
+          countries_on(was)
+        }
+  }
+
+  if leaving is some(index) { @parcel.let_out(index) }
+  @send_again(@town, next, network, tick)
+}
+
 // Has a town make the copies that are due by this tick, in the order of their drops. `junction` is
 // the next town to read them.
 fn Trip.send_again(edit self, town: TownId, junction: TownId, network: Network, tick: Int) {
-  while @parcel.first_owed(tick) is some(index) {
-    countries = network.countries_of(town)
-    @events.push(:resent(index, @parcel.span_of(index), town, countries))
-    @parcel.copy_lost(
-      index,
-      Wrapping.inside(
-        countries,
-        @wrapping().destination,
-        (country, beneath) => network.label_for(country, junction, beneath),
-      ),
-    )
+  claim only_copied(old self, self, town)
+  claim every k, was in old @parcel.pieces {
+    if was.is_owed_by(tick) {
+      is_copy(was, @parcel.pieces[k], network.countries_of(town))
+    } else {
+      @parcel.pieces[k] == was
+    }
   }
+
+  while @parcel.first_owed(tick) is some(index) {
+    invariant only_copied(old self, self, town)
+    invariant every k, was in old @parcel.pieces {
+      @parcel.pieces[k] == was
+        or (was.is_owed_by(tick) and is_copy(was, @parcel.pieces[k], network.countries_of(town)))
+    }
+
+    @copy_piece(index, town, junction, network)
+  }
+}
+
+fn Trip.copy_piece(edit self, index: Int, town: TownId, junction: TownId, network: Network) {
+  proved require 0 <= index < @parcel.pieces.size and @parcel.pieces[index].presence is :lost(_)
+
+  claim only_copied(old self, self, town)
+  claim is_copy(old @parcel.pieces[index], @parcel.pieces[index], network.countries_of(town))
+  claim every k, was in old @parcel.pieces { k == index or @parcel.pieces[k] == was }
+
+  countries = network.countries_of(town)
+  wrapping = Wrapping.inside(
+    countries,
+    @wrapping().destination,
+    (country, beneath) => network.label_for(country, junction, beneath),
+  )
+
+  @events.push(:resent(index, @parcel.span_of(index), town, countries))
+  @parcel.copy_lost(index, wrapping)
 }
 
 // Takes a parcel or a copy that's in line, or each piece that's waiting for its fellows, one
@@ -205,7 +267,9 @@ fn Trip.adjust_waiting(edit self, network: Network) {
       way = network.way(@town, next) else panic("a parcel is called back when its road goes")
       for index in 0..@parcel.pieces.size {
         invariant every k, was in old @parcel.pieces {
-          if k < index and was.pace >= way.paces {
+          if k < index and was.presence is :in_line(_) {
+            is_a_step(was, @parcel.pieces[k], network.countries_of(@town))
+          } else if k < index and was.pace >= way.paces and not (old self).parcel.is_whole() {
             is_a_step(was, @parcel.pieces[k], network.countries_of(next))
           } else {
             @parcel.pieces[k] == was
@@ -253,6 +317,11 @@ fn Trip.cross(edit self, network: Network, next: TownId, others: [Int]) {
   claim ticks.splits_only_what_wont_fit(old self, self, network)
   claim ticks.travels_fairly(old self, self, network)
   claim ticks.wrappers_follow(old self, self, network, false)
+  claim ticks.drops_nothing(old self, self, old @town)
+  claim every n in old @events.size..@events.size { @events[n] is not :resent(_, _, _, _) }
+  claim every index, piece in @parcel.pieces {
+    ticks.source_of(index, old self, self) is some(was) and piece.presence == was.presence
+  }
 
   way = network.way(@town, next) else panic("a parcel is called back when its road goes")
   if @parcel.pieces.all(piece => piece.pace >= way.paces) { return @arrive(next, way) }
@@ -306,6 +375,7 @@ fn Trip.split_if_stuck(edit self, way: Way) {
     ticks.source_of(index, old self, self) is some(was)
       and piece.pace == was.pace
       and piece.wrapping == was.wrapping
+      and piece.presence == was.presence
   }
 
   index = @parcel.pieces.find_where(
@@ -328,6 +398,7 @@ fn Trip.split_if_stuck(edit self, way: Way) {
 
 fn Trip.arrive(edit self, town: TownId, way: Way) {
   proved require @stage == :crossing(town)
+  proved require every piece in @parcel.pieces { piece.pace >= way.paces }
 
   pieces = @parcel.pieces.size
   if pieces > 1 and not @finishes_chore() { return }
@@ -353,7 +424,7 @@ fn Trip.adjust(
   network: Network,
   junction: TownId,
 ) -> Bool {
-  proved require @stage is not :delivered
+  proved require @stage is not :delivered and @parcel.pieces[index].presence is not :lost(_)
 
   claim only_rewrapped(old self, self)
   claim result == (countries_on(old @parcel.pieces[index]) != countries)
@@ -406,17 +477,19 @@ fn Trip.call_back(edit self, town: TownId, network: Network) {
   proved require @stage is not :delivered
 
   claim @town == town and @stage == :in_town
-  claim countries_on(@parcel.pieces[0]) == countries_on(old @parcel.pieces[0])
+  claim redraws.keeps_leading_wrappers(old self, self, network)
+  claim ticks.drops_nothing(old self, self, town)
   claim every n in old @events.size..@events.size { @events[n] is not :split(_, _) }
 
   @send_again(town, town, network, Int.max_value())
+  spec copied = self
   (pieces, countries) = (@parcel.pieces.size, @wrapping().countries())
   for index in 1..pieces {
-    invariant only_rewrapped(old self, self)
+    invariant only_rewrapped(copied, self)
     invariant every k in 0..index { countries_on(@parcel.pieces[k]) == countries }
 
     while @adjust(index, countries, network, town) {
-      invariant only_rewrapped(old self, self)
+      invariant only_rewrapped(copied, self)
       invariant every k in 0..index { countries_on(@parcel.pieces[k]) == countries }
     }
   }
@@ -448,27 +521,68 @@ fn Trip.can_keep_waiting(self, network: Network, destination: TownId) -> Bool {
   }
 }
 
-// The trip is at the same stage, with the same letters in each piece, and any new event is a
-// wrapper's.
+// The trip is at the same stage, each piece has the same letters and is no more or less missing,
+// and any new event is a wrapper's.
 spec fn only_rewrapped(before: Trip, after: Trip) -> Bool {
   after.town == before.town
     and after.stage == before.stage
     and after.queued_at == before.queued_at
     and after.effort == before.effort
     and after.parcel.pieces.size == before.parcel.pieces.size
-    and every k, was in before.parcel.pieces { after.parcel.pieces[k].letters == was.letters }
+    and every k, was in before.parcel.pieces {
+      after.parcel.pieces[k].letters == was.letters
+        and after.parcel.pieces[k].presence == was.presence
+    }
     and every n in before.events.size..after.events.size { after.events[n] is :changed(_, _) }
+}
+
+// The trip is at the same stage, each piece has the same letters and pace, and any new event is a
+// copy that this town made.
+spec fn only_copied(before: Trip, after: Trip, sender: TownId) -> Bool {
+  after.town == before.town
+    and after.stage == before.stage
+    and after.queued_at == before.queued_at
+    and after.effort == before.effort
+    and after.parcel.pieces.size == before.parcel.pieces.size
+    and every k, was in before.parcel.pieces {
+      after.parcel.pieces[k].letters == was.letters and after.parcel.pieces[k].pace == was.pace
+    }
+    and every n in before.events.size..after.events.size {
+      after.events[n] is :resent(_, _, town, _) and town == sender
+    }
+}
+
+spec fn is_copy(was: Piece, piece: Piece, countries: [CountryId]) -> Bool {
+  was.presence is :lost(turn)
+    and piece.presence == :in_line(turn)
+    and countries_on(piece) == countries
+}
+
+// Just this piece is lost, with its copy due at that turn, and the story tells of it.
+pub spec fn is_dropped(before: Trip, after: Trip, index: Int, turn: Turn) -> Bool {
+  after.town == before.town
+    and after.stage == before.stage
+    and after.queued_at == before.queued_at
+    and after.parcel.pieces.size == before.parcel.pieces.size
+    and every k, was in before.parcel.pieces {
+      after.parcel.pieces[k]
+        == if k == index { Piece { ..was, pace: 0, presence: :lost(turn) } } else { was }
+    }
+    and after.events.size == before.events.size + 1
+    and after.events.last() is some(:dropped(piece, _, _))
+    and piece == index
 }
 
 spec fn is_waiting(piece: Piece, trip: Trip, network: Network) -> Bool {
   match trip.stage {
     :queuing(_) => true
-    :crossing(next) => network.way(trip.town, next) is some(way) and piece.pace >= way.paces
+    :crossing(next) => piece.presence is :in_line(_)
+      or (network.way(trip.town, next) is some(way) and piece.pace >= way.paces)
     else => false
   }
 }
 
 spec fn has_moved(was: Piece, piece: Piece, way: Way) -> Bool {
-  if was.pace >= way.paces { return piece == was }
+  if was.presence != :present or was.pace >= way.paces { return piece == was }
   ticks.moves_fairly(was, piece, way) and is_a_step(was, piece, way.countries_at(was.pace))
 }

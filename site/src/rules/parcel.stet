@@ -23,6 +23,8 @@ pub data Piece {
 
 pub fn Piece.is_missing(self) -> Bool { @presence != :present }
 
+pub fn Piece.is_owed_by(self, tick: Int) -> Bool { @presence is :lost(turn) and turn.tick <= tick }
+
 // Whether it's out on a road of this many paces, and hasn't finished it.
 pub fn Piece.is_on_road(self, paces: Int) -> Bool {
   claim result == (@presence == :present and @pace < paces)
@@ -94,10 +96,17 @@ pub fn Parcel.is_whole(self) -> Bool {
 }
 
 pub fn Parcel.span_of(self, index: Int) -> Span {
+  require 0 <= index < @pieces.size
+
   claim @message[result.first - 1..result.last] == @pieces[index].letters
-  claim result.first == 1 + letters_in(@pieces[..index]).size
+  claim result.first == 1 + @bundles()[..index].sum(bundle => bundle.letters.size)
+  claim result.last == result.first + @pieces[index].letters.size - 1
 
   before = @pieces[..index].sum(piece => piece.letters.size)
+  prove before == letters_in(@pieces[..index]).size
+  prove @pieces == @pieces[..index] + [@pieces[index]] + @pieces[index + 1..]
+  prove @message
+    == letters_in(@pieces[..index]) + @pieces[index].letters + letters_in(@pieces[index + 1..])
   Span { first: before + 1, last: before + @pieces[index].letters.size }
 }
 
@@ -194,6 +203,8 @@ pub fn Parcel.split(edit self, index: Int, width: Int) -> ignorable Bool {
       and @pieces[index + 1].letters.size > 0
       and @pieces[index].wrapping == before.wrapping
       and @pieces[index + 1].wrapping == before.wrapping
+      and @pieces[index].presence == :present
+      and @pieces[index + 1].presence == :present
       and @pieces[..index] == (old @pieces)[..index]
       and @pieces[index + 2..] == (old @pieces)[index + 1..]
   }
@@ -227,12 +238,22 @@ pub fn Parcel.split(edit self, index: Int, width: Int) -> ignorable Bool {
 
 // `turn` is when its copy is due.
 pub fn Parcel.lose(edit self, index: Int, turn: Turn) {
+  claim @message == old @message and @pieces.size == old @pieces.size
+  claim every k, was in old @pieces {
+    @pieces[k] == if k == index { Piece { ..was, pace: 0, presence: :lost(turn) } } else { was }
+  }
+
   edit piece = @pieces[index]
   (piece.pace, piece.presence) = (0, :lost(turn))
 }
 
 // Of the lost pieces whose copies are due by this tick, the one that was dropped first.
 pub fn Parcel.first_owed(self, tick: Int) -> Int? {
+  claim match result {
+    some(index) => 0 <= index < @pieces.size and @pieces[index].is_owed_by(tick)
+    none => every piece in @pieces { not piece.is_owed_by(tick) }
+  }
+
   var first: Int? = none, first_drop = 0
   for index, piece in @pieces {
     :lost(turn) = piece.presence else continue
@@ -246,12 +267,19 @@ pub fn Parcel.first_owed(self, tick: Int) -> Int? {
 
 // Puts a copy in line in place of a lost piece.
 pub fn Parcel.copy_lost(edit self, index: Int, take wrapping: Wrapping) {
+  claim @message == old @message and @pieces.size == old @pieces.size
+  claim old @pieces[index].presence is :lost(turn)
+    and @pieces[index] == Piece { ..old @pieces[index], wrapping, presence: :in_line(turn) }
+  claim every k, was in old @pieces { k == index or @pieces[k] == was }
+
   edit piece = @pieces[index]
   :lost(turn) = copy piece.presence else panic("only a lost piece is copied")
   (piece.wrapping, piece.presence) = (wrapping, :in_line(turn))
 }
 
 pub fn Parcel.let_out(edit self, index: Int) {
+  claim @message == old @message and @bundles() == (old self).bundles()
+
   if @pieces[index].presence is :in_line(_) { @pieces[index].presence = :present }
 }
 
@@ -266,7 +294,10 @@ pub fn Parcel.rejoin(edit self, paces: Int) -> ignorable Bool {
 
   claim if not result { identical(self, old self) }
   claim if result {
-    @is_whole() and @pieces[0].wrapping == old @pieces[0].wrapping and @pieces[0].pace == 0
+    @is_whole()
+      and @pieces[0].wrapping == old @pieces[0].wrapping
+      and @pieces[0].pace == 0
+      and @pieces[0].presence == :present
   }
 
   claim @message == old @message
