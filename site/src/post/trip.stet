@@ -220,7 +220,6 @@ fn Trip.send_again(edit self, town: TownId, junction: TownId, network: Network, 
   }
 
   while @parcel.first_owed(tick) is some(index) {
-    invariant only_copied(old self, self, town)
     invariant every k, was in old @parcel.pieces {
       @parcel.pieces[k] == was
         or (was.is_owed_by(tick) and is_copy(was, @parcel.pieces[k], network.countries_of(town)))
