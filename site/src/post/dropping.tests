@@ -261,3 +261,20 @@ test "pieces that go back have the plain line, whatever order they had arrived i
   expect whole_story(edit service, id).filter(line => line.contains("rejoined"))
     == ["2 pieces rejoined in Ashby.", "2 pieces rejoined in Brill."]
 }
+
+test "a copy waits behind a piece with later numbers, while that's being split" {
+  var atlas = tunnel_map()
+  drafting.draw_country(edit atlas, [vec2(1000, 540)])
+  var service = Service(atlas)
+  id = lose_midway(edit service, "HERE")
+  lose(edit service, id, "HELLO T")
+  await_status(edit service, id, "On the road to Brill")
+  while card(service, id).pieces[0].letters == "HELLO T" {
+    pieces = service.traffic.trips[0].parcel.pieces
+    expect pieces[1..].all(ahead => ahead.pace - pieces[0].pace >= 23)
+    service.step()
+  }
+
+  expect whole_story(edit service, id)
+    .has("6 pieces rejoined in Brill, after arriving as 8–9, 10–11, 1–2, 3–4, 5–6, 7.")
+}

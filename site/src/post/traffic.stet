@@ -160,7 +160,8 @@ fn move_all(edit trips: [Trip], network: Network, tick: Int) {
   claim is_permutation(postings_of(trips), postings_of(old trips))
   claim ticks.all_lawful(old trips, trips, network, tick)
 
-  // Parcels enter a road in the order that they queued, so this also puts leaders before followers.
+  // Parcels enter a road in the order that they queued, so leaders move before their followers. A
+  // copy may move before its leader, which only leaves it a pace more room.
   trips.sort_by(trip => trip.queued_at)
   move_in_order(edit trips, network, tick)
 }
