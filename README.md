@@ -82,34 +82,43 @@ buds into separately wrapped pieces, which wait for each other at the next town.
 
 ## What's proved
 
-`stet prove` proves these of the whole post, for every tick and every change to the map. Choosing a
-map from the menu isn't such a change, since it drops the parcels that were on their way.
+`stet prove` proves these of the whole post, for every tick, every drop and every change to the map.
+Choosing a map from the menu isn't such a change, since it discards the parcels that were on their
+way.
 
 - **Wrappers come off in the reverse of the order that they went on,** on every piece and over its
   whole journey. A split gives both pieces the same wrappers, pieces rejoin only when they all wear
   the same ones, and none is left at delivery. A wrapper is known here by its country, since its
-  address can be rewritten.
+  address can be rewritten. A dropped piece's wrappers are lost with it, and its copy's are counted
+  from those that it starts in.
 - **A piece is split only when it won't fit** the road that it's part way along, inside the wrappers
   of the countries there. The split's event has that piece's own letters and wrappers, the thickness
   that they add up to, and the width that the road was drawn with. The front piece then fits
   exactly, and neither is empty. The card's words for it are only tested.
 - **Contents are complete and in order.** The pieces' letters, read in order, are always exactly the
-  parcel's message, and whatever is delivered is that message.
+  parcel's message, counting any that's missing, and whatever is delivered is that message. A
+  piece's numbers are its letters' places in it.
 - **No parcel is lost or doubled.** Each one that was sent is either on its way or was delivered,
   just once, with its own number, sender and message.
+- **Each drop brings exactly one copy, and nothing else brings any.** A piece can be dropped just
+  when it's on a road, and that changes no other piece. It's copied 180 ticks later, which is three
+  seconds at Steady speed, or at once if its parcel goes back before then. The copy has the same
+  letters and numbers, and its town's wrappers. Until it sets out it isn't moved or split, and the
+  pieces don't rejoin unless they go back. Finding the bead under a tap is only tested.
 - No piece advances while it's too thick for its road, or wrongly wrapped for where it is. A parcel
   reaches the next town only when all its pieces have gone the length of the road.
 - In a tick, a piece's wrappers change by at most one, toward those of the place where it is, or
-  toward none once its receiver is unwrapping it. A parcel in line, or a piece that's waiting for
-  its fellows, takes such a step toward its town's wrappers every 26 ticks, whatever countries the
-  road ends in. That's under a second at Steady speed.
+  toward none once its receiver is unwrapping it. The making of a copy is the one exception. A
+  parcel or a copy in line, or a piece that's waiting for its fellows, takes such a step toward its
+  town's wrappers every 26 ticks, whatever countries the road ends in. That's under a second at
+  Steady speed.
 - A parcel that begins a tick in line ends it whole, and either keeps its place or sets out on that
   road. A town sends a parcel on only once it's wrapped for that town, and follows its signpost for
   the outermost address.
 - A change to the map splits nothing. A parcel in line keeps its place just when its road is still
   open and is still the one that it needs. While a road stays open its pieces keep their letters and
-  wrappers, and those that had finished it still have. A change readdresses a parcel to another
-  receiver only if that town has gone.
+  wrappers, those that had finished it still have, and a copy keeps its turn. A change readdresses a
+  parcel to another receiver only if that town has gone.
 - The post runs on the map as it's drawn now. It has the same towns, and the same roads with their
   widths, less just those that wrappers would fill. A town is in the countries around its middle. A
   road is cut wherever it's found to meet a border, and each stretch is in those around its own
@@ -146,13 +155,17 @@ by side. map/survey.tests measures a map again with geometry and routing of its 
   agree with that survey.
 - That on a map that's left alone, each letter of a parcel is wrapped, cut, read and delivered just
   as the survey calls for. Addresses are compared too, except where two routes tie.
-- That a parcel does arrive, and at the right town, even while the map is changed at random, and
-  that an erased town's post passes to the nearest.
+- That a parcel does arrive, and at the right town, even while the map is changed and pieces
+  are dropped at random, and that an erased town's post passes to the nearest.
 - That after a change to the map, a parcel that's being sorted or has no route soon wears the right
   wrappers, addresses lie ahead of their parcels, and a piece that's wrapped as the leading one is
   has the same addresses.
-- That a line is served in order, and that no road is used in both directions at once. That parcels
-  keep their distance is tested only on a map that's left alone.
+- That a line of parcels and copies is served in order, that no road is used in both directions at
+  once, and that parcels and copies keep their distance.
+- That copies are made in the order of their drops, that a lost piece holds nothing up, and that a
+  rejoining tells the order in which the pieces finished.
+- That with nothing dropped, a busy minute on each ready-made map goes just as it did before there
+  were drops, tick for tick.
 - That a road has the right countries even where a border is drawn along it.
 - That borders are kept apart and don't nest too deeply, even if a loop is repeated exactly, and the
   other refusals of the drawing tools.
@@ -162,7 +175,8 @@ by side. map/survey.tests measures a map again with geometry and routing of its 
   way, and that one that opens doesn't crash the page, up to the fullest and the farthest.
 - That each split's line has the letters and wrappers of the piece that was cut, on changing maps.
 - That the card and the controls are in reach in small windows, with a mouse or a touch screen.
-- That a tap acts on the road or border under it, and that Undo and Redo bring back what was there.
+- That a tap acts on the bead, road or border under it, that a drop isn't kept or undone, and that
+  Undo and Redo bring back what was there.
 - The picture and the page, including the words that the card makes of a parcel's events. Tests open
   it with a software GPU, read its colors and its words, and use its tools. It hasn't been tried on
   a real GPU.
