@@ -23,7 +23,7 @@ pub spec fn all_adapted(
 pub spec fn is_lawful(before: Trip, after: Trip, former: Network, network: Network) -> Bool {
   after.id == before.id
     and splits_nothing(before, after)
-    and ticks.drops_nothing(before, after, after.town)
+    and ticks.drops_nothing(before, after, after.town, network)
     and keeps_leading_wrappers(before, after, network)
     and match before.stage {
       :crossing(next) if network.way(before.town, next) is not none => {

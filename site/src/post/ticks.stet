@@ -27,23 +27,23 @@ pub spec fn is_lawful(before: Trip, after: Trip, network: Network, tick: Int) ->
     and splits_only_what_wont_fit(start, after, network)
     and travels_fairly(start, after, network)
     and wrappers_follow(start, after, network, tick % chore_ticks == 0)
-    and copies_keep_time(start, after, tick)
+    and copies_keep_time(start, after, network, tick)
 }
 
 // Nothing is dropped by a tick. A lost piece is copied just when that's due, by the town that it
 // left, and the copy keeps its turn until it sets out.
-pub spec fn copies_keep_time(before: Trip, after: Trip, tick: Int) -> Bool {
-  drops_nothing(before, after, before.town) and every index, piece in after.parcel.pieces {
+pub spec fn copies_keep_time(before: Trip, after: Trip, network: Network, tick: Int) -> Bool {
+  drops_nothing(before, after, before.town, network) and every index, piece in after.parcel.pieces {
     source_of(index, before, after) is some(was) and keeps_time(was, piece, tick)
   }
 }
 
-// No new event is a drop, and any new copy is this town's.
-pub spec fn drops_nothing(before: Trip, after: Trip, sender: TownId) -> Bool {
+// No new event is a drop, and any new copy is made by this town, in its own wrappers.
+pub spec fn drops_nothing(before: Trip, after: Trip, sender: TownId, network: Network) -> Bool {
   every n in before.events.size..after.events.size {
     match after.events[n] {
       :dropped(_, _, _) => false
-      :resent(_, _, town, _) => town == sender
+      :resent(_, _, town, countries) => town == sender and countries == network.countries_of(town)
       else => true
     }
   }

@@ -173,7 +173,7 @@ pub fn Trip.step(edit self, network: Network, tick: Int, others: [Int], leaving:
   claim ticks.splits_only_what_wont_fit(old self, self, network)
   claim ticks.travels_fairly(old self, self, network)
   claim ticks.wrappers_follow(old self, self, network, tick % chore_ticks == 0)
-  claim ticks.copies_keep_time(old self, self, tick)
+  claim ticks.copies_keep_time(old self, self, network, tick)
 
   if @stage is :crossing(junction) { @tend_copies(junction, network, tick, leaving) }
 
@@ -191,7 +191,7 @@ pub fn Trip.step(edit self, network: Network, tick: Int, others: [Int], leaving:
 fn Trip.tend_copies(edit self, next: TownId, network: Network, tick: Int, leaving: Int?) {
   proved require @stage == :crossing(next)
 
-  claim only_copied(old self, self, @town)
+  claim only_copied(old self, self, @town, network)
   claim every k, was in old @parcel.pieces {
     piece = @parcel.pieces[k]
     ticks.keeps_time(was, piece, tick)
@@ -210,7 +210,7 @@ fn Trip.tend_copies(edit self, next: TownId, network: Network, tick: Int, leavin
 // Has a town make the copies that are due by this tick, in the order of their drops. `junction` is
 // the next town to read them.
 fn Trip.send_again(edit self, town: TownId, junction: TownId, network: Network, tick: Int) {
-  claim only_copied(old self, self, town)
+  claim only_copied(old self, self, town, network)
   claim every k, was in old @parcel.pieces {
     if was.is_owed_by(tick) {
       is_copy(was, @parcel.pieces[k], network.countries_of(town))
@@ -232,7 +232,7 @@ fn Trip.send_again(edit self, town: TownId, junction: TownId, network: Network, 
 fn Trip.copy_piece(edit self, index: Int, town: TownId, junction: TownId, network: Network) {
   proved require 0 <= index < @parcel.pieces.size and @parcel.pieces[index].presence is :lost(_)
 
-  claim only_copied(old self, self, town)
+  claim only_copied(old self, self, town, network)
   claim is_copy(old @parcel.pieces[index], @parcel.pieces[index], network.countries_of(town))
   claim every k, was in old @parcel.pieces { k == index or @parcel.pieces[k] == was }
 
@@ -316,7 +316,7 @@ fn Trip.cross(edit self, network: Network, next: TownId, others: [Int]) {
   claim ticks.splits_only_what_wont_fit(old self, self, network)
   claim ticks.travels_fairly(old self, self, network)
   claim ticks.wrappers_follow(old self, self, network, false)
-  claim ticks.drops_nothing(old self, self, old @town)
+  claim ticks.drops_nothing(old self, self, old @town, network)
   claim every n in old @events.size..@events.size { @events[n] is not :resent(_, _, _, _) }
   claim every index, piece in @parcel.pieces {
     ticks.source_of(index, old self, self) is some(was) and piece.presence == was.presence
@@ -477,7 +477,7 @@ fn Trip.call_back(edit self, town: TownId, network: Network) {
 
   claim @town == town and @stage == :in_town
   claim redraws.keeps_leading_wrappers(old self, self, network)
-  claim ticks.drops_nothing(old self, self, town)
+  claim ticks.drops_nothing(old self, self, town, network)
   claim every n in old @events.size..@events.size { @events[n] is not :split(_, _) }
 
   @send_again(town, town, network, Int.max_value())
@@ -537,7 +537,7 @@ spec fn only_rewrapped(before: Trip, after: Trip) -> Bool {
 
 // The trip is at the same stage, each piece has the same letters and pace, and any new event is a
 // copy that this town made.
-spec fn only_copied(before: Trip, after: Trip, sender: TownId) -> Bool {
+spec fn only_copied(before: Trip, after: Trip, sender: TownId, network: Network) -> Bool {
   after.town == before.town
     and after.stage == before.stage
     and after.queued_at == before.queued_at
@@ -547,7 +547,9 @@ spec fn only_copied(before: Trip, after: Trip, sender: TownId) -> Bool {
       after.parcel.pieces[k].letters == was.letters and after.parcel.pieces[k].pace == was.pace
     }
     and every n in before.events.size..after.events.size {
-      after.events[n] is :resent(_, _, town, _) and town == sender
+      after.events[n] is :resent(_, _, town, countries)
+        and town == sender
+        and countries == network.countries_of(town)
     }
 }
 
