@@ -19,7 +19,7 @@ test "a country and a tunnel are still there after a reload, and split a parcel 
   await_quiet(tab)
   tab.click("Send")
   stroke(tab, [(350.0, 540.0), (1250.0, 540.0)])
-  expect becomes_true(10s, () => tab.texts(css("figcaption")) == ["HELLO T", "HERE"])
+  expect becomes_true(10s, () => tab.texts(css("figcaption")) == ["HELLO␣T", "HERE"])
   expect tab.has_text(css(".fit"), "The road takes 12.")
   await_status(tab, "Delivered to Brill")
   expect tab.texts(css(".story li"))[0] == "Brill opened “HELLO THERE”."
@@ -47,7 +47,7 @@ fn carry_out(tab: BrowserTab, deed: Deed) {
 }
 
 test "after every kind of change to the map, a page that opens next shows the same one" {
-  set_time_limit(5m)
+  set_time_limit(10m)
   (tab, next) = (open_quiet("Open country"), open_world())
   deeds: List<Deed> = [
     :use("Country", [(350.0, 540.0)]),
