@@ -11,7 +11,7 @@ buds into separately wrapped pieces, which wait for each other at the next town.
 - **Draw** countries inside, beside or around others, and roads of four widths. The island grows to
   hold them. Anything can be erased or undone while the parcels keep moving.
 - **Send** a message of your own, and follow it.
-- **Drop** a piece on its road, and watch the post recover.
+- **Drop** a piece on its road, and watch the post recover, or put it back.
 - Choose the speed, the amount of traffic, and one of four maps. The browser keeps the map, so it
   can be prepared before a lesson.
 
@@ -52,6 +52,18 @@ buds into separately wrapped pieces, which wait for each other at the next town.
   gives that, with ties by number.
 - When pieces go back, any copy that's owed is made at once, and none follows. If the town that owed
   it was erased, the town that takes over its post makes it.
+- With Drop in hand, Put back takes back the latest drop whose copy hasn't been made, in any parcel,
+  and the card follows that parcel. It works while paused. Once a copy is made it's too late, since
+  the piece would be doubled. A drop that's taken back brings no copy, and the story tells of both.
+- The piece returns as far along its road as it was, with the letters, numbers and wrappers that it
+  had, and is then like any other piece. If the road has since become shorter than that, the piece
+  has finished it. So pausing, dropping pieces and putting them all back changes only the stories.
+- If time has passed since the drop, the piece needs room: nothing may be coming the other way on
+  its road, and nothing may be nearer to its place than pieces keep on that road. Its own fellows
+  may be, if they're in the order of their numbers, as they are after a split.
+- Put back is greyed out when there's no such drop, or while the latest has no room. It doesn't
+  reach past that one to an earlier drop. Putting back is neither undone nor kept, and a reload or
+  the choice of a map forgets the drops.
 - A road is a single track, so the two directions take turns. Roads that cross don't meet.
 - Borders can't cross or touch, and countries nest up to five deep. Where a road runs exactly along
   a border, that part of it may count as inside or outside.
