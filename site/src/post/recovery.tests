@@ -187,3 +187,24 @@ test "a rejoining tells the order in which an onlooker saw the pieces finish" (s
     )
   }
 }
+
+// Sums up where every piece is and what it wears, at each moment of a storm.
+fn fingerprint(seed: u32) -> Int {
+  var storm = Storm(seed), sum = 0
+  for _ in 0..2000 {
+    storm.blow()
+    for seen in pieces_in(storm.service) {
+      for part in [Int(seen.trip), Int(seen.road.0), seen.piece.pace, seen.piece.thickness()] {
+        sum = (sum * 31 + part) % 1_000_000_007
+      }
+    }
+  }
+
+  sum
+}
+
+// These were recorded before pieces could be put back.
+test "with nothing put back, drops and copies keep the very same time as they always have" {
+  set_time_limit(2m)
+  expect [u32(1), 2, 3].map(fingerprint) == [110074207, 790678807, 697276593]
+}
