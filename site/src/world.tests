@@ -92,7 +92,7 @@ test "beads that are dropped all over a busy map survive its being swapped for a
   while not world.service.traffic.trips.is_empty() {
     for trip in world.service.traffic.trips {
       expect world.flock.strands[trip.id].beads.map(bead => bead.is_lost)
-        == trip.parcel.pieces.map(piece => piece.presence is :lost(_))
+        == trip.parcel.pieces.map(piece => piece.presence is :lost(_, _))
     }
 
     world.step(0)

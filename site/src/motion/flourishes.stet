@@ -29,7 +29,7 @@ pub fn Flourish.of(event: Event, beads: [Bead], service: Service) -> Flourish? {
       ..around(beads[piece], :ripple, none),
       at: service.atlas.towns[town].at,
     }
-    :delivered(_, _) => none
+    :put_back(_, _, _) | :delivered(_, _) => none
     :was_read(junction, country, _, next) => {
       heading = (try service.network.way(junction, next)).line.heading()
       Flourish {

@@ -58,7 +58,7 @@ pub fn Strand.follow(edit self, trip: Trip, service: Service) {
     bead.layers = min(bead.layers, F32(piece.wrapping.layers.size))
     bead.strain *= 0.85
     if bead.is_lost { bead.at = birthplace(trip, k, service) }
-    bead.is_lost = piece.presence is :lost(_)
+    bead.is_lost = piece.presence is :lost(_, _)
     was_at = bead.at
     bead.move(piece, trip, service)
 

@@ -10,8 +10,8 @@ import ./waiting {
   await_status, card, drag, pass_seconds, post, surround, thicknesses, town, whole_story,
 }
 
-const dropped_line = "“HELLO T” (1–7) was dropped on the road to Brill."
-const resent_line = "Ashby sent “HELLO T” (1–7) again."
+pub const dropped_line = "“HELLO T” (1–7) was dropped on the road to Brill."
+pub const resent_line = "Ashby sent “HELLO T” (1–7) again."
 
 // Open country, with a tunnel for its road and Saffron around both towns.
 pub fn tunnel_map() -> Atlas {
@@ -30,19 +30,19 @@ fn try_to_lose(edit service: Service, id: TripId, letters: Str) -> Bool {
   service.drop_piece(id, index)
 }
 
-fn lose(edit service: Service, id: TripId, letters: Str) {
+pub fn lose(edit service: Service, id: TripId, letters: Str) {
   expect try_to_lose(edit service, id, letters)
 }
 
 // Sends HELLO THERE down the tunnel, and drops one of its two pieces near the middle.
-fn lose_midway(edit service: Service, letters: Str) -> TripId {
+pub fn lose_midway(edit service: Service, letters: Str) -> TripId {
   id = post(edit service, "HELLO THERE", "Ashby", "Brill")
   pass_seconds(edit service, 6)
   lose(edit service, id, letters)
   id
 }
 
-fn copies_in(story: [Text]) -> List<Text> { story.filter(line => line.ends_with("again.")) }
+pub fn copies_in(story: [Text]) -> List<Text> { story.filter(line => line.ends_with("again.")) }
 
 test "the copy is made after just three seconds, and sets out from the start of the road" {
   var service = Service(tunnel_map())

@@ -47,7 +47,7 @@ pub spec fn is_lawful(before: Trip, after: Trip, former: Network, network: Netwo
 // If the leading piece was lost and is copied now, it has its town's wrappers instead.
 pub spec fn keeps_leading_wrappers(before: Trip, after: Trip, network: Network) -> Bool {
   (was, piece) = (before.parcel.pieces[0], after.parcel.pieces[0])
-  is_copied = was.presence is :lost(_) and piece.presence is not :lost(_)
+  is_copied = was.presence is :lost(_, _) and piece.presence is not :lost(_, _)
   countries_on(piece)
     == if is_copied { network.countries_of(after.town) } else { countries_on(was) }
 }

@@ -10,15 +10,12 @@ import ../rules/parcel { Piece, Span }
 import ./service { Service, crowd, redraw_at_random }
 import ./trip { Trip }
 
-// This stands for the wrappers of a lost piece, which have gone with it.
+// This covers the wrappers of a lost piece, which have gone with it unless it's put back.
 const lost = CountryId(-1)
 
 fn worn_by(piece: Piece) -> List<CountryId> {
-  if piece.presence is :lost(_) {
-    [lost]
-  } else {
-    piece.wrapping.layers.map(layer => layer.country)
-  }
+  worn = piece.wrapping.layers.map(layer => layer.country)
+  if piece.presence is :lost(_, _) { worn + [lost] } else { worn }
 }
 
 // Follows each piece's wrappers through the trip's events, and ends at those that it really wears.
@@ -29,9 +26,10 @@ pub fn expect_reverse_order(trip: Trip) {
       :changed(piece, :wrapped(wrapper)) => stacks[piece].push(wrapper.country)
       :changed(piece, :unwrapped(wrapper)) => expect stacks[piece].pop() == wrapper.country
       :split(piece, _) => stacks.insert(piece, copy stacks[piece])
-      :dropped(piece, _, _) => stacks[piece] = [lost]
+      :dropped(piece, _, _) => stacks[piece].push(lost)
+      :put_back(piece, _, _) => expect stacks[piece].pop() == lost
       :resent(piece, _, _, countries) => {
-        expect stacks[piece] == [lost]
+        expect stacks[piece].last() == lost
         stacks[piece] = countries
       }
       :rejoined(_, pieces, _) => {

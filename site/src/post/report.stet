@@ -107,6 +107,8 @@ fn tell(event: Event, message: [u8], atlas: Atlas) -> Text? {
     :split(_, cut) => tell_split(cut, atlas)
     :dropped(_, span, next) =>
       "{quoted(span, message)} was dropped on the road to {name_of(atlas, next)}."
+    :put_back(_, span, next) =>
+      "{quoted(span, message)} was put back on the road to {name_of(atlas, next)}."
     :resent(_, span, town, _) => "{name_of(atlas, town)} sent {quoted(span, message)} again."
     :rejoined(town, pieces, arrivals) =>
       "{pieces} pieces rejoined in {name_of(atlas, town)}{tell_disorder(arrivals)}."

@@ -43,6 +43,11 @@ pub fn Service.drop_piece(edit self, id: TripId, piece: Int) -> Bool {
   @traffic.drop_piece(id, piece, @network)
 }
 
+pub fn Service.can_put_back(self) -> Bool { @traffic.can_put_back(@network) }
+
+// Takes back the latest drop if it can, and returns the trip that it was in.
+pub fn Service.put_back(edit self) -> TripId? { @traffic.put_back(@network) }
+
 // Returns the trips that have just ended.
 pub fn Service.step(edit self) -> ignorable List<Trip> {
   claim identical(@atlas, old @atlas) and @traffic.posted == old @traffic.posted

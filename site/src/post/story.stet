@@ -45,6 +45,13 @@ pub spec fn after(message: [u8], pieces: [Bundle], event: Event) -> [Bundle]? {
       with_piece(pieces, index, [Bundle { ..piece, is_lost: true }])
     }
 
+    // Only a lost piece is put back, and it has the letters, numbers and wrappers that it had.
+    :put_back(index, span, _) => {
+      piece = try pieces.get(index)
+      if not piece.is_lost or not is_span_of(span, pieces, index) { return none }
+      with_piece(pieces, index, [Bundle { ..piece, is_lost: false }])
+    }
+
     // Only a lost piece is copied, and just once. The copy has the same letters and numbers.
     :resent(index, span, _, countries) => {
       piece = try pieces.get(index)
@@ -72,7 +79,7 @@ pub spec fn after(message: [u8], pieces: [Bundle], event: Event) -> [Bundle]? {
   }
 }
 
-// Nothing happens to a lost piece, except that it's copied.
+// Nothing happens to a lost piece, except that it's copied or put back.
 pub spec fn piece_at(pieces: [Bundle], index: Int) -> Bundle? {
   piece = try pieces.get(index)
   if piece.is_lost { none } else { piece }

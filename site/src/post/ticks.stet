@@ -52,7 +52,7 @@ pub spec fn drops_nothing(before: Trip, after: Trip, sender: TownId, network: Ne
 pub spec fn keeps_time(was: Piece, piece: Piece, tick: Int) -> Bool {
   match was.presence {
     :present => piece.presence == :present
-    :lost(turn) => piece.presence == if turn.tick <= tick { :in_line(turn) } else { was.presence }
+    :lost(turn, _) => piece.presence == if turn.tick <= tick { :in_line(turn) } else { was.presence }
     :in_line(_) => piece.presence == was.presence or piece.presence == :present
   }
 }
@@ -170,12 +170,12 @@ pub spec fn follows(
   match trip.stage {
     :crossing(next) => {
       way = network.way(trip.town, next) else return false
-      if piece.presence is :lost(_) { return is_unchanged }
+      if piece.presence is :lost(_, _) { return is_unchanged }
 
       // A copy starts in its town's wrappers, and follows them while it's in line.
       if piece.presence is :in_line(_) {
         home = network.countries_of(trip.town)
-        if was.presence is :lost(_) { return countries_on(piece) == home }
+        if was.presence is :lost(_, _) { return countries_on(piece) == home }
         return if is_chore_tick { is_a_step(was, piece, home) } else { is_unchanged }
       }
 

@@ -3,6 +3,7 @@ import ../map/network { Network }
 import ../map/sizes
 import ../rules/ids { TownId }
 import ../rules/parcel { Turn }
+import ./losses
 import ./redraws
 import ./ticks
 import ./trip { Trip, TripId, is_dropped, resend_ticks }
@@ -86,6 +87,17 @@ pub spec fn drops_one(earlier: [Trip], later: [Trip], id: TripId, piece: Int, tu
         identical(later[k], before)
       }
     }
+}
+
+pub fn Traffic.can_put_back(self, network: Network) -> Bool {
+  losses.to_put_back(@trips, network, @tick) is not none
+}
+
+// Takes back the latest drop if it can, and returns the trip that it was in.
+pub fn Traffic.put_back(edit self, network: Network) -> TripId? {
+  loss = try losses.to_put_back(@trips, network, @tick)
+  @trips[loss.trip].put_back(loss.piece, network)
+  @trips[loss.trip].id
 }
 
 // Moves everything on by a tick, and returns the trips that have just ended.

@@ -36,6 +36,7 @@ pub type Event =
   | was_read(junction: TownId, country: CountryId?, label: TownId, next: TownId)
   | split(piece: Int, cut: Cut)
   | dropped(piece: Int, span: Span, next: TownId)
+  | put_back(piece: Int, span: Span, next: TownId)
   | resent(piece: Int, span: Span, town: TownId, countries: List<CountryId>)
   | rejoined(town: TownId, pieces: Int, arrivals: List<Span>)
   | delivered(town: TownId, letters: List<u8>)
@@ -69,9 +70,11 @@ pub type Trip {
   // Over the whole journey, each piece's wrappers came off in the reverse of the order that they
   // went on, and the events add up to the pieces that the parcel really has.
   claim story.retell(@parcel.message, @events) == some(@parcel.bundles())
-  // There has been just one copy for each drop, apart from those that are still owed.
+  // There has been just one copy for each drop, apart from those that were taken back or are
+  // still owed.
   claim @events.count(event => event is :dropped(_, _, _))
     == @events.count(event => event is :resent(_, _, _, _))
+      + @events.count(event => event is :put_back(_, _, _))
       + @parcel.bundles().count(bundle => bundle.is_lost)
   // A parcel is in pieces, or missing any, only between setting out on a road and rejoining.
   claim @stage is :crossing(_) or @parcel.is_whole()
@@ -151,6 +154,16 @@ pub fn Trip.drop_piece(edit self, index: Int, network: Network, tick: Int, numbe
   true
 }
 
+// Takes back the drop of a piece that's still lost. Its road may have been shortened meanwhile.
+pub fn Trip.put_back(edit self, index: Int, network: Network) {
+  :crossing(next) = @stage else panic("a piece is lost only while its parcel is crossing")
+  way = network.way(@town, next) else panic("a parcel is called back when its road goes")
+  span = @parcel.span_of(index)
+  @events.push(:put_back(index, span, next))
+  @parcel.put_back(index)
+  if @parcel.pieces[index].pace >= way.paces { @arrivals.push(span) }
+}
+
 // `others` has the paces of other parcels' pieces on the same road. `leaving` is the piece whose
 // turn it is to set out, if any.
 pub fn Trip.step(edit self, network: Network, tick: Int, others: [Int], leaving: Int? = none) {
@@ -196,7 +209,7 @@ fn Trip.tend_copies(edit self, next: TownId, network: Network, tick: Int, leavin
     piece = @parcel.pieces[k]
     ticks.keeps_time(was, piece, tick)
       and countries_on(piece)
-        == if was.presence is :lost(_) and piece.presence is :in_line(_) {
+        == if was.presence is :lost(_, _) and piece.presence is :in_line(_) {
           network.countries_of(@town)
         } else {
           countries_on(was)
@@ -230,7 +243,7 @@ fn Trip.send_again(edit self, town: TownId, junction: TownId, network: Network, 
 }
 
 fn Trip.copy_piece(edit self, index: Int, town: TownId, junction: TownId, network: Network) {
-  proved require 0 <= index < @parcel.pieces.size and @parcel.pieces[index].presence is :lost(_)
+  proved require 0 <= index < @parcel.pieces.size and @parcel.pieces[index].presence is :lost(_, _)
 
   claim only_copied(old self, self, town, network)
   claim is_copy(old @parcel.pieces[index], @parcel.pieces[index], network.countries_of(town))
@@ -423,7 +436,7 @@ fn Trip.adjust(
   network: Network,
   junction: TownId,
 ) -> Bool {
-  proved require @stage is not :delivered and @parcel.pieces[index].presence is not :lost(_)
+  proved require @stage is not :delivered and @parcel.pieces[index].presence is not :lost(_, _)
 
   claim only_rewrapped(old self, self)
   claim result == (countries_on(old @parcel.pieces[index]) != countries)
@@ -554,7 +567,7 @@ spec fn only_copied(before: Trip, after: Trip, sender: TownId, network: Network)
 }
 
 spec fn is_copy(was: Piece, piece: Piece, countries: [CountryId]) -> Bool {
-  was.presence is :lost(turn)
+  was.presence is :lost(turn, _)
     and piece.presence == :in_line(turn)
     and countries_on(piece) == countries
 }
@@ -567,7 +580,7 @@ pub spec fn is_dropped(before: Trip, after: Trip, index: Int, turn: Turn) -> Boo
     and after.parcel.pieces.size == before.parcel.pieces.size
     and every k, was in before.parcel.pieces {
       after.parcel.pieces[k]
-        == if k == index { Piece { ..was, pace: 0, presence: :lost(turn) } } else { was }
+        == if k == index { Piece { ..was, pace: 0, presence: :lost(turn, was.pace) } } else { was }
     }
     and after.events.size == before.events.size + 1
     and after.events.last() is some(:dropped(piece, _, _))

@@ -17,7 +17,7 @@ fn story(gauge: Gauge, message: Str, from: Int, to: Int) -> List<Text> {
     :changed(_, :unwrapped(wrapper)) => "-{countries[wrapper.country].hue.name}"
     :was_read(junction, _, label, _) => "{towns[junction].name} reads {towns[label].name}"
     :split(_, cut) => "{cut.thickness} > {cut.width}"
-    :dropped(_, _, _) | :resent(_, _, _, _) => panic("nothing is dropped here")
+    :dropped(_, _, _) | :put_back(_, _, _) | :resent(_, _, _, _) => panic("nothing is dropped here")
     :rejoined(town, pieces, _) => "{towns[town].name} joins {pieces}"
     :delivered(town, letters) => "{towns[town].name} gets {letters.utf8_lossy()}"
   })

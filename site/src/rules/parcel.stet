@@ -9,8 +9,9 @@ pub const wrapper_thickness = 5
 // Drops are numbered from 1.
 pub data Turn { tick: Int, drop: Int = 0 }
 
-// A dropped piece is `lost` until its copy is made, and that's `in_line` until it sets out.
-pub type Presence = present | lost(Turn) | in_line(Turn)
+// A dropped piece is `lost` until its copy is made, and that's `in_line` until it sets out. A
+// lost piece has the pace at which it was dropped, in case it's put back.
+pub type Presence = present | lost(turn: Turn, pace: Size) | in_line(Turn)
 
 // `pace` is how many paces the piece has gone along its road. A lost piece is just a record of what
 // was lost.
@@ -23,7 +24,7 @@ pub data Piece {
 
 pub fn Piece.is_missing(self) -> Bool { @presence != :present }
 
-pub fn Piece.is_owed_by(self, tick: Int) -> Bool { @presence is :lost(turn) and turn.tick <= tick }
+pub fn Piece.is_owed_by(self, tick: Int) -> Bool { @presence is :lost(turn, _) and turn.tick <= tick }
 
 // Whether it's out on a road of this many paces, and hasn't finished it.
 pub fn Piece.is_on_road(self, paces: Int) -> Bool {
@@ -79,7 +80,7 @@ pub spec fn Parcel.bundles(self) -> [Bundle] {
   @pieces.map(piece => Bundle {
     letters: piece.letters,
     countries: countries_on(piece),
-    is_lost: piece.presence is :lost(_),
+    is_lost: piece.presence is :lost(_, _),
   })
 }
 
@@ -240,11 +241,18 @@ pub fn Parcel.split(edit self, index: Int, width: Int) -> ignorable Bool {
 pub fn Parcel.lose(edit self, index: Int, turn: Turn) {
   claim @message == old @message and @pieces.size == old @pieces.size
   claim every k, was in old @pieces {
-    @pieces[k] == if k == index { Piece { ..was, pace: 0, presence: :lost(turn) } } else { was }
+    @pieces[k] == if k == index { Piece { ..was, pace: 0, presence: :lost(turn, was.pace) } } else { was }
   }
 
   edit piece = @pieces[index]
-  (piece.pace, piece.presence) = (0, :lost(turn))
+  (piece.pace, piece.presence) = (0, :lost(turn, piece.pace))
+}
+
+// Returns a lost piece to where it was dropped.
+pub fn Parcel.put_back(edit self, index: Int) {
+  edit piece = @pieces[index]
+  :lost(_, pace) = copy piece.presence else panic("only a lost piece is put back")
+  (piece.pace, piece.presence) = (pace, :present)
 }
 
 // Of the lost pieces whose copies are due by this tick, the one that was dropped first.
@@ -256,7 +264,7 @@ pub fn Parcel.first_owed(self, tick: Int) -> Int? {
 
   var first: Int? = none, first_drop = 0
   for index, piece in @pieces {
-    :lost(turn) = piece.presence else continue
+    :lost(turn, _) = piece.presence else continue
     if turn.tick <= tick and (first is none or turn.drop < first_drop) {
       (first, first_drop) = (index, turn.drop)
     }
@@ -268,12 +276,12 @@ pub fn Parcel.first_owed(self, tick: Int) -> Int? {
 // Puts a copy in line in place of a lost piece.
 pub fn Parcel.copy_lost(edit self, index: Int, take wrapping: Wrapping) {
   claim @message == old @message and @pieces.size == old @pieces.size
-  claim old @pieces[index].presence is :lost(turn)
+  claim old @pieces[index].presence is :lost(turn, _)
     and @pieces[index] == Piece { ..old @pieces[index], wrapping, presence: :in_line(turn) }
   claim every k, was in old @pieces { k == index or @pieces[k] == was }
 
   edit piece = @pieces[index]
-  :lost(turn) = copy piece.presence else panic("only a lost piece is copied")
+  :lost(turn, _) = copy piece.presence else panic("only a lost piece is copied")
   (piece.wrapping, piece.presence) = (wrapping, :in_line(turn))
 }
 
@@ -286,7 +294,7 @@ pub fn Parcel.let_out(edit self, index: Int) {
 // Joins the pieces again, once they have all gone this many paces and wear the same countries'
 // wrappers. So no letter gains or loses a wrapper by it.
 pub fn Parcel.rejoin(edit self, paces: Int) -> ignorable Bool {
-  proved require every piece in @pieces { piece.presence is not :lost(_) }
+  proved require every piece in @pieces { piece.presence is not :lost(_, _) }
 
   claim result == every piece in old @pieces {
     piece.pace >= paces and countries_on(piece) == countries_on(old @pieces[0])
