@@ -1,13 +1,13 @@
-// Pieces are dropped at random, on crowded maps that are changed at random.
+// Pieces are dropped and put back at random, on crowded maps that are changed at random.
 import random { Rng }
 import ../map/atlas { Atlas }
 import ../map/samples { Valley, drawn_map }
 import ../rules/ids { TownId }
-import ../rules/parcel { Piece }
+import ../rules/parcel { Parcel, Piece }
 import ./rejoining { expect_reverse_order }
 import ./report { Report }
 import ./service { Service, crowd, redraw_at_random }
-import ./trip { Trip, TripId }
+import ./trip { Stage, Trip, TripId }
 
 // A piece as an onlooker sees it, who counts letters and looks at no event. No letter comes twice
 // in the crowd's message, so they tell the pieces apart.
@@ -36,13 +36,14 @@ fn numbers_of(letters: [u8]) -> Text {
   if places is [only] { "{only}" } else { "{places[0]}–{places[places.size - 1]}" }
 }
 
-// `drops` has each piece that was dropped, in order.
+// `drops` has each piece that was dropped and not put back, in order.
 data Storm {
   service: Service,
   rng: Rng,
   earlier: List<Atlas> = [],
   ended: List<Trip> = [],
   drops: List<Seen> = [],
+  puts_back: Bool = true,
 }
 
 fn Storm.new(seed: u32) -> Storm {
@@ -61,16 +62,54 @@ fn Storm.drop_any(edit self) {
   if seen.is_moving() { @drops.push(seen) }
 }
 
-// Does one thing: mostly a tick, and otherwise a few drops at once or a change to the map.
+// Only the latest drop that's still lost comes back, and an empty road always has room for it.
+fn Storm.put_back(edit self) {
+  before = pieces_in(@service)
+  lost = before.filter(seen => seen.piece.presence is :lost(_, _)).map(seen => seen.name())
+  k = @drops.find_last_where(seen => lost.has(seen.name())) else {
+    expect @service.put_back() is none
+    return
+  }
+
+  was = copy @drops[k]
+  id = @service.put_back() else {
+    roads = [was.road, (was.road.1, was.road.0)]
+    expect before.any(seen => seen.is_moving() and roads.has(seen.road))
+    expect pieces_in(@service) == before
+    return
+  }
+
+  [back] = pieces_in(@service).filter(seen => not before.has(seen)) else panic("just one returns")
+  expect id == was.trip and back.name() == was.name() and back.road == was.road
+  expect back.piece.presence == :present and back.piece.pace == was.piece.pace
+  expect back.piece.letters == was.piece.letters
+  expect back.piece.wrapping.countries() == was.piece.wrapping.countries()
+  _ = @drops.remove(k)
+}
+
+// Does one thing: mostly a tick, and otherwise a few drops at once, a putting back or a change to
+// the map.
 fn Storm.blow(edit self) {
   match @rng.below(200) {
     0 => redraw_at_random(edit @service, edit @earlier, edit @rng)
     1..=4 => for _ in 0..=@rng.below(3) { @drop_any() }
+    5..=8 if @puts_back => @put_back()
     else => @ended.append(@service.step())
   }
 }
 
-test "each drop brings one copy, and once the drops stop, all that have a route arrive" (
+// The pieces that a story says were dropped, less those that it says were put back.
+fn standing_drops(story: [Text]) -> List<Text> {
+  var pieces = List<Text>()
+  for line in story {
+    if line.cut_text(" was dropped") is (piece, some(_)) { pieces.push(piece) }
+    if line.cut_text(" was put back") is (piece, some(_)) { expect pieces.pop() == piece }
+  }
+
+  pieces
+}
+
+test "each drop that stands brings one copy, and once the drops stop, all with a route arrive" (
   seed: u32,
 ) {
   set_time_limit(5m)
@@ -101,9 +140,7 @@ test "each drop brings one copy, and once the drops stop, all that have a route 
       .filter(seen => seen.trip == trip.id)
       .map(seen => "“{seen.piece.letters.utf8_lossy()}” ({numbers_of(seen.piece.letters)})")
     story = Report(trip, service).story.reversed()
-    expect story.filter_map(
-      line => line.cut_text(" was dropped").1.map(_ => Text(line.cut_text(" was dropped").0))
-    ) == lost
+    expect standing_drops(story) == lost
     expect story.filter_map(line => line.cut_text(" sent ").1.map(rest => Text(rest)))
       == lost.map(piece => "{piece} again.")
   }
@@ -188,9 +225,36 @@ test "a rejoining tells the order in which an onlooker saw the pieces finish" (s
   }
 }
 
+// All that can be seen of the parcels, but for their stories.
+fn all_but_stories(trips: [Trip]) -> List<(TripId, TownId, Stage, Int, Parcel)> {
+  trips.map(trip => (trip.id, trip.town, trip.stage, trip.queued_at, trip.parcel))
+}
+
+test "if pieces are dropped and all put back while paused, every parcel goes on as if untouched" (
+  seed: u32,
+) {
+  set_time_limit(5m)
+  var storm = Storm(seed)
+  for _ in 0..6 {
+    for _ in 0..storm.rng.below(200) { storm.blow() }
+
+    var untouched = copy storm.service
+    standing = storm.drops.size
+    for _ in 0..storm.rng.below(12) { storm.drop_any() }
+    for _ in standing..storm.drops.size { storm.put_back() }
+
+    expect storm.drops.size == standing
+    for _ in 0..100 {
+      expect all_but_stories(storm.service.traffic.trips)
+        == all_but_stories(untouched.traffic.trips)
+      expect all_but_stories(storm.service.step()) == all_but_stories(untouched.step())
+    }
+  }
+}
+
 // Sums up where every piece is and what it wears, at each moment of a storm.
 fn fingerprint(seed: u32) -> Int {
-  var storm = Storm(seed), sum = 0
+  var storm = Storm { ..Storm(seed), puts_back: false }, sum = 0
   for _ in 0..2000 {
     storm.blow()
     for seen in pieces_in(storm.service) {
