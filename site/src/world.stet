@@ -72,6 +72,15 @@ pub fn World.drop_bead_at(edit self, point: Vec2) -> Bool {
   true
 }
 
+// Takes back the latest drop if it can, and follows its parcel.
+pub fn World.put_back(edit self) {
+  id = @service.put_back() else return
+  @spotlight = Spotlight.on(id)
+
+  // The bead has to come back even if time is paused.
+  @flock.step(@service)
+}
+
 pub fn World.send_and_follow(edit self, text: Message, from: TownId, to: TownId) {
   @spotlight = Spotlight.on(@service.send(text, from, to))
 }

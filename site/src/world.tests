@@ -75,6 +75,50 @@ test "a tap where a bead was lost goes to the next one in reach" {
   expect world.followed().map(trip => Report(trip, world.service).status) == "Missing 1–7, 8–11"
 }
 
+fn bursts_in(world: World) -> Int { world.flock.flourishes.count(sign => sign.kind == :burst) }
+
+test "drops are taken back from the latest, each bead where it was, and its parcel is followed" {
+  var world = World(Preset.blank.atlas(), 0)
+  hi = send_east(edit world, "HI")
+  run(edit world, 3 * ticks_per_second)
+  yes = send_east(edit world, "YES")
+  run(edit world, 2 * ticks_per_second)
+  places = Map.of([hi, yes], id => (id, world.flock.strands[id].beads[0].at))
+  for _, at in places { expect world.drop_bead_at(at) }
+
+  for k, id in [yes, hi] {
+    expect world.service.can_put_back() and world.flock.strands[id].shown().is_empty()
+    expect bursts_in(world) == 2 - k
+    world.put_back()
+    expect world.followed()?.id == id
+
+    // A moving bead trails its piece by a few paces.
+    expect (world.flock.strands[id].shown()[0].at - places[id]).length() < 6
+  }
+
+  expect not world.service.can_put_back() and bursts_in(world) == 0 and world.edition == 0
+  for id in [hi, yes] {
+    while world.deliveries.is_empty() { world.step(0) }
+
+    expect world.deliveries.map(delivery => delivery.trip) == [id]
+    world.deliveries.clear()
+  }
+
+  expect world.service.traffic.trips.is_empty() and world.service.traffic.delivered == 2
+}
+
+test "a bead that's put back past the end of a shortened road is in the far town" {
+  var world = World(tunnel_map(), 0), shorter = tunnel_map()
+  id = send_east(edit world, "HI")
+  run(edit world, 6 * ticks_per_second)
+  expect world.drop_bead_at(world.flock.strands[id].beads[0].at)
+  (brill, site) = (shorter.towns.keys()[1], vec2(550, 540))
+  shorter.move_town(brill, site)
+  world.redraw(shorter)
+  world.put_back()
+  expect (world.flock.strands[id].shown()[0].at - site).length() < world.flock.square_radius(brill)
+}
+
 test "beads that are dropped all over a busy map survive its being swapped for another" {
   var world = World(Preset.two_empires.atlas(), 8)
   for wait in [120, 100, 0] {

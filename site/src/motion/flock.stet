@@ -33,7 +33,10 @@ pub fn Flock.step(edit self, service: Service) {
     if not @strands.has(trip.id) { @strands[trip.id] = Strand(trip, service) }
     edit strand = @strands[trip.id]
     while trip.events.get(strand.events_seen) is some(event) {
-      if Flourish.of(event, strand.beads, service) is some(sign) { @flourishes.push(sign) }
+      if Flourish.of(event, trip.id, strand.beads, service) is some(sign) { @flourishes.push(sign) }
+
+      // A burst stays while time is paused, and would mark a bead that's back as lost.
+      if event is :put_back(_, span, _) { @flourishes.retain(sign => sign.lost != (trip.id, span)) }
       strand.witness(event)
     }
 

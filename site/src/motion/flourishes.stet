@@ -1,30 +1,33 @@
 // The brief signs of what has just happened to a parcel.
 import shading { Vec2 }
 import ../post/service { Service }
-import ../post/trip { Event }
+import ../post/trip { Event, TripId }
 import ../rules/ids { CountryId, TownId }
+import ../rules/parcel { Span }
 import ./strand { Bead }
 
 // A `signal` lights the road that a junction chose, in the color of the one wrapper that it read.
 pub type Kind = wrap | peel | ripple | burst | signal(TownId)
 
-// `age` goes from 0 to 1. A flourish that has no country is white.
+// `age` goes from 0 to 1. A flourish that has no country is white. A burst has the piece that was
+// `lost`.
 pub data Flourish {
   kind: Kind,
   at: Vec2,
   heading: Vec2,
   radius: F32,
   country: CountryId? = none,
+  lost: (TripId, Span)? = none,
   age: F32 = 0,
 }
 
-pub fn Flourish.of(event: Event, beads: [Bead], service: Service) -> Flourish? {
+pub fn Flourish.of(event: Event, trip: TripId, beads: [Bead], service: Service) -> Flourish? {
   match event {
     :changed(piece, :wrapped(wrapper)) => around(beads[piece], :wrap, wrapper.country)
     :changed(piece, :unwrapped(wrapper)) => around(beads[piece], :peel, wrapper.country)
     :split(piece, _) => around(beads[piece], :ripple, none)
     :rejoined(_, _, _) => around(beads[0], :ripple, none)
-    :dropped(piece, _, _) => around(beads[piece], :burst, none)
+    :dropped(piece, span, _) => Flourish { ..around(beads[piece], :burst, none), lost: (trip, span) }
     :resent(piece, _, town, _) => Flourish {
       ..around(beads[piece], :ripple, none),
       at: service.atlas.towns[town].at,

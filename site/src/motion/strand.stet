@@ -34,6 +34,16 @@ fn birthplace(trip: Trip, piece: Int, service: Service) -> Vec2 {
   service.atlas.towns[trip.town].at + direction(F32(Int(trip.id) % 100) + F32(piece) / 13)
 }
 
+// A lost piece comes back where it was dropped if it's put back, and otherwise in its town.
+fn place_of_return(trip: Trip, index: Int, service: Service) -> Vec2 {
+  piece = trip.parcel.pieces[index]
+  if piece.is_missing() { return birthplace(trip, index, service) }
+  :crossing(next) = trip.stage else return birthplace(trip, index, service)
+  way = service.network.way(trip.town, next)
+    else panic("a parcel is called back when its road goes")
+  way.place_of(min(piece.pace, way.paces))
+}
+
 pub fn Strand.shown(self) -> List<Bead> { @beads.filter(bead => not bead.is_lost) }
 
 // Keeps one bead for each piece.
@@ -57,7 +67,7 @@ pub fn Strand.follow(edit self, trip: Trip, service: Service) {
     bead.layers += (F32(piece.wrapping.layers.size) - bead.layers) * 0.18
     bead.layers = min(bead.layers, F32(piece.wrapping.layers.size))
     bead.strain *= 0.85
-    if bead.is_lost { bead.at = birthplace(trip, k, service) }
+    if bead.is_lost { bead.at = place_of_return(trip, k, service) }
     bead.is_lost = piece.presence is :lost(_, _)
     was_at = bead.at
     bead.move(piece, trip, service)

@@ -23,7 +23,7 @@ pub fn flourishes_in(world: World) -> List<Arc> {
 }
 
 fn arcs_for(flourish: Flourish, world: World) -> List<Arc> {
-  Flourish { kind, at, heading, radius, country, age } = flourish
+  Flourish { kind, at, heading, radius, country, age, .. } = flourish
   color = country.map(id => color_of(world.service.atlas, id)) else chalk
   ring = Arc { center: at, radius, color, opacity: smoothstep(1, 0.5, age) }
   eased = 1 - (1 - age).powi(3)
