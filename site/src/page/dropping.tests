@@ -1,6 +1,7 @@
-// The Drop tool. post/dropping.tests has more of what then happens to the parcel.
+// The Drop tool, and Put back. post/dropping.tests and post/losses.tests have more of what then
+// happens to the parcel.
 import test_tabs { BrowserTab, css, wait }
-import ./driver { await_status, color_at, develop, is_like, open_on_two_pieces, stroke }
+import ./driver { await_status, color_at, develop, is_like, open_on_two_pieces, reload, stroke }
 
 with test_tabs
 
@@ -74,4 +75,69 @@ test "only a piece on a road can be dropped, and a drop is neither kept nor undo
   expect story_in(tab).count(line => line.ends_with("again.")) == 1
   expect story_in(tab).last() == "Brill opened “HELLO THERE”."
   expect tab.texts(css(".tally")) == ["0 on the way, 1 delivered"]
+}
+
+test "a piece that's put back while paused is where it was, and goes on as if it had never gone" {
+  set_time_limit(5m)
+  tab = open_on_two_pieces()
+  expect not tab.is_visible("Put back")
+  tab.click("Drop")
+  expect tab.is_disabled("Put back")
+  drop_at(tab, 744.0, 540.0)
+  tab.click("Put back")
+  expect tab.texts(css(".parcel h2")) == ["On the road to Brill"] and tab.is_disabled("Put back")
+  expect tab.count(css(".missing")) == 0
+  expect tab.texts(css(".parcel > .layer > .address")) == ["Saffron to Brill"]
+
+  // The bead has Saffron's wrapper, and the broken ring has gone.
+  develop(tab)
+  expect is_like(color_at(tab, 748.0, 528.0), 0xf5b31b)
+  expect not [756.0, 758.0, 760.0, 762.0].any(x => is_like(color_at(tab, x, 540.0), 0xe8483c))
+
+  tab.press("p")
+  await_status(tab, "Delivered to Brill")
+  expect tab.texts(css(".tally")) == ["0 on the way, 1 delivered"]
+  expect story_in(tab)[4..] == [
+    "“HELLO T” (1–7) was dropped on the road to Brill.",
+    "“HELLO T” (1–7) was put back on the road to Brill.",
+    "2 pieces rejoined in Brill.",
+    "Took off Saffron's wrapper.",
+    "Brill opened “HELLO THERE”.",
+  ]
+}
+
+test "Put back is greyed out once the copy is made" {
+  set_time_limit(5m)
+  tab = open_on_two_pieces()
+  drop_at(tab, 744.0, 540.0)
+  tab.click("Play")
+  wait(2800ms)
+  expect not tab.is_disabled("Put back")
+  wait(400ms)
+  expect tab.is_disabled("Put back")
+}
+
+test "putting back is neither kept nor undone, and a reload or another map forgets the drops" {
+  set_time_limit(5m)
+  tab = open_on_two_pieces()
+  tab.store(:local, "map", "another tab's")
+  drop_at(tab, 744.0, 540.0)
+  tab.click("Put back")
+  expect tab.stored(:local, "map") == "another tab's"
+  tab.click("Undo")
+  expect tab.count(css(".country")) == 0 and tab.count(css(".missing")) == 0
+  expect tab.texts(css(".numbers")) == ["1–7", "8–11"]
+  expect tab.texts(css(".parcel h2")) == ["On the road to Brill"]
+
+  drop_at(tab, 710.0, 540.0)
+  expect tab.texts(css(".parcel h2")) == ["Missing 8–11"] and not tab.is_disabled("Put back")
+  if each(false, true) {
+    reload(tab)
+    tab.click("Drop")
+  } else {
+    tab.click("Maps")
+    tab.click("The onion")
+  }
+
+  expect tab.is_disabled("Put back")
 }

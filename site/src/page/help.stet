@@ -66,6 +66,10 @@ pub view Help() {
       "may split into 1–7 and 8–11. The numbers put the pieces back in order, however they arrive. "
       "If you drop one, the town that it left sends a copy, which is " <b>"retransmission"</b> "."
     </p>
+    <p>
+      "Dropped the wrong one? With Drop in hand, Put back takes back your latest drop. It's greyed "
+      "out once the copy is made, or while other pieces are in the way, so it helps to pause."
+    </p>
     <p>"Try drawing a country around a busy town, and watch what happens to its roads."</p>
     <shortcuts.Sheet commands={commands}/>
     <footer><button class="primary" on.click={@is_open = false}>"Close"</button></footer>

@@ -18,4 +18,5 @@ test "keys pick tools, undo and open the help, but not while a message is being 
   expect tab.has_text(css("dialog"), "A letter is 1 thick, and a wrapper is 5.")
   expect tab.has_text(css("dialog"), "numbered by its letters' places in the message")
   expect tab.has_text(css("dialog"), "sends a copy, which is retransmission.")
+  expect tab.has_text(css("dialog"), "Put back takes back your latest drop.")
 }

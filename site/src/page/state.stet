@@ -43,6 +43,8 @@ pub fn drop_bead_at(point: Vec2) {
   }
 }
 
+pub fn put_back() { @current.put_back() }
+
 pub fn send(text: Message, from: TownId, to: TownId) { @current.send_and_follow(text, from, to) }
 
 // A hidden tab gets no frames, so a long gap counts as a short one.

@@ -21,6 +21,7 @@ pub view Toolbar() {
     if hand.is_hinting { <p class="hint">{hand.tool.hint}</p> }
     if hand.tool == :road { <Gauges/> }
     if hand.tool == :send { <Draft/> }
+    if hand.tool == :drop { <PutBack/> }
     <div class="panel" role="group" aria-label="Tools">
       for tool in Tool.all {
         <button class="ghost tool" aria-pressed={hand.tool == tool} on.click={hand.pick_up(tool)}>
@@ -60,6 +61,18 @@ view Gauges() {
         <span class="gauge" style.height="{gauge.width - 8}px"></span>"{gauge.title} {gauge.width}"
       </button>
     }
+  </div>
+}
+
+view PutBack() {
+  <div class="panel">
+    <button
+      class="ghost"
+      disabled={not state.current.service.can_put_back()}
+      on.click={state.put_back()}
+    >
+      <Icon name={icons.package_plus}/>"Put back"
+    </button>
   </div>
 }
 

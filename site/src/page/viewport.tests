@@ -157,3 +157,26 @@ test "on the smallest phones, every tool can be pressed, and a piece dropped and
   tab.tap("Road")
   expect tab.has_text(css(".hint"), "Drag to lay a road")
 }
+
+test "on the smallest phones, Put back can be tapped, and covers neither the tools nor the card" {
+  set_time_limit(5m)
+  tab = open_on_two_pieces(has_touch_screen: true)
+  window = resize_to(tab, each((320, 568), (568, 320)))
+  tab.tap("Drop")
+  Placement { x, y, scale } = fitted(window.width, window.height)
+  tab.finger_down(css("canvas"), x + 750.0 * scale, y + 540.0 * scale)
+  tab.finger_up()
+  expect shows(tab, css(".parcel h2", text: "Missing 1–7"))
+
+  button = tab.bounding_box("Put back")
+  tools = tab.bounding_box(css("[aria-label=Tools]"))
+  expect lies_within(button, window) and button.y + button.height <= tools.y
+  for part in tab.bounding_boxes(css(".toolbar > *")) {
+    expect not part.overlaps(tab.bounding_box(css(".parcel")))
+  }
+
+  tab.tap("Put back")
+  expect shows(tab, css(".parcel h2", text: "On the road to Brill"))
+  tab.tap("Look")
+  expect not tab.is_visible("Put back")
+}
