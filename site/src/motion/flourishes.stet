@@ -27,7 +27,10 @@ pub fn Flourish.of(event: Event, trip: TripId, beads: [Bead], service: Service) 
     :changed(piece, :unwrapped(wrapper)) => around(beads[piece], :peel, wrapper.country)
     :split(piece, _) => around(beads[piece], :ripple, none)
     :rejoined(_, _, _) => around(beads[0], :ripple, none)
-    :dropped(piece, span, _) => Flourish { ..around(beads[piece], :burst, none), lost: (trip, span) }
+    :dropped(piece, span, _) => Flourish {
+      ..around(beads[piece], :burst, none),
+      lost: (trip, span),
+    }
     :resent(piece, _, town, _) => Flourish {
       ..around(beads[piece], :ripple, none),
       at: service.atlas.towns[town].at,

@@ -98,7 +98,8 @@ fn recorded(trip: Trip) -> Journey {
         pieces[piece] = letters[front..]
         pieces.insert(piece, letters[..front])
       }
-      :dropped(_, _, _) | :put_back(_, _, _) | :resent(_, _, _, _) => panic("nothing is dropped here")
+      :dropped(_, _, _) | :put_back(_, _, _) | :resent(_, _, _, _) =>
+        panic("nothing is dropped here")
       :rejoined(town, count, arrivals) => {
         expect arrivals.map(span => message[span.first - 1..span.last].list()) == pieces
         journey.rejoinings.push((town, count))
