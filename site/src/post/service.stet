@@ -3,6 +3,7 @@ import ../map/atlas { Atlas, Road }
 import ../map/network { Network }
 import ../rules/ids { TownId }
 import ../rules/parcel { Turn }
+import ./losses
 import ./redraws
 import ./ticks
 import ./traffic { Posting, Traffic, drops_one, postings_of }
@@ -46,7 +47,17 @@ pub fn Service.drop_piece(edit self, id: TripId, piece: Int) -> Bool {
 pub fn Service.can_put_back(self) -> Bool { @traffic.can_put_back(@network) }
 
 // Takes back the latest drop if it can, and returns the trip that it was in.
-pub fn Service.put_back(edit self) -> TripId? { @traffic.put_back(@network) }
+pub fn Service.put_back(edit self) -> TripId? {
+  claim identical(@atlas, old @atlas) and (result is not none) == (old self).can_put_back()
+  claim if result is some(id) {
+    losses.puts_back_latest(old @traffic.trips, @traffic.trips, id, @network, @traffic.tick)
+  } else {
+    identical(self, old self)
+      and losses.has_nothing_to_put_back(@traffic.trips, @network, @traffic.tick)
+  }
+
+  @traffic.put_back(@network)
+}
 
 // Returns the trips that have just ended.
 pub fn Service.step(edit self) -> ignorable List<Trip> {

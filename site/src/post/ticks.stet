@@ -30,19 +30,20 @@ pub spec fn is_lawful(before: Trip, after: Trip, network: Network, tick: Int) ->
     and copies_keep_time(start, after, network, tick)
 }
 
-// Nothing is dropped by a tick. A lost piece is copied just when that's due, by the town that it
-// left, and the copy keeps its turn until it sets out.
+// Nothing is dropped or put back by a tick. A lost piece is copied just when that's due, by the
+// town that it left, and the copy keeps its turn until it sets out.
 pub spec fn copies_keep_time(before: Trip, after: Trip, network: Network, tick: Int) -> Bool {
   drops_nothing(before, after, before.town, network) and every index, piece in after.parcel.pieces {
     source_of(index, before, after) is some(was) and keeps_time(was, piece, tick)
   }
 }
 
-// No new event is a drop, and any new copy is made by this town, in its own wrappers.
+// No new event is a drop or takes one back, and any new copy is made by this town, in its own
+// wrappers.
 pub spec fn drops_nothing(before: Trip, after: Trip, sender: TownId, network: Network) -> Bool {
   every n in before.events.size..after.events.size {
     match after.events[n] {
-      :dropped(_, _, _) => false
+      :dropped(_, _, _) | :put_back(_, _, _) => false
       :resent(_, _, town, countries) => town == sender and countries == network.countries_of(town)
       else => true
     }
@@ -52,7 +53,8 @@ pub spec fn drops_nothing(before: Trip, after: Trip, sender: TownId, network: Ne
 pub spec fn keeps_time(was: Piece, piece: Piece, tick: Int) -> Bool {
   match was.presence {
     :present => piece.presence == :present
-    :lost(turn, _) => piece.presence == if turn.tick <= tick { :in_line(turn) } else { was.presence }
+    :lost(turn, _) => piece.presence
+      == if turn.tick <= tick { :in_line(turn) } else { was.presence }
     :in_line(_) => piece.presence == was.presence or piece.presence == :present
   }
 }

@@ -43,6 +43,8 @@ pub type Traffic {
   claim @posted.size == @sent and every number, posting in @posted { posting.number == number }
   claim is_permutation(postings_of(@trips) + @handed_over, @posted)
   claim every trip in @trips { trip.stage is not :delivered }
+  // So the latest drop is the one with the highest number.
+  claim every method { @drops >= old @drops }
 
 pub fn Traffic.new() -> Traffic { Traffic {} }
 
@@ -95,6 +97,14 @@ pub fn Traffic.can_put_back(self, network: Network) -> Bool {
 
 // Takes back the latest drop if it can, and returns the trip that it was in.
 pub fn Traffic.put_back(edit self, network: Network) -> TripId? {
+  claim @posted == old @posted and @handed_over == old @handed_over and @tick == old @tick
+  claim (result is not none) == (old self).can_put_back(network)
+  claim if result is some(id) {
+    losses.puts_back_latest(old @trips, @trips, id, network, @tick)
+  } else {
+    identical(self, old self) and losses.has_nothing_to_put_back(@trips, network, @tick)
+  }
+
   loss = try losses.to_put_back(@trips, network, @tick)
   @trips[loss.trip].put_back(loss.piece, network)
   @trips[loss.trip].id

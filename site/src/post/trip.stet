@@ -156,6 +156,8 @@ pub fn Trip.drop_piece(edit self, index: Int, network: Network, tick: Int, numbe
 
 // Takes back the drop of a piece that's still lost. Its road may have been shortened meanwhile.
 pub fn Trip.put_back(edit self, index: Int, network: Network) {
+  claim is_put_back(old self, self, index, network)
+
   :crossing(next) = @stage else panic("a piece is lost only while its parcel is crossing")
   way = network.way(@town, next) else panic("a parcel is called back when its road goes")
   span = @parcel.span_of(index)
@@ -577,6 +579,8 @@ pub spec fn is_dropped(before: Trip, after: Trip, index: Int, turn: Turn) -> Boo
   after.town == before.town
     and after.stage == before.stage
     and after.queued_at == before.queued_at
+    and after.effort == before.effort
+    and after.arrivals == before.arrivals
     and after.parcel.pieces.size == before.parcel.pieces.size
     and every k, was in before.parcel.pieces {
       after.parcel.pieces[k]
@@ -585,6 +589,45 @@ pub spec fn is_dropped(before: Trip, after: Trip, index: Int, turn: Turn) -> Boo
     and after.events.size == before.events.size + 1
     and after.events.last() is some(:dropped(piece, _, _))
     and piece == index
+}
+
+// Just this lost piece is back where it was dropped, as it was, and the story tells of it.
+pub spec fn is_put_back(before: Trip, after: Trip, index: Int, network: Network) -> Bool {
+  after.id == before.id
+    and after.town == before.town
+    and after.stage == before.stage
+    and after.queued_at == before.queued_at
+    and after.effort == before.effort
+    and after.parcel.pieces.size == before.parcel.pieces.size
+    and before.parcel.pieces.get(index) is some(lost)
+    and lost.presence is :lost(_, pace)
+    and before.stage is :crossing(next)
+    and network.way(before.town, next) is some(way)
+    and (pace >= way.paces or after.arrivals == before.arrivals)
+    and every k, was in before.parcel.pieces {
+      after.parcel.pieces[k]
+        == if k == index { Piece { ..was, pace, presence: :present } } else { was }
+    }
+    and after.events.size == before.events.size + 1
+    and after.events.last() is some(:put_back(piece, _, _))
+    and piece == index
+}
+
+// Dropping a piece and putting it straight back changes nothing but the story.
+pub proof fn putting_back_undoes_a_drop(
+  before: Trip,
+  dropped: Trip,
+  after: Trip,
+  index: Int,
+  turn: Turn,
+  network: Network,
+) {
+  require before.can_drop(index, network), is_dropped(before, dropped, index, turn)
+  require is_put_back(dropped, after, index, network)
+
+  claim after.parcel.pieces == before.parcel.pieces and after.arrivals == before.arrivals
+  claim after.town == before.town and after.stage == before.stage
+  claim after.queued_at == before.queued_at and after.effort == before.effort
 }
 
 spec fn is_waiting(piece: Piece, trip: Trip, network: Network) -> Bool {

@@ -24,7 +24,9 @@ pub data Piece {
 
 pub fn Piece.is_missing(self) -> Bool { @presence != :present }
 
-pub fn Piece.is_owed_by(self, tick: Int) -> Bool { @presence is :lost(turn, _) and turn.tick <= tick }
+pub fn Piece.is_owed_by(self, tick: Int) -> Bool {
+  @presence is :lost(turn, _) and turn.tick <= tick
+}
 
 // Whether it's out on a road of this many paces, and hasn't finished it.
 pub fn Piece.is_on_road(self, paces: Int) -> Bool {
@@ -241,7 +243,8 @@ pub fn Parcel.split(edit self, index: Int, width: Int) -> ignorable Bool {
 pub fn Parcel.lose(edit self, index: Int, turn: Turn) {
   claim @message == old @message and @pieces.size == old @pieces.size
   claim every k, was in old @pieces {
-    @pieces[k] == if k == index { Piece { ..was, pace: 0, presence: :lost(turn, was.pace) } } else { was }
+    @pieces[k]
+      == if k == index { Piece { ..was, pace: 0, presence: :lost(turn, was.pace) } } else { was }
   }
 
   edit piece = @pieces[index]
@@ -250,6 +253,11 @@ pub fn Parcel.lose(edit self, index: Int, turn: Turn) {
 
 // Returns a lost piece to where it was dropped.
 pub fn Parcel.put_back(edit self, index: Int) {
+  claim @message == old @message and @pieces.size == old @pieces.size
+  claim old @pieces[index].presence is :lost(_, dropped_at)
+    and @pieces[index] == Piece { ..old @pieces[index], pace: dropped_at, presence: :present }
+  claim every k, was in old @pieces { k == index or @pieces[k] == was }
+
   edit piece = @pieces[index]
   :lost(_, pace) = copy piece.presence else panic("only a lost piece is put back")
   (piece.pace, piece.presence) = (pace, :present)
