@@ -25,10 +25,8 @@ fn latest_in(trips: [Trip]) -> Loss? {
   var latest: Loss? = none
   for k, trip in trips {
     invariant if latest is some(loss) { loss.is_in(trips) }
-    invariant every earlier in trips[..k] { are_lost_by(earlier.parcel.pieces, latest) }
 
     for index, piece in trip.parcel.pieces {
-      invariant if latest is some(loss) { loss.is_in(trips) }
       invariant every earlier in trips[..k] { are_lost_by(earlier.parcel.pieces, latest) }
       invariant are_lost_by(trip.parcel.pieces[..index], latest)
 

@@ -107,6 +107,9 @@ pub fn Traffic.put_back(edit self, network: Network) -> TripId? {
 
   loss = try losses.to_put_back(@trips, network, @tick)
   @trips[loss.trip].put_back(loss.piece, network)
+
+  // They're still the same parcels, so none is lost or doubled.
+  prove postings_of(@trips) == postings_of(old @trips)
   @trips[loss.trip].id
 }
 

@@ -107,6 +107,8 @@ pub fn Parcel.span_of(self, index: Int) -> Span {
 
   before = @pieces[..index].sum(piece => piece.letters.size)
   prove before == letters_in(@pieces[..index]).size
+
+  // The message is the letters before this piece, then its own, and then the rest.
   prove @pieces == @pieces[..index] + [@pieces[index]] + @pieces[index + 1..]
   prove @message
     == letters_in(@pieces[..index]) + @pieces[index].letters + letters_in(@pieces[index + 1..])
