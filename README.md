@@ -94,15 +94,15 @@ buds into separately wrapped pieces, which wait for each other at the next town.
 
 ## What's proved
 
-`stet prove` proves these of the whole post, for every tick, every drop and every change to the map.
-Choosing a map from the menu isn't such a change, since it discards the parcels that were on their
-way.
+`stet prove` proves these of the whole post, for every tick, every drop, every putting back and
+every change to the map. Choosing a map from the menu isn't such a change, since it discards the
+parcels that were on their way.
 
 - **Wrappers come off in the reverse of the order that they went on,** on every piece and over its
   whole journey. A split gives both pieces the same wrappers, pieces rejoin only when they all wear
   the same ones, and none is left at delivery. A wrapper is known here by its country, since its
-  address can be rewritten. A dropped piece's wrappers are lost with it, and its copy's are counted
-  from those that it starts in.
+  address can be rewritten. A dropped piece's wrappers are lost with it unless it's put back, and
+  its copy's are counted from those that it starts in.
 - **A piece is split only when it won't fit** the road that it's part way along, inside the wrappers
   of the countries there. The split's event has that piece's own letters and wrappers, the thickness
   that they add up to, and the width that the road was drawn with. The front piece then fits
@@ -112,11 +112,18 @@ way.
   piece's numbers are its letters' places in it.
 - **No parcel is lost or doubled.** Each one that was sent is either on its way or was delivered,
   just once, with its own number, sender and message.
-- **Each drop brings exactly one copy, and nothing else brings any.** A piece can be dropped just
-  when it's on a road, and that changes no other piece. It's copied 180 ticks later, which is three
-  seconds at Steady speed, or at once if its parcel goes back before then. The copy has the same
-  letters and numbers, and its town's wrappers. Until it sets out it isn't moved or split, and the
-  pieces don't rejoin unless they go back. Finding the bead under a tap is only tested.
+- **Each drop that isn't taken back brings exactly one copy, and nothing else brings any.** A piece
+  can be dropped just when it's on a road, and that changes no other piece. It's copied 180 ticks
+  later, which is three seconds at Steady speed, or at once if its parcel goes back before then. The
+  copy has the same letters and numbers, and its town's wrappers. Until it sets out it isn't moved
+  or split, and the pieces don't rejoin unless they go back. Finding the bead under a tap is only
+  tested.
+- **Put back returns the latest lost piece, and changes no other.** It has the letters, numbers and
+  wrappers that it had, and is as far along. A piece whose copy has been made is never put back. If
+  time has passed, a piece isn't put back on a road against another, or too near one that isn't a
+  fellow in order, and nothing else is refused. How near is too near is only tested.
+- Dropping one piece and putting it straight back leaves its parcel as it was, but for the story.
+  That the whole post then goes on as if untouched, after any number of drops, is only tested.
 - No piece advances while it's too thick for its road, or wrongly wrapped for where it is. A parcel
   reaches the next town only when all its pieces have gone the length of the road.
 - In a tick, a piece's wrappers change by at most one, toward those of the place where it is, or
@@ -168,16 +175,17 @@ by side. map/survey.tests measures a map again with geometry and routing of its 
 - That on a map that's left alone, each letter of a parcel is wrapped, cut, read and delivered just
   as the survey calls for. Addresses are compared too, except where two routes tie.
 - That a parcel does arrive, and at the right town, even while the map is changed and pieces
-  are dropped at random, and that an erased town's post passes to the nearest.
+  are dropped and put back at random, and that an erased town's post passes to the nearest.
 - That after a change to the map, a parcel that's being sorted or has no route soon wears the right
   wrappers, addresses lie ahead of their parcels, and a piece that's wrapped as the leading one is
   has the same addresses.
 - That a line of parcels and copies is served in order, that no road is used in both directions at
-  once, and that parcels and copies keep their distance.
+  once, and that parcels and copies keep their distance, even with pieces being put back.
 - That copies are made in the order of their drops, that a lost piece holds nothing up, and that a
   rejoining tells the order in which the pieces finished.
 - That with nothing dropped, a busy minute on each ready-made map goes just as it did before there
-  were drops, tick for tick.
+  were drops, tick for tick. With nothing put back, three runs of random drops go just as they did
+  before there was Put back.
 - That a road has the right countries even where a border is drawn along it.
 - That borders are kept apart and don't nest too deeply, even if a loop is repeated exactly, and the
   other refusals of the drawing tools.
@@ -187,8 +195,10 @@ by side. map/survey.tests measures a map again with geometry and routing of its 
   way, and that one that opens doesn't crash the page, up to the fullest and the farthest.
 - That each split's line has the letters and wrappers of the piece that was cut, on changing maps.
 - That the card and the controls are in reach in small windows, with a mouse or a touch screen.
-- That a tap acts on the bead, road or border under it, that a drop isn't kept or undone, and that
-  Undo and Redo bring back what was there.
+- That a tap acts on the bead, road or border under it, that dropping and putting back aren't kept
+  or undone, and that Undo and Redo bring back what was there.
+- That a bead which is put back shows where it was, that the card follows it, and that a reload or
+  the choice of a map forgets the drops.
 - The picture and the page, including the words that the card makes of a parcel's events. Tests open
   it with a software GPU, read its colors and its words, and use its tools. It hasn't been tried on
   a real GPU.
