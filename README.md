@@ -119,7 +119,7 @@ parcels that were on their way.
   or split, and the pieces don't rejoin unless they go back. Finding the bead under a tap is only
   tested.
 - **Put back returns the latest lost piece, and changes no other.** It has the letters, numbers and
-  wrappers that it had, and is as far along. A piece whose copy has been made is never put back. If
+  wrappers that it had, and is as far along. A drop is never taken back once its copy is made. If
   time has passed, a piece isn't put back on a road against another, or too near one that isn't a
   fellow in order, and nothing else is refused. How near is too near is only tested.
 - Dropping one piece and putting it straight back leaves its parcel as it was, but for the story.
