@@ -94,76 +94,75 @@ buds into separately wrapped pieces, which wait for each other at the next town.
 
 ## What's proved
 
-`stet prove` proves these of the whole post, for every tick, every drop, every putting back and
-every change to the map. Choosing a map from the menu isn't such a change, since it discards the
-parcels that were on their way.
+`stet prove` proves these of the post, which is the parcels and their journeys, apart from the
+picture of them. They hold through every drop, every putting back, every change to the map and every
+tick of the clock. A tick is a sixtieth of a second at Steady speed. Choosing a map from the menu is
+left out, since it discards the parcels that were on their way.
 
 - **Wrappers come off in the reverse of the order that they went on,** on every piece and over its
   whole journey. A split gives both pieces the same wrappers, pieces rejoin only when they all wear
-  the same ones, and none is left at delivery. A wrapper is known here by its country, since its
-  address can be rewritten. A dropped piece's wrappers are lost with it unless it's put back, and
-  its copy's are counted from those that it starts in.
-- **A piece is split only when it won't fit** the road that it's part way along, inside the wrappers
-  of the countries there. The split's event has that piece's own letters and wrappers, the thickness
-  that they add up to, and the width that the road was drawn with. The front piece then fits
-  exactly, and neither is empty. The card's words for it are only tested.
-- **Contents are complete and in order.** The pieces' letters, read in order, are always exactly the
-  parcel's message, counting any that's missing, and whatever is delivered is that message. A
-  piece's numbers are its letters' places in it.
+  the same ones, and none is left at delivery. A dropped piece takes its wrappers with it, and its
+  copy starts afresh.
+- **A piece is split only when it won't fit** the road that it's on, inside the wrappers of the
+  countries there. The front piece then fits exactly, and neither is empty. The split is recorded
+  with that piece's own letters, wrappers and thickness, and the width of the road.
+- **Contents are complete and in order.** The pieces' letters, read in order and counting any piece
+  that's missing, are always exactly the parcel's message. That's also what is delivered. A piece's
+  numbers are its letters' places in the message.
 - **No parcel is lost or doubled.** Each one that was sent is either on its way or was delivered,
-  just once, with its own number, sender and message.
-- **Each drop that isn't taken back brings exactly one copy, and nothing else brings any.** A piece
-  can be dropped just when it's on a road, and that changes no other piece. It's copied 180 ticks
-  later, which is three seconds at Steady speed, or at once if its parcel goes back before then. The
-  copy has the same letters and numbers, and its town's wrappers. Until it sets out it isn't moved
-  or split, and the pieces don't rejoin unless they go back. Finding the bead under a tap is only
-  tested.
-- **Put back returns the latest lost piece, and changes no other.** It has the letters, numbers and
-  wrappers that it had, and is as far along. A drop is never taken back once its copy is made. If
-  time has passed, a piece isn't put back on a road against another, or too near one that isn't a
-  fellow in order, and nothing else is refused. How near is too near is only tested.
+  just once, with its own sender and message.
+- **Each drop that isn't taken back brings exactly one copy, and nothing else brings any.** Any
+  piece on a road can be dropped, and no other can. A drop changes no other piece. The copy is made
+  three seconds later at Steady speed, or at once if its parcel goes back before then. It has the
+  same letters and numbers, and its town's wrappers. Until it sets out it isn't moved or split, and
+  the pieces don't rejoin unless they go back.
+- **Put back returns the latest dropped piece whose copy hasn't been made, and changes no other.**
+  The piece has the letters, numbers and wrappers that it had, and is as far along its road.
+- Put back refuses that piece just when time has passed and it has no room, as the rules above say.
+  The distance that counts as too near is only tested.
 - Dropping one piece and putting it straight back leaves its parcel as it was, but for the story.
   That the whole post then goes on as if untouched, after any number of drops, is only tested.
-- No piece advances while it's too thick for its road, or wrongly wrapped for where it is. A parcel
-  reaches the next town only when all its pieces have gone the length of the road.
-- In a tick, a piece's wrappers change by at most one, toward those of the place where it is, or
-  toward none once its receiver is unwrapping it. The making of a copy is the one exception. A
-  parcel or a copy in line, or a piece that's waiting for its fellows, takes such a step toward its
-  town's wrappers every 26 ticks, whatever countries the road ends in. That's under a second at
-  Steady speed.
-- A parcel that begins a tick in line ends it whole, and either keeps its place or sets out on that
-  road. A town sends a parcel on only once it's wrapped for that town, and follows its signpost for
-  the outermost address.
-- A change to the map splits nothing. A parcel in line keeps its place just when its road is still
-  open and is still the one that it needs. While a road stays open its pieces keep their letters and
-  wrappers, those that had finished it still have, and a copy keeps its turn. A change readdresses a
-  parcel to another receiver only if that town has gone.
-- The post runs on the map as it's drawn now. It has the same towns, and the same roads with their
-  widths, less just those that wrappers would fill. A town is in the countries around its middle. A
-  road is cut wherever it's found to meet a border, and each stretch is in those around its own
-  middle.
-- A new town or country never gets the number of an earlier one, even after Undo, Redo or the choice
-  of a map. Parcels know places by those numbers.
-- Two towns have at most one road, and no border is found to cross an earlier one. A bare message of
-  12 letters fits every road.
-- A map has at most 30 countries, none too small, and each town has a name of its own from the list
-  of 48. These and the rules on roads and borders above hold of a kept map too, whatever text the
-  browser gives back, and one that opens has a town.
+- No piece moves on while it's too thick for its road, or wrongly wrapped for where it is. A parcel
+  finishes a road only when all its pieces have reached the end. A drag can bring that end to them,
+  though, and they stay in the town when it's moved away again, skipping any countries between.
+- In a tick, a piece gains or loses at most one wrapper, unless it's a copy that's being made. The
+  change is toward the wrappers of the place where it is, or toward none once its receiver is
+  unwrapping it.
+- Whatever is in line for a road, or waiting for the rest of its parcel, takes such a step toward
+  its town's wrappers at least once a second at Steady speed.
+- A town sends a parcel on only once it's wrapped for that town, and chooses the road by the
+  outermost address. While the parcel is in line it isn't split, and keeps its time of joining. That
+  the line is served in that order is only tested.
+- A change to the map splits nothing, and gives a parcel another receiver only if its own has gone.
+  A parcel in line keeps its place just when its road is still open and still the one that it needs.
+  On a road that stays open, pieces keep their letters and wrappers, and a copy keeps its turn.
+- The post runs on the map as it's drawn now, with the same towns, roads and widths. It leaves out
+  just the roads that wrappers alone would fill. A town is in the countries around its middle, and
+  so is each part of a road between two borders.
+- A new town or country is never taken for an earlier one, even after Undo, Redo or the choice of a
+  map.
+- A bare message of 12 letters fits every road.
+- A map has at most 30 countries, none too small and none crossing another. Two towns have at most
+  one road, and each town has a name of its own from the list of 48. This holds of a kept map too,
+  whatever text the browser gives back, and one that opens has a town. That countries nest no more
+  than five deep is only tested.
 
-The rules are written out in site/src/post, in story.stet, ticks.stet and redraws.stet, and in
-`Network.is_of` and `Revisions`.
+The rules are written out in site/src/post, in story.stet, ticks.stet, redraws.stet and losses.stet,
+and in `Network.is_of` and `Revisions`.
 
 ### Where the proofs stop
 
-- They take the geometry as given: whether a border holds a point, where it meets a line, and which
-  of two countries is larger. Nor do they cover the order of a road's stretches, the pace at
-  which each begins, or the road's length.
 - They say what may happen to a parcel, and not that it moves on or arrives.
-- They take signposts and addresses as given, so they don't say where a parcel is delivered, or that
-  the road which it "needs" is on a shortest route.
-- They stop short of the page, which is trusted to undo and load maps only through `Revisions`.
-- They cover the calls that return. A few things are checked as it runs, with a panic if they're
-  false: that a parcel's town and road are on the map, and that a road has some length.
+- They know a wrapper by its country, and take its address and the routes as given. So they don't
+  say that a parcel is delivered to the right town, or that it goes by a shortest route.
+- They take the geometry as given: whether a border holds a point, where it meets a road or another
+  border, and which of two countries is larger. Nor do they cover a road's length, or how far along
+  it each border falls.
+- They stop short of the page and the picture. So they don't cover where a bead is drawn, which bead
+  a tap finds, or the card's words. The page is trusted to undo and load maps only through
+  `Revisions`.
+- They don't rule out a crash. A few things are checked as the page runs, and stop it if they're
+  false, such as that a parcel's town and road are on the map, and that a road has some length.
 
 ## What's only tested
 
