@@ -2,7 +2,7 @@ import math { tau }
 import random
 import shading { direction, round, vec2 }
 import ./presets { Preset }
-import ./samples { Valley }
+import ./samples { Valley, circle }
 
 test "each tap on a town puts one more country around it, up to five" {
   var atlas = Atlas()
@@ -50,6 +50,43 @@ test "a loop that grazes a border stays on its own side, and one that straddles 
 
   straddling = [vec2(-80, 200), vec2(80, 200), vec2(80, 600), vec2(-80, 600)]
   expect draw_country(edit atlas, straddling) fails Refusal.borders_cross
+}
+
+fn towns_in(atlas: Atlas, country: CountryId) -> List<Text> {
+  atlas.towns.values()
+    .filter(town => atlas.countries_at(town.at).has(country))
+    .map(town => town.name)
+}
+
+test "a loop that cuts right across borders is refused, and one that fits between them isn't" {
+  var atlas = Preset.two_empires.atlas()
+  (ely, frome) = (vec2(820, 250), vec2(470, 820))
+  (center, radius) = each((ely, 300), (ely, 325), (ely, 350), (ely, 400), (frome, 475))
+  expect draw_country(edit atlas, circle(center, F32(radius))) fails Refusal.borders_cross
+  expect atlas.countries.size == 9
+
+  draw_country(edit atlas, circle(ely, 140))
+  expect towns_in(atlas, atlas.countries.keys()[9]) == ["Ely"]
+}
+
+test "a loop gives way by 20 to a border, from inside or outside, but not by 100" {
+  var atlas = Preset.blank.atlas()
+  draw_country(edit atlas, circle(vec2(800, 540), 300))
+  var inside = copy atlas, beside = copy atlas
+  draw_country(edit inside, circle(vec2(970, 540), 150))
+  expect inside.countries_at(vec2(970, 540)) == inside.countries.keys()
+
+  draw_country(edit beside, circle(vec2(1230, 540), 150))
+  teal = beside.countries.keys()[1]
+  expect beside.countries_at(vec2(1230, 540)) == [teal] and towns_in(beside, teal) == ["Brill"]
+
+  expect draw_country(edit atlas, circle(vec2(1300, 540), 300)) fails Refusal.borders_cross
+}
+
+test "a loop that would lose a town by giving way is refused" {
+  var atlas = Preset.blank.atlas()
+  draw_country(edit atlas, circle(vec2(800, 540), 440))
+  expect draw_country(edit atlas, circle(vec2(1120, 540), 150)) fails Refusal.borders_cross
 }
 
 test "whatever is scribbled, no two borders cross" (scribbles: [[(u8, u8); 5]; 3]) {

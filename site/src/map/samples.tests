@@ -65,6 +65,11 @@ pub fn drawn_map(edit rng: Rng) -> Atlas {
   atlas
 }
 
+// A stroke of 48 points.
+pub fn circle(center: Vec2, radius: F32) -> List<Vec2> {
+  List.filled_by(48, k => center + direction(F32(k) / 48 * tau) * radius)
+}
+
 // A tap, a border that runs close by the town's middle, or a dented loop of any size.
 fn stroke_near(town: Vec2, edit rng: Rng) -> List<Vec2> {
   match rng.below(4) {

@@ -60,6 +60,22 @@ test "a border shows its color while it's being drawn" {
   expect is_like(color_at(tab, 800.0, 200.0), 0xf5b31b)
 }
 
+test "a loop that cuts far into a country is gray while it's being drawn, and is then refused" {
+  set_time_limit(5m)
+  tab = open_quiet("Open country")
+  tab.click("Country")
+  stroke(tab, [(500.0, 100.0), (1100.0, 100.0), (1100.0, 1000.0), (500.0, 1000.0)])
+  for k, (x, y) in [(1000.0, 300.0), (1600.0, 300.0), (1600.0, 800.0), (1000.0, 800.0)] {
+    point_at(tab, x, y)
+    if k == 0 { tab.pointer_down() }
+  }
+
+  develop(tab)
+  expect is_like(color_at(tab, 1300.0, 300.0), 0x8d8496)
+  tab.pointer_up()
+  expect tab.count(css(".country")) == 1 and tab.has_text(css(".toast"), "Borders can't cross.")
+}
+
 // The keyboard can press a button while the mouse is still holding a town.
 test "the Undo button can take away a town that's being dragged" {
   set_time_limit(5m)
