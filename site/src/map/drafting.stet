@@ -61,6 +61,14 @@ pub fn border_from(atlas: Atlas, stroke: [Vec2]) -> Outline {
 }
 
 pub fn draw_country(edit atlas: Atlas, stroke: [Vec2]) {
+  // A loop's country is around just the towns that the smoothed loop is.
+  claim if succeeds and stroke.size != 1 {
+    atlas.countries.get(CountryId(atlas.last_id)) is some(country)
+      and every _, town in atlas.towns {
+        country.outline.contains(town.at) == Outline.from_stroke(stroke).contains(town.at)
+      }
+  }
+
   [tap] = stroke else {
     atlas.add_country(border_from(atlas, stroke))
     return

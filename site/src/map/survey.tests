@@ -219,6 +219,61 @@ test "however loops are repeated or lined up, borders stay apart and nest at mos
   expect_countries_nest(atlas)
 }
 
+// How far one outline gets from another, as found by looking at every other unit along it.
+pub fn farthest_from(outline: Outline, other: Outline) -> F64 {
+  var farthest = 0.0
+  for edge in outline.edges {
+    looks = (edge.length() / 2).to_int_clamped() + 1
+    for k in 0..looks {
+      farthest = max(farthest, gap_to(other, edge.at(F32(k) / F32(looks))))
+    }
+  }
+
+  farthest
+}
+
+fn gap_to(outline: Outline, point: Vec2) -> F64 {
+  var nearest = 1e18
+  for edge in outline.edges {
+    (x, y) = (F64(point.x) - F64(edge.from.x), F64(point.y) - F64(edge.from.y))
+    (dx, dy) = (F64(edge.to.x) - F64(edge.from.x), F64(edge.to.y) - F64(edge.from.y))
+    along = max(0.0, min(1.0, (x * dx + y * dy) / max(dx * dx + dy * dy, 1e-9)))
+    nearest =
+      min(nearest, (x - along * dx) * (x - along * dx) + (y - along * dy) * (y - along * dy))
+  }
+
+  nearest.sqrt()
+}
+
+pub fn any_oval(edit rng: Rng) -> List<Vec2> {
+  center = vec2(F32(rng.between(0, 1600)), F32(rng.between(0, 1100)))
+  radii = vec2(F32(rng.between(60, 500)), F32(rng.between(60, 500)))
+  tilt = direction(F32(rng.float()) * tau)
+  List.filled_by(48, k => center + (direction(F32(k) / 48 * tau) * radii).rotate(tilt))
+}
+
+test "a new border lies within 60 of the smoothed loop, and around the same towns" (seed: u32) {
+  set_time_limit(2m)
+  var rng = random.new(seed)
+  before = Preset.all[rng.below(4)].atlas()
+  for _ in 0..8 {
+    var atlas = copy before
+    stroke = any_oval(edit rng)
+    smoothed = Outline.from_stroke(stroke)
+    drafting.draw_country(edit atlas, stroke) catch refusal {
+      expect refusal == :too_deep or (refusal == :borders_cross and before.is_crossed_by(smoothed))
+      continue
+    }
+
+    border = atlas.countries.values()[before.countries.size].outline
+    expect farthest_from(border, smoothed) < 60.01 and farthest_from(smoothed, border) < 60.01
+    for _, town in atlas.towns {
+      if is_on_border(border, town.at) or is_on_border(smoothed, town.at) { continue }
+      expect encloses(border, town.at) == encloses(smoothed, town.at)
+    }
+  }
+}
+
 test "however a border lines up with a road, each pace that's clear of it has its own countries" (
   seed: u32,
 ) {
