@@ -67,6 +67,9 @@ buds into separately wrapped pieces, which wait for each other at the next town.
 - A road is a single track, so the two directions take turns. Roads that cross don't meet.
 - Borders can't cross or touch, and countries nest up to five deep. Where a road runs exactly along
   a border, that part of it may count as inside or outside.
+- A loop is smoothed, and gives way to a border that it grazes. Its border is nowhere more than 60
+  from the smoothed loop, nor that loop from it, and no town's middle changes sides. A loop that
+  would have to give way more is gray while it's being drawn, and is refused.
 - A pointer is needed to draw, erase, send, drop, move a town and choose a bead. A keyboard picks
   tools, pans, zooms and undoes.
 - In any window, a tool's hint goes five seconds after the page opens or a tool is picked, even

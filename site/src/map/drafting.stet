@@ -11,6 +11,9 @@ const town_reach: F32 = 54
 const road_reach: F32 = 30
 const border_reach: F32 = 14
 
+// A loop gives way to other borders by no more than this.
+const most_give: F32 = 60
+
 // A tap makes a round country, with the first of these radii that there's room for.
 const tap_radii: List<F32> = [110, 170, 230, 290, 350, 80, 55]
 
@@ -47,8 +50,8 @@ fn nearest_of<Id: Copy>(distances: [(Id, F32)]) -> Id? {
 
 // A hand is unsteady, so a loop gives way to the borders that it only grazes. That can push it over
 // another, so there are a few rounds.
-pub fn border_from(atlas: Atlas, stroke: [Vec2]) -> Outline {
-  var outline = Outline.from_stroke(stroke)
+pub fn give_way(atlas: Atlas, drawn: Outline) -> Outline {
+  var outline = copy drawn
   for _ in 0..3 {
     for _, other in atlas.countries {
       if outline.crosses(other.outline) { outline = outline.kept_clear_of(other.outline) }
@@ -60,17 +63,30 @@ pub fn border_from(atlas: Atlas, stroke: [Vec2]) -> Outline {
   outline
 }
 
+// It's none if giving way would leave a country that wasn't drawn.
+pub fn border_from(atlas: Atlas, stroke: [Vec2]) -> Outline? {
+  drawn = Outline.from_stroke(stroke)
+  border = give_way(atlas, drawn)
+  is_as_drawn = border.stays_near(drawn, most_give)
+    and drawn.stays_near(border, most_give)
+    and atlas.towns.all((_, town) => border.contains(town.at) == drawn.contains(town.at))
+  if is_as_drawn { border } else { none }
+}
+
 pub fn draw_country(edit atlas: Atlas, stroke: [Vec2]) {
-  // A loop's country is around just the towns that the smoothed loop is.
+  // A loop's country lies within 60 of the smoothed loop, and is around the same towns.
+  spec drawn = Outline.from_stroke(stroke)
   claim if succeeds and stroke.size != 1 {
     atlas.countries.get(CountryId(atlas.last_id)) is some(country)
+      and country.outline.stays_near(drawn, 60)
+      and drawn.stays_near(country.outline, 60)
       and every _, town in atlas.towns {
-        country.outline.contains(town.at) == Outline.from_stroke(stroke).contains(town.at)
+        country.outline.contains(town.at) == drawn.contains(town.at)
       }
   }
 
   [tap] = stroke else {
-    atlas.add_country(border_from(atlas, stroke))
+    atlas.add_country(border_from(atlas, stroke) else fail Refusal.borders_cross)
     return
   }
 

@@ -63,6 +63,23 @@ pub fn Outline.passes_near(self, point: Vec2, distance: F32) -> Bool {
   @edges.any(edge => edge.distance_to(point) < distance)
 }
 
+// Whether all of this outline, between its corners too, is within a distance of the other.
+pub fn Outline.stays_near(self, other: Outline, distance: F32) -> Bool {
+  @edges.all(edge => other.is_near_all_of(edge, distance))
+}
+
+// A line is near an edge all along if both its ends are. If no one edge is near both, each half of
+// the line is tried in turn, until the halves are too short to matter.
+fn Outline.is_near_all_of(self, line: Segment, distance: F32, halvings: Int = 12) -> Bool {
+  Segment { from, to } = line
+  if @edges.any(edge => edge.distance_to(from) <= distance and edge.distance_to(to) <= distance) {
+    return true
+  }
+
+  halves = [Segment { from, to: line.at(0.5) }, Segment { from: line.at(0.5), to }]
+  halvings > 0 and halves.all(half => @is_near_all_of(half, distance, halvings: halvings - 1))
+}
+
 // The fractions of the way along a line at which it crosses the outline, in no order.
 pub fn Outline.crossings(self, line: Segment) -> List<F32> {
   @edges.filter_map(edge => line.crossing(edge))

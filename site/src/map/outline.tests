@@ -23,6 +23,14 @@ test "outlines that overlap cross, and those that nest or stand apart don't" {
   expect not square(0, 0, 100).crosses(square(120, 0, 100))
 }
 
+test "an outline strays from another if the middle of an edge does, though no corner does" {
+  ends = [vec2(0, 0), vec2(400, 0), vec2(400, 300)]
+  notch = [vec2(0, 0), vec2(200, 100), vec2(400, 0), vec2(400, 300), vec2(0, 300)]
+  (straight, notched) = (Outline { edges: edges_of(ends) }, Outline { edges: edges_of(notch) })
+  expect straight.edges.all(edge => notched.passes_near(edge.from, 1))
+  expect not straight.stays_near(notched, 60) and straight.stays_near(notched, 120)
+}
+
 test "the tails of a stroke that overshoots its start are trimmed" {
   outline =
     Outline.from_stroke([vec2(-40, 0), vec2(100, 0), vec2(100, 100), vec2(0, 100), vec2(0, -40)])

@@ -40,7 +40,8 @@ pub fn tied_routes() -> Atlas {
 }
 
 // Eight towns in two uneven rows, with roads of any width that make junctions and loops. Countries
-// are drawn by the page's own tool, and end up inside, beside and around each other.
+// end up inside, beside and around each other. Their loops give way without limit, which makes odder
+// shapes than the page's tool allows, but none that a kept map can't have.
 pub fn drawn_map(edit rng: Rng) -> Atlas {
   var atlas = Atlas()
   sites = List.filled_by(8, k => {
@@ -59,7 +60,12 @@ pub fn drawn_map(edit rng: Rng) -> Atlas {
   }
 
   for _ in 0..14 {
-    drafting.draw_country(edit atlas, stroke_near(sites[rng.below(8)], edit rng)) catch _ {}
+    stroke = stroke_near(sites[rng.below(8)], edit rng)
+    if stroke.size == 1 {
+      drafting.draw_country(edit atlas, stroke) catch _ {}
+    } else {
+      _ = atlas.add_country(drafting.give_way(atlas, Outline.from_stroke(stroke))) catch _ {}
+    }
   }
 
   atlas

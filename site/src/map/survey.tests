@@ -220,7 +220,7 @@ test "however loops are repeated or lined up, borders stay apart and nest at mos
 }
 
 // How far one outline gets from another, as found by looking at every other unit along it.
-pub fn farthest_from(outline: Outline, other: Outline) -> F64 {
+fn farthest_from(outline: Outline, other: Outline) -> F64 {
   var farthest = 0.0
   for edge in outline.edges {
     looks = (edge.length() / 2).to_int_clamped() + 1
@@ -245,11 +245,18 @@ fn gap_to(outline: Outline, point: Vec2) -> F64 {
   nearest.sqrt()
 }
 
-pub fn any_oval(edit rng: Rng) -> List<Vec2> {
+fn any_oval(edit rng: Rng) -> List<Vec2> {
   center = vec2(F32(rng.between(0, 1600)), F32(rng.between(0, 1100)))
   radii = vec2(F32(rng.between(60, 500)), F32(rng.between(60, 500)))
   tilt = direction(F32(rng.float()) * tau)
   List.filled_by(48, k => center + (direction(F32(k) / 48 * tau) * radii).rotate(tilt))
+}
+
+test "one outline stays near another just as far as the survey finds" (seed: u32) {
+  var rng = random.new(seed)
+  (one, other) = (Outline.from_stroke(any_oval(edit rng)), Outline.from_stroke(any_oval(edit rng)))
+  farthest = F32(farthest_from(one, other))
+  expect one.stays_near(other, farthest + 1.1) and not one.stays_near(other, farthest - 0.1)
 }
 
 test "a new border lies within 60 of the smoothed loop, and around the same towns" (seed: u32) {

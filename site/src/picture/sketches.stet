@@ -12,8 +12,11 @@ const refused = srgb(0x8d8496)
 
 // A border has the color that its country will get, or is gray while it crosses another.
 pub fn border(atlas: Atlas, stroke: [Vec2]) -> List<Line> {
-  outline = border_from(atlas, stroke)
-  color = if atlas.is_crossed_by(outline) { refused } else { srgb(atlas.hue_for(outline).hex) }
+  color = match border_from(atlas, stroke) {
+    some(outline) if not atlas.is_crossed_by(outline) => srgb(atlas.hue_for(outline).hex)
+    else => refused
+  }
+
   closing = Segment { from: stroke[stroke.size - 1], to: stroke[0] }
   lines.through(stroke, 6, chalk)
     + lines.through(stroke, 3.5, color)
