@@ -1,7 +1,9 @@
 // The Drop tool, and Put back. post/dropping.tests and post/losses.tests have more of what then
 // happens to the parcel.
 import test_tabs { BrowserTab, css, wait }
-import ./driver { await_status, color_at, develop, is_like, open_on_two_pieces, reload, stroke }
+import ./driver {
+  await_status, color_at, develop, is_like, open_on_two_pieces, point_at, reload, stroke,
+}
 
 with test_tabs
 
@@ -75,6 +77,49 @@ test "only a piece on a road can be dropped, and a drop is neither kept nor undo
   expect story_in(tab).count(line => line.ends_with("again.")) == 1
   expect story_in(tab).last() == "Brill opened “HELLO THERE”."
   expect tab.texts(css(".tally")) == ["0 on the way, 1 delivered"]
+}
+
+// HELLO T is pressed with Drop, and time is still paused.
+fn open_with_piece_pressed() -> BrowserTab {
+  tab = open_on_two_pieces()
+  tab.click("Drop")
+  point_at(tab, 744.0, 540.0)
+  tab.pointer_down()
+  tab
+}
+
+fn drops_in(tab: BrowserTab) -> List<Text> {
+  story_in(tab).filter(line => line.contains("was dropped"))
+}
+
+test "the piece that was pressed is dropped, wherever it has got to on its road" {
+  set_time_limit(5m)
+  tab = open_with_piece_pressed()
+  tab.press_in("Fast", "enter")
+  wait(each(100ms, 500ms))
+  expect drops_in(tab).is_empty()
+  tab.pointer_up()
+  expect drops_in(tab) == ["“HELLO T” (1–7) was dropped on the road to Brill."]
+  expect not tab.is_visible(refusal)
+}
+
+test "a piece that has left its road since it was pressed isn't dropped" {
+  set_time_limit(5m)
+  tab = open_with_piece_pressed()
+  tab.press_in("Fast", "enter")
+  wait(5s)
+  tab.pointer_up()
+  expect tab.texts(css(".parcel h2")) == ["Delivered to Brill"] and drops_in(tab).is_empty()
+  expect tab.is_visible(refusal)
+}
+
+test "picking Erase by its button while a piece is pressed neither drops nor erases" {
+  set_time_limit(5m)
+  tab = open_with_piece_pressed()
+  kept = tab.stored(:local, "map")
+  tab.press_in("Erase", "enter")
+  tab.pointer_up()
+  expect drops_in(tab).is_empty() and tab.stored(:local, "map") == kept
 }
 
 test "a piece that's put back while paused is where it was, and goes on as if it had never gone" {
