@@ -30,6 +30,7 @@ pub type World {
   pub readonly deliveries: List<Delivery> = [],
   pub readonly edition: Int = 0,
   spotlight: Spotlight = Spotlight(),
+  pressed: Vec2? = none,
   rng: Rng = random.new(1),
 }
 
@@ -61,8 +62,11 @@ pub fn World.follow_bead_at(edit self, point: Vec2) {
   if @flock.body_near(point) is some(body) { @spotlight = Spotlight.on(body.trip) }
 }
 
+pub fn World.press_bead_at(edit self, point: Vec2) { @pressed = point }
+
 // Drops the nearest bead in reach and follows its parcel, or returns false if that isn't on a road.
-pub fn World.drop_bead_at(edit self, point: Vec2) -> Bool {
+pub fn World.drop_pressed(edit self) -> Bool {
+  point = @pressed.take() else return false
   body = @flock.body_near(point) else return false
   if not @service.drop_piece(body.trip, body.piece) { return false }
   @spotlight = Spotlight.on(body.trip)

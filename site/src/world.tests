@@ -1,5 +1,7 @@
 import shading { vec2 }
+import ./map/kinds { Gauge }
 import ./map/presets { Preset }
+import ./map/samples { Valley }
 import ./post/dropping { tunnel_map }
 import ./post/report { Report }
 
@@ -41,6 +43,12 @@ fn send_east(edit world: World, text: Message) -> TripId {
   towns = world.service.atlas.towns.keys()
   world.send_and_follow(text, towns[0], towns[1])
   world.followed()?.id else panic("it has just been sent")
+}
+
+// A press that takes no time.
+fn World.drop_bead_at(edit self, point: Vec2) -> Bool {
+  @press_bead_at(point)
+  @drop_pressed()
 }
 
 test "a dropped bead goes at once, its fellow waits in the far town, and its copy starts afresh" {
@@ -141,5 +149,86 @@ test "beads that are dropped all over a busy map survive its being swapped for a
 
     world.step(0)
     expect world.service.traffic.tick < 20_000
+  }
+}
+
+// A piece as an onlooker knows it, who counts the letters before it. It has a `road` while it's on
+// one.
+data Watched { trip: TripId, start: Int, letters: List<u8>, road: (TownId, TownId)?, is_lost: Bool }
+
+fn watch(world: World) -> List<Watched> {
+  world.service.traffic.trips.flat_map(trip => {
+    pieces = trip.parcel.pieces
+    List.filled_by(pieces.size, k => Watched {
+      trip: trip.id,
+      start: pieces[..k].sum(piece => piece.letters.size),
+      letters: pieces[k].letters,
+      road: if trip.stage is :crossing(next)
+          and world.service.network.way(trip.town, next) is some(way)
+          and pieces[k].presence == :present
+          and pieces[k].pace < way.paces {
+        (trip.town, next)
+      } else {
+        none
+      },
+      is_lost: pieces[k].presence is :lost(_, _),
+    })
+  })
+}
+
+fn Watched.begins_like(self, other: Watched) -> Bool {
+  @trip == other.trip and @start == other.start
+}
+
+// Mostly a tick. Otherwise a road is erased and brought back, or a town is dragged a little.
+fn disturb(edit world: World, edit rng: Rng, look: fn(World)) {
+  before = copy world.service.atlas
+  var atlas = copy before
+  match rng.below(150) {
+    0 => {
+      atlas.remove_road(atlas.roads.keys()[rng.below(atlas.roads.size)])
+      world.redraw(atlas)
+      look(world)
+      world.redraw(before)
+    }
+    1 => {
+      town = atlas.towns.keys()[rng.below(atlas.towns.size)]
+      atlas.move_town(town, atlas.towns[town].at + vec2(F32(rng.between(-90, 90)), 0)) catch _ {}
+      world.redraw(atlas)
+    }
+    else => world.step(4)
+  }
+
+  look(world)
+}
+
+test "a press drops its own piece or that one's front, if it has stayed on its road, and no other" (
+  seed: u32,
+) {
+  set_time_limit(3m)
+  var rng = random.new(seed), world = World(Valley(each(Gauge.tunnel, :lane)).atlas, 4)
+  for _ in 0..12 {
+    beads = world.flock.strands.values().flat_map(strand => strand.shown())
+    point = rng.choice(beads)?.at else vec2(0, 0)
+    body = world.flock.body_near(point) else continue
+    pressed = watch(world).filter(piece => piece.trip == body.trip)[body.piece]
+    world.press_bead_at(point)
+
+    var has_stayed = pressed.road is not none
+    for _ in 0..rng.below([10, 60, 300][rng.below(3)]) {
+      disturb(edit world, edit rng, now => {
+        has_stayed = has_stayed
+          and watch(now).any(piece => piece.begins_like(pressed) and piece.road == pressed.road)
+      })
+    }
+
+    before = watch(world)
+    expect world.drop_pressed() == has_stayed
+    changed = watch(world).filter(piece => not before.has(piece))
+    expect changed.size == if has_stayed { 1 } else { 0 }
+    for piece in changed {
+      expect piece.is_lost and piece.begins_like(pressed)
+      expect pressed.letters.starts_with(piece.letters)
+    }
   }
 }

@@ -1,5 +1,5 @@
-import test_tabs { css }
-import ./driver { color_at, develop, is_like, open_quiet, point_at, stroke }
+import test_tabs { BrowserTab, css }
+import ./driver { color_at, develop, is_like, open_on_two_pieces, open_quiet, point_at, stroke }
 
 with test_tabs
 
@@ -107,5 +107,35 @@ test "a drag ends when any control changes the map, as it does at a shortcut" {
     point_at(tab, 1250.0, 200.0)
     tab.pointer_up()
     expect tab.bounding_box(brill) == before
+  }
+}
+
+// What a tap with any of the tools would change.
+fn outcome_in(tab: BrowserTab) -> (Text?, List<Text>) {
+  (tab.stored(:local, "map"), tab.texts(css(".story li, .tally, .toast")))
+}
+
+test "a press that's begun with one tool does nothing once another is picked, by button or by key" {
+  set_time_limit(5m)
+  tab = open_on_two_pieces()
+  tab.click("Road")
+  tab.click("Lane 18")
+  tab.click("Send")
+  stroke(tab, [(1250.0, 540.0)])
+  (before, is_by_key) = (outcome_in(tab), each(false, true))
+  for first in Tool.all {
+    for second in Tool.all.filter(other => other != first) {
+      tab.click(first.title)
+      point_at(tab, 744.0, 540.0)
+      tab.pointer_down()
+      if is_by_key {
+        tab.press(second.name.first_bytes(1))
+      } else {
+        tab.press_in(second.title, "enter")
+      }
+
+      tab.pointer_up()
+      expect outcome_in(tab) == before
+    }
   }
 }

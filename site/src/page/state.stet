@@ -38,7 +38,8 @@ pub fn set_bustle(level: Int) { @bustle = level }
 pub fn follow_bead_at(point: Vec2) { @current.follow_bead_at(point) }
 
 pub fn drop_bead_at(point: Vec2) {
-  if not @current.drop_bead_at(point) {
+  @current.press_bead_at(point)
+  if not @current.drop_pressed() {
     toasts.show("Only a piece that's on a road can be dropped.", kind: :warning)
   }
 }
