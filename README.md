@@ -41,8 +41,13 @@ buds into separately wrapped pieces, which wait for each other at the next town.
   "Took off" lines tell only of the leading piece.
 - A piece is numbered by its letters' places in the message, from 1 and counting spaces. The card
   shows the pieces in that order, and marks a space as ␣. The leading piece has the first letter.
-- Drop loses the nearest bead in reach, if that's on a road. It isn't a change to the map, so it's
-  neither undone nor kept. The lost piece holds nothing up, and its parcel is still on the way.
+- Drop chooses the nearest bead in reach when the pointer goes down, and loses that piece when it
+  comes up, wherever it has got to. If it has been split meanwhile, the piece with its first letter
+  is lost. If it wasn't on a road, or has since left that road, there's a warning instead.
+- A change of tool cancels any press. A second finger cancels a press with Drop, wherever it comes
+  down, but the shortcuts for Pause, Undo and Redo don't.
+- A drop isn't a change to the map, so it's neither undone nor kept. The lost piece holds nothing
+  up, and its parcel is still on the way.
 - Three seconds later at Steady speed, the town that the piece left makes one copy of it, in that
   town's present wrappers. The copy joins the line for the same road without being read, and is then
   like any other piece. Copies join in the order of their drops, behind any parcel that joins at the

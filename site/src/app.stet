@@ -44,7 +44,7 @@ task play {
 }
 
 view Page() {
-  <main class="light" on.keydown={help.press(event)}>
+  <main class="light" on.keydown={help.press(event)} on.pointerdown={hand.notice_press(event)}>
     <canvas
       class.looking={hand.tool == :look}
       role="img"

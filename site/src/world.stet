@@ -3,6 +3,7 @@ import random { Rng }
 import shading { Vec2 }
 import ./map/atlas { Atlas }
 import ./motion/flock { Flock }
+import ./post/marks { Mark }
 import ./post/message { Message }
 import ./post/senders
 import ./post/service { Service }
@@ -23,14 +24,14 @@ claim resend_ticks == 3 * ticks_per_second
 // A message that has just been opened floats over its town, while `age` goes from 0 to 1.
 pub data Delivery { trip: TripId, text: Text, at: Vec2, age: F32 = 0 }
 
-// `edition` goes up whenever the map changes.
+// `edition` goes up whenever the map changes. `pressed` is the piece that Drop has chosen.
 pub type World {
   pub readonly service: Service,
   pub readonly flock: Flock = Flock(),
   pub readonly deliveries: List<Delivery> = [],
   pub readonly edition: Int = 0,
   spotlight: Spotlight = Spotlight(),
-  pressed: Vec2? = none,
+  pressed: Mark? = none,
   rng: Rng = random.new(1),
 }
 
@@ -62,14 +63,21 @@ pub fn World.follow_bead_at(edit self, point: Vec2) {
   if @flock.body_near(point) is some(body) { @spotlight = Spotlight.on(body.trip) }
 }
 
-pub fn World.press_bead_at(edit self, point: Vec2) { @pressed = point }
+// Chooses the nearest bead in reach to be dropped, if that's on a road.
+pub fn World.press_bead_at(edit self, point: Vec2) {
+  @pressed = if @flock.body_near(point) is some(body) {
+    @service.mark(body.trip, body.piece)
+  } else {
+    none
+  }
+}
 
-// Drops the nearest bead in reach and follows its parcel, or returns false if that isn't on a road.
+// Drops the piece that was pressed and follows its parcel. Returns false if it hasn't been on its
+// road all the while.
 pub fn World.drop_pressed(edit self) -> Bool {
-  point = @pressed.take() else return false
-  body = @flock.body_near(point) else return false
-  if not @service.drop_piece(body.trip, body.piece) { return false }
-  @spotlight = Spotlight.on(body.trip)
+  mark = @pressed.take() else return false
+  if not @service.drop_marked(mark) { return false }
+  @spotlight = Spotlight.on(mark.trip)
 
   // The bead has to go even if time is paused.
   @flock.step(@service)

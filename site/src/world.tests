@@ -152,6 +152,40 @@ test "beads that are dropped all over a busy map survive its being swapped for a
   }
 }
 
+test "if the pressed piece is split, its front part is dropped" {
+  var world = World(tunnel_map(), 0)
+  id = send_east(edit world, "HELLO THERE")
+  while not (world.followed()?.stage is some(:crossing(_))) { world.step(0) }
+
+  world.press_bead_at(world.flock.strands[id].beads[0].at)
+  expect world.flock.strands[id].beads.size == 1
+  run(edit world, 3 * ticks_per_second)
+  expect world.drop_pressed()
+  expect world.followed().map(trip => Report(trip, world.service).status) == "Missing 1–7"
+}
+
+test "a pressed piece isn't dropped once it has gone back, though it's on the same road again" {
+  var world = World(tunnel_map(), 0), cut = tunnel_map()
+  id = send_east(edit world, "HI")
+  run(edit world, 4 * ticks_per_second)
+  at = world.flock.strands[id].beads[0].at
+  world.press_bead_at(at)
+
+  // The choice of a map starts the post afresh, and its parcels' numbers too.
+  if each(false, true) {
+    world.start_over(tunnel_map(), 0)
+    expect send_east(edit world, "NO") == id
+  } else {
+    cut.remove_road(cut.roads.keys()[0])
+    world.redraw(cut)
+    world.redraw(tunnel_map())
+  }
+
+  run(edit world, 4 * ticks_per_second)
+  expect not world.drop_pressed()
+  expect world.drop_bead_at(world.flock.strands[id].beads[0].at)
+}
+
 // A piece as an onlooker knows it, who counts the letters before it. It has a `road` while it's on
 // one.
 data Watched { trip: TripId, start: Int, letters: List<u8>, road: (TownId, TownId)?, is_lost: Bool }

@@ -40,8 +40,8 @@ pub fn tied_routes() -> Atlas {
 }
 
 // Eight towns in two uneven rows, with roads of any width that make junctions and loops. Countries
-// end up inside, beside and around each other. Their loops give way without limit, which makes odder
-// shapes than the page's tool allows, but none that a kept map can't have.
+// end up inside, beside and around each other. Their loops give way without limit, which makes
+// odder shapes than the page's tool allows, but none that a kept map can't have.
 pub fn drawn_map(edit rng: Rng) -> Atlas {
   var atlas = Atlas()
   sites = List.filled_by(8, k => {

@@ -34,7 +34,7 @@ pub fn develop(tab: BrowserTab) {
 }
 
 // In a window of this size, the map is drawn at half scale.
-fn on_screen(x: F64, y: F64) -> (F64, F64) { (330.0 + x / 2.0, 35.0 + y / 2.0) }
+pub fn on_screen(x: F64, y: F64) -> (F64, F64) { (330.0 + x / 2.0, 35.0 + y / 2.0) }
 
 pub fn color_at(tab: BrowserTab, x: F64, y: F64) -> TestColor {
   (across, down) = on_screen(x, y)

@@ -2,7 +2,7 @@
 // happens to the parcel.
 import test_tabs { BrowserTab, css, wait }
 import ./driver {
-  await_status, color_at, develop, is_like, open_on_two_pieces, point_at, reload, stroke,
+  await_status, color_at, develop, is_like, on_screen, open_on_two_pieces, point_at, reload, stroke,
 }
 
 with test_tabs
@@ -120,6 +120,38 @@ test "picking Erase by its button while a piece is pressed neither drops nor era
   tab.press_in("Erase", "enter")
   tab.pointer_up()
   expect drops_in(tab).is_empty() and tab.stored(:local, "map") == kept
+}
+
+test "a pressed piece is still dropped after a shortcut that leaves Drop in hand" {
+  set_time_limit(5m)
+  tab = open_with_piece_pressed()
+  for key in ["p", "d", "ctrl+z"] {
+    tab.press(key)
+    wait(200ms)
+  }
+
+  tab.pointer_up()
+  expect tab.count(css(".country")) == 0
+  expect drops_in(tab) == ["“HELLO T” (1–7) was dropped on the road to Brill."]
+}
+
+test "a second finger lets a pressed piece go, on the map or beside it" {
+  set_time_limit(5m)
+  tab = open_on_two_pieces(has_touch_screen: true)
+  tab.click("Drop")
+  (x, y) = on_screen(744.0, 540.0)
+  for target in [css("canvas"), css(".lede")] {
+    for first_up in [1, 2] {
+      tab.finger_down(css("canvas"), x, y)
+      tab.finger_down(target, if target == css("canvas") { x + 200.0 } else { 9.0 }, 9.0, finger: 2)
+      for finger in [first_up, 3 - first_up] { tab.finger_up(finger: finger) }
+      expect drops_in(tab).is_empty() and not tab.is_visible(refusal)
+    }
+  }
+
+  tab.finger_down(css("canvas"), x, y)
+  tab.finger_up()
+  expect drops_in(tab).size == 1
 }
 
 test "a piece that's put back while paused is where it was, and goes on as if it had never gone" {

@@ -46,6 +46,8 @@ type Drag =
   | panning
   | moving(town: TownId, edition: Int, has_moved: Bool)
   | drawing(stroke: List<Vec2>)
+  | dropping(pointer: Int)
+  | canceled
 
 var pointers = Pointers()
 var drag: Drag? = none
@@ -69,9 +71,23 @@ fn sketch_of(stroke: [Vec2]) -> List<Line> {
   }
 }
 
-pub fn pick_up(chosen: Tool) { (@tool, @picks) = (chosen, @picks + 1) }
+// A press that was begun with one tool mustn't be finished with another.
+pub fn pick_up(chosen: Tool) {
+  if chosen != @tool { (@drag, @sketch) = (:canceled, []) }
+  (@tool, @picks) = (chosen, @picks + 1)
+}
 
-pub fn let_go() { (@drag, @sketch) = (none, []) }
+fn let_go() { (@drag, @sketch) = (none, []) }
+
+// A shortcut ends a drag or a stroke. A piece stays pressed, so that one can pause meanwhile.
+pub fn interrupt() {
+  if @drag is some(:panning | :moving(_, _, _) | :drawing(_)) { let_go() }
+}
+
+// A second finger cancels a drop even if it comes down beside the map.
+pub fn notice_press(event: PointerEvent) {
+  if @drag is some(:dropping(pointer)) and pointer != event.id { @drag = :canceled }
+}
 
 pub fn set_gauge(chosen: Gauge) { @gauge = chosen }
 
@@ -84,6 +100,9 @@ pub fn press(event: PointerEvent) {
   point = viewport.point_under(event.x, event.y)
   @drag = if @pointers.count() > 1 or event.button != 0 {
     :panning
+  } else if @tool == :drop {
+    state.press_bead_at(point)
+    :dropping(event.id)
   } else if @tool != :look {
     :drawing([point])
   } else if drafting.town_at(state.current.service.atlas, point) is some(town) {
@@ -105,14 +124,21 @@ pub fn move(event: PointerEvent) {
       }
     }
     some(:drawing(stroke)) => extend(stroke, point)
-    none => {}
+    some(:dropping(_) | :canceled) | none => {}
   }
 }
 
 pub fn lift(event: PointerEvent) {
   is_tap = @pointers.lift(event)
-  if is_tap and @tool == :look { state.follow_bead_at(viewport.point_under(event.x, event.y)) }
-  if @drag is some(:drawing(stroke)) { use_tool(stroke) }
+  match @drag {
+    some(:drawing(stroke)) => use_tool(stroke)
+    some(:dropping(pointer)) => if pointer == event.id { state.drop_pressed() }
+    some(:canceled) => {}
+    else => if is_tap and @tool == :look {
+      state.follow_bead_at(viewport.point_under(event.x, event.y))
+    }
+  }
+
   if @pointers.count() == 0 { let_go() }
 }
 
@@ -128,9 +154,8 @@ pub fn turn_wheel(event: PointerEvent) {
 
 fn use_tool(stroke: [Vec2]) {
   match @tool {
-    :look => {}
+    :look | :drop => {}
     :send => send_along(stroke)
-    :drop => state.drop_bead_at(stroke[0])
     :country => state.change_map((edit atlas) => drafting.draw_country(edit atlas, stroke))
     :road => state.change_map((edit atlas) => drafting.draw_road(edit atlas, stroke, @gauge))
     :erase => state.change_map((edit atlas) => drafting.erase(edit atlas, stroke[0]))

@@ -27,9 +27,7 @@ pub fn open() { @is_open = true }
 
 pub fn press(event: KeyEvent) {
   chosen = @listener.press(event, commands) else return
-
-  // A stroke that was begun with one tool mustn't be finished with another.
-  hand.let_go()
+  hand.interrupt()
   match chosen {
     :pick_up(tool) => hand.pick_up(tool)
     :pause => state.toggle_pause()

@@ -37,8 +37,9 @@ pub fn set_bustle(level: Int) { @bustle = level }
 
 pub fn follow_bead_at(point: Vec2) { @current.follow_bead_at(point) }
 
-pub fn drop_bead_at(point: Vec2) {
-  @current.press_bead_at(point)
+pub fn press_bead_at(point: Vec2) { @current.press_bead_at(point) }
+
+pub fn drop_pressed() {
   if not @current.drop_pressed() {
     toasts.show("Only a piece that's on a road can be dropped.", kind: :warning)
   }

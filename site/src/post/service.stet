@@ -4,6 +4,7 @@ import ../map/network { Network }
 import ../rules/ids { TownId }
 import ../rules/parcel { Turn }
 import ./losses
+import ./marks { Mark, mark_of }
 import ./redraws
 import ./ticks
 import ./traffic { Posting, Traffic, drops_one, postings_of }
@@ -42,6 +43,37 @@ pub fn Service.drop_piece(edit self, id: TripId, piece: Int) -> Bool {
   }
 
   @traffic.drop_piece(id, piece, @network)
+}
+
+// It's none unless the piece is on a road.
+pub fn Service.mark(self, id: TripId, piece: Int) -> Mark? {
+  claim if result is some(mark) {
+    mark.trip == id and any trip in @traffic.trips { mark.is_on(trip, piece, @network) }
+  }
+
+  mark_of(try @traffic.trips.first_where(trip => trip.id == id), piece, @network)
+}
+
+// Loses the piece that was marked, or its front part, unless that has left its road.
+pub fn Service.drop_marked(edit self, mark: Mark) -> Bool {
+  spec turn = Turn { tick: old @traffic.tick + resend_ticks, drop: old @traffic.drops + 1 }
+  claim result == any trip in old @traffic.trips {
+    any index in 0..trip.parcel.pieces.size { mark.is_on(trip, index, old @network) }
+  }
+
+  claim if result {
+    any trip in old @traffic.trips {
+      any index in 0..trip.parcel.pieces.size {
+        mark.is_on(trip, index, old @network)
+          and drops_one(old @traffic.trips, @traffic.trips, trip.id, index, turn)
+      }
+    }
+  } else {
+    identical(self, old self)
+  }
+
+  piece = mark.piece_in(@traffic.trips, @network) else return false
+  @drop_piece(mark.trip, piece)
 }
 
 pub fn Service.can_put_back(self) -> Bool { @traffic.can_put_back(@network) }
