@@ -1,5 +1,8 @@
-import test_tabs { BrowserTab, css }
-import ./driver { color_at, develop, is_like, open_on_two_pieces, open_quiet, point_at, stroke }
+import test_tabs { BrowserTab, css, wait }
+import ./driver {
+  await_quiet, color_at, develop, is_like, open_on_two_pieces, open_quiet, open_world, point_at,
+  stroke,
+}
 
 with test_tabs
 
@@ -138,4 +141,39 @@ test "a press that's begun with one tool does nothing once another is picked, by
       expect outcome_in(tab) == before
     }
   }
+}
+
+// Brill is at (500, 220), and its square has swollen to a radius of about 70.
+fn open_on_busy_brill() -> BrowserTab {
+  tab = open_world()
+  wait(2700ms)
+  tab.click("Pause")
+  tab
+}
+
+const brill_name = css(".town", text: "Brill")
+
+test "Erase on the outer part of a busy town's square erases the town" {
+  set_time_limit(5m)
+  tab = open_on_busy_brill()
+  tab.click("Erase")
+  stroke(tab, [(500.0, 160.0)])
+  expect tab.count(brill_name) == 0 and tab.count(css(".country")) == 9
+}
+
+test "Look drags a busy town by its square's outer part, and a square that has shrunk reaches less" {
+  set_time_limit(5m)
+  tab = open_on_busy_brill()
+  before = tab.bounding_box(brill_name).x - tab.bounding_box(css(".town", text: "Ashby")).x
+  stroke(tab, [(500.0, 160.0), (580.0, 200.0)])
+  expect tab.bounding_box(brill_name).x - tab.bounding_box(css(".town", text: "Ashby")).x != before
+  expect not tab.is_disabled("Undo")
+  tab.click("Undo")
+
+  await_quiet(tab)
+  wait(1s)
+  tab.click("Erase")
+  stroke(tab, [(500.0, 160.0)])
+  expect tab.count(brill_name) == 1 and tab.count(css(".country")) == 8
+  expect tab.count(css(".country", text: "Coral")) == 0
 }
