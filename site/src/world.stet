@@ -2,6 +2,7 @@
 import random { Rng }
 import shading { Vec2 }
 import ./map/atlas { Atlas }
+import ./map/drafting
 import ./motion/flock { Flock }
 import ./post/marks { Mark }
 import ./post/message { Message }
@@ -58,6 +59,11 @@ pub fn World.redraw(edit self, take atlas: Atlas) {
 }
 
 pub fn World.followed(self) -> read Trip? { @spotlight.trip(@service) }
+
+// Where a press counts as being: at the middle of the town that it touches, or else where it is.
+pub fn World.aim(self, point: Vec2) -> Vec2 {
+  drafting.town_at(@service.atlas, point).map(town => @service.atlas.towns[town].at) else point
+}
 
 pub fn World.follow_bead_at(edit self, point: Vec2) {
   if @flock.body_near(point) is some(body) { @spotlight = Spotlight.on(body.trip) }

@@ -1,4 +1,5 @@
-import shading { vec2 }
+import math { tau }
+import shading { direction, vec2 }
 import ./map/kinds { Gauge }
 import ./map/presets { Preset }
 import ./map/samples { Valley }
@@ -43,6 +44,33 @@ fn send_east(edit world: World, text: Message) -> TripId {
   towns = world.service.atlas.towns.keys()
   world.send_and_follow(text, towns[0], towns[1])
   world.followed()?.id else panic("it has just been sent")
+}
+
+// A square is drawn with a rim of 4, and a small one reaches 54.
+test "a press goes to a town whose square or rim it's on, however large, and to no other" (
+  seed: u32,
+) {
+  set_time_limit(3m)
+  var rng = random.new(seed), valley = Valley(:lane)
+
+  // These two are as near as towns can be, so a large square comes more than halfway.
+  valley.atlas.move_town(valley.towns[1], vec2(-150, 0))
+  var world = World(valley.atlas, 0)
+  towns = world.service.atlas.towns.keys().map(id => (id, world.service.atlas.towns[id].at))
+  for (id, _) in towns {
+    for _ in 0..rng.below(3) * 5 { world.send_and_follow("MARIGOLD", id, towns[rng.below(5)].0) }
+  }
+
+  run(edit world, rng.below(200))
+  for _ in 0..200 {
+    point = towns[rng.below(5)].1 + direction(F32(rng.float()) * tau) * F32(rng.float() * 90.0)
+    touched = towns.filter(((id, at)) => {
+      (at - point).length() < max(world.flock.square_radius(id) + 4, 54)
+    })
+
+    aim = world.aim(point)
+    expect if touched.is_empty() { aim == point } else { touched.any(((_, at)) => at == aim) }
+  }
 }
 
 // A press that takes no time.

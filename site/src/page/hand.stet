@@ -42,10 +42,11 @@ task show_hint {
 }
 
 // A town is held only on one edition of the map, since any other change may have taken it away.
+// A stroke's `aim` is fixed at the press, since squares swell and shrink.
 type Drag =
   | panning
   | moving(town: TownId, edition: Int, has_moved: Bool)
-  | drawing(stroke: List<Vec2>)
+  | drawing(stroke: List<Vec2>, aim: Vec2)
   | dropping(pointer: Int)
   | canceled
 
@@ -55,11 +56,16 @@ var drag: Drag? = none
 // What's being drawn. As a live value, it would be worked out again at every tick of the world.
 pub var sketch: List<Line> = []
 
-fn extend(stroke: [Vec2], point: Vec2) {
+fn extend(stroke: [Vec2], aim: Vec2, point: Vec2) {
   if (point - stroke[stroke.size - 1]).length() < shortest_move { return }
   longer = stroke.list() + [point]
-  @sketch = sketch_of(longer)
-  @drag = :drawing(longer)
+  @sketch = sketch_of(aimed(longer, aim))
+  @drag = :drawing(longer, aim)
+}
+
+// Only a loop begins just where it was pressed.
+fn aimed(stroke: [Vec2], aim: Vec2) -> List<Vec2> {
+  if @tool == :country and stroke.size > 1 { stroke } else { [aim].list() + stroke[1..] }
 }
 
 fn sketch_of(stroke: [Vec2]) -> List<Line> {
@@ -81,7 +87,7 @@ fn let_go() { (@drag, @sketch) = (none, []) }
 
 // A shortcut ends a drag or a stroke. A piece stays pressed, so that one can pause meanwhile.
 pub fn interrupt() {
-  if @drag is some(:panning | :moving(_, _, _) | :drawing(_)) { let_go() }
+  if @drag is some(:panning | :moving(_, _, _) | :drawing(_, _)) { let_go() }
 }
 
 // A second finger cancels a drop even if it comes down beside the map.
@@ -98,14 +104,15 @@ pub fn press(event: PointerEvent) {
   @pointers.press(event)
   let_go()
   point = viewport.point_under(event.x, event.y)
+  aim = state.current.aim(point)
   @drag = if @pointers.count() > 1 or event.button != 0 {
     :panning
   } else if @tool == :drop {
     state.press_bead_at(point)
     :dropping(event.id)
   } else if @tool != :look {
-    :drawing([point])
-  } else if drafting.town_at(state.current.service.atlas, point) is some(town) {
+    :drawing([point], aim)
+  } else if drafting.town_at(state.current.service.atlas, aim) is some(town) {
     :moving(town, state.edition, false)
   } else {
     :panning
@@ -123,7 +130,7 @@ pub fn move(event: PointerEvent) {
         @drag = :moving(town, state.edition, true)
       }
     }
-    some(:drawing(stroke)) => extend(stroke, point)
+    some(:drawing(stroke, aim)) => extend(stroke, aim, point)
     some(:dropping(_) | :canceled) | none => {}
   }
 }
@@ -131,7 +138,7 @@ pub fn move(event: PointerEvent) {
 pub fn lift(event: PointerEvent) {
   is_tap = @pointers.lift(event)
   match @drag {
-    some(:drawing(stroke)) => use_tool(stroke)
+    some(:drawing(stroke, aim)) => use_tool(aimed(stroke, aim))
     some(:dropping(pointer)) => if pointer == event.id { state.drop_pressed() }
     some(:canceled) => {}
     else => if is_tap and @tool == :look {
