@@ -81,6 +81,8 @@ buds into separately wrapped pieces, which wait for each other at the next town.
   while paused.
 - A tap goes to a town first, then to the nearest road, and then to the nearest border. A town
   that's being dragged is let go if anything else changes the map.
+- A town is all of its square, with its rim, as large as it's drawn when the pointer goes down. A
+  small one reaches 54 from its middle. A tap with Country there makes a country around the town.
 - Erasing loses no parcel. Pieces on an erased or closed road go back to the town that they left,
   where they're wrapped as the leading piece is and rejoin at once. An erased town's post passes to
   the nearest, and a parcel with no route waits for one. Undoing a town's erasure doesn't give it

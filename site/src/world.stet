@@ -62,7 +62,7 @@ pub fn World.followed(self) -> read Trip? { @spotlight.trip(@service) }
 
 // Where a press counts as being: at the middle of the town that it touches, or else where it is.
 pub fn World.aim(self, point: Vec2) -> Vec2 {
-  drafting.town_at(@service.atlas, point).map(town => @service.atlas.towns[town].at) else point
+  drafting.aim(@service.atlas, point, town => @flock.square_radius(town))
 }
 
 pub fn World.follow_bead_at(edit self, point: Vec2) {

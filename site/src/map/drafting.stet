@@ -4,7 +4,7 @@ import ../rules/ids { CountryId, RoadId, TownId }
 import ./atlas { Atlas, Refusal, Road, town_spacing }
 import ./kinds { Gauge }
 import ./outline { Outline }
-import ./sizes { half_width }
+import ./sizes { half_width, square_rim }
 
 // How near to the middle of each thing the pointer has to be, to touch it.
 const town_reach: F32 = 54
@@ -20,6 +20,15 @@ const tap_radii: List<F32> = [110, 170, 230, 290, 350, 80, 55]
 pub fn town_at(atlas: Atlas, point: Vec2, reach: F32 = town_reach) -> TownId? {
   id = try atlas.nearest_town(point)
   if (atlas.towns[id].at - point).length() < reach { id } else { none }
+}
+
+// The middle of the town that a press touches, or else its own point. All of a square counts,
+// however it has swollen, so that needn't be the nearest town.
+pub fn aim(atlas: Atlas, point: Vec2, square_radius: fn(TownId) -> F32) -> Vec2 {
+  towns = atlas.towns.map((id, town) => (id, (town.at - point).length()))
+  touched =
+    towns.filter(((id, distance)) => distance < max(town_reach, square_radius(id) + square_rim))
+  nearest_of(touched).map(id => atlas.towns[id].at) else point
 }
 
 // A town that's so near that there's no room for another at this point.

@@ -6,6 +6,9 @@ import ./way { pace_length }
 const radius_per_letter: F32 = 0.95
 const bare_radius: F32 = 3
 
+// A town's square is drawn with a rim this wide around it.
+pub const square_rim: F32 = 4
+
 pub fn radius_of(thickness: F32) -> F32 { bare_radius + radius_per_letter * thickness }
 
 pub fn half_width(gauge: Gauge) -> F32 { radius_of(F32(gauge.width)) + 1.5 }

@@ -1,4 +1,4 @@
-import test_tabs { BrowserTab, css, wait }
+import test_tabs { BrowserTab, becomes_true, css, wait }
 import ./driver {
   await_quiet, color_at, develop, is_like, open_on_two_pieces, open_quiet, open_world, point_at,
   stroke,
@@ -176,4 +176,28 @@ test "Look drags a busy town by its square's outer part, and a square that has s
   stroke(tab, [(500.0, 160.0)])
   expect tab.count(brill_name) == 1 and tab.count(css(".country")) == 8
   expect tab.count(css(".country", text: "Coral")) == 0
+}
+
+test "Road and Country take a busy town's square for the town, as large as it was when pressed" {
+  set_time_limit(5m)
+  tab = open_on_busy_brill()
+
+  // The street to Ely runs under this part of the square.
+  tab.click("Road")
+  stroke(tab, [(562.0, 226.0)])
+  expect tab.stored(:local, "map") is none
+
+  tab.click("Country")
+  stroke(tab, [(500.0, 220.0)])
+  around_brill = tab.stored(:local, "map")
+  expect tab.count(css(".country")) == 10
+  tab.click("Undo")
+
+  tab.type("Traffic", "0")
+  point_at(tab, 500.0, 160.0)
+  tab.pointer_down()
+  tab.press_in("Fast", "enter")
+  expect becomes_true(60s, () => tab.texts(css(".tally"))[0].starts_with("0 on the way"))
+  tab.pointer_up()
+  expect tab.stored(:local, "map") == around_brill
 }

@@ -2,6 +2,7 @@
 import gpu
 import graphics { RenderPass }
 import shading { Quad, Vec2, abs, smoothstep, transparent, vec2 }
+import ../map/sizes { square_rim }
 import ./paint { Lens, asphalt, chalk, ink, over, shadow }
 
 pub data Square { at: Vec2, radius: F32 }
@@ -13,8 +14,8 @@ pub fn draw_curbs(edit pass: RenderPass, squares: gpu.Buffer<Square>, lens: Lens
     square => Quad.square(square.at, square.radius + 18),
     (pixel, square) => {
       at = pixel.position_2d() - square.at
-      beneath = shadow((at - vec2(1, 3)).length() - square.radius - 4, 8, 0.4)
-      over(beneath, chalk, lens.cover(at.length() - square.radius - 4))
+      beneath = shadow((at - vec2(1, 3)).length() - square.radius - square_rim, 8, 0.4)
+      over(beneath, chalk, lens.cover(at.length() - square.radius - square_rim))
     },
   )
 }
