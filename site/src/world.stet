@@ -58,6 +58,9 @@ pub fn World.redraw(edit self, take atlas: Atlas) {
   @flock.step(@service)
 }
 
+// Call this as real time passes, whether or not the post is paused.
+pub fn World.catch_up(edit self, _seconds: F64) {}
+
 pub fn World.followed(self) -> read Trip? { @spotlight.trip(@service) }
 
 // Where a press counts as being: at the middle of the town that it touches, or else where it is.

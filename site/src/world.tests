@@ -1,5 +1,5 @@
 import math { tau }
-import shading { direction, vec2 }
+import shading { Vec2, direction, vec2 }
 import ./map/kinds { Gauge }
 import ./map/presets { Preset }
 import ./map/samples { Valley }
@@ -292,5 +292,85 @@ test "a press drops its own piece or that one's front, if it has stayed on its r
       expect piece.is_lost and piece.begins_like(pressed)
       expect pressed.letters.starts_with(piece.letters)
     }
+  }
+}
+
+// Where a piece is, and how far from there its bead may be. A moving bead trails by a few paces.
+fn place_of(world: World, trip: Trip, index: Int) -> (Vec2, F32) {
+  (piece, service) = (trip.parcel.pieces[index], world.service)
+  var town = trip.town
+  if trip.stage is :crossing(next) and piece.presence == :present {
+    way = service.network.way(trip.town, next) else panic("its road should be open")
+    if piece.pace < way.paces { return (way.place_of(piece.pace), 1) }
+    town = next
+  }
+
+  (service.atlas.towns[town].at, world.flock.square_radius(town) + 0.01)
+}
+
+// `leeway` is for beads that trail their pieces while the post runs.
+fn expect_beads_in_place(world: World, leeway: F32 = 0) {
+  for trip in world.service.traffic.trips {
+    for index, bead in world.flock.strands[trip.id].beads {
+      (place, room) = place_of(world, trip, index)
+      expect bead.is_lost or (bead.at - place).length() <= room + leeway
+    }
+  }
+}
+
+test "a second after a chosen map is undone, each of its 22 parcels has its bead in its new town" {
+  var world = World(Preset.two_empires.atlas(), 5)
+  first = copy world.service.atlas
+  world.start_over(Preset.onion.atlas(ids_above: first.last_id), 5)
+  world.redraw(first)
+  world.catch_up(1.0)
+  expect world.service.traffic.trips.size == 22
+  expect_beads_in_place(world)
+}
+
+fn change_at_random(edit world: World, edit rng: Rng) {
+  var atlas = copy world.service.atlas
+  town = atlas.towns.keys()[rng.below(atlas.towns.size)]
+  nearby = atlas.towns[town].at + direction(F32(rng.float()) * tau) * F32(rng.between(0, 600))
+  other = Preset.all[rng.below(4)].atlas(ids_above: atlas.last_id)
+  match rng.below(6) {
+    0 => atlas.remove_town(town) catch _ {}
+    1 => atlas.move_town(town, nearby) catch _ {}
+    2 => if rng.choice(atlas.roads.keys()) is some(road) { atlas.remove_road(road) }
+    3 => drafting.draw_country(edit atlas, [nearby]) catch _ {}
+    4 => atlas = other
+    else => return world.start_over(other, 3)
+  }
+
+  if atlas == world.service.atlas { return change_at_random(edit world, edit rng) }
+  world.redraw(atlas)
+}
+
+test "a second after any change to the map, every bead is where its piece is, paused or not" (
+  seed: u32,
+) {
+  set_time_limit(5m)
+  var rng = random.new(seed), world = World(Preset.all[rng.below(4)].atlas(), rng.between(2, 8))
+  for _ in 0..4 {
+    run(edit world, rng.below(120))
+    for body in world.flock.strands.values().flat_map(strand => strand.shown()) {
+      if rng.chance(0.1) { _ = world.drop_bead_at(body.at) }
+    }
+
+    change_at_random(edit world, edit rng)
+
+    // These are Slow's 18 ticks a second, or none, at one of three frame rates.
+    (frames, is_paused) = ([2, 18, 144][rng.below(3)], rng.chance(0.7))
+    before = copy world.service
+    for frame in 0..frames {
+      world.catch_up(1.0 / F64(frames))
+      if not is_paused {
+        run(edit world, 18 * (frame + 1) / frames - 18 * frame / frames)
+      }
+    }
+
+    // A piece that has only just set out has its bead still crossing the square.
+    expect_beads_in_place(world, leeway: if is_paused { 0 } else { 120 })
+    if is_paused { expect world.service.traffic.trips == before.traffic.trips }
   }
 }
