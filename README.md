@@ -88,6 +88,8 @@ buds into separately wrapped pieces, which wait for each other at the next town.
   the nearest, and a parcel with no route waits for one. Undoing a town's erasure doesn't give it
   back its post. Choosing a map from the menu starts the post afresh. Undoing that erases the chosen
   map, so its post passes to the earlier map's towns.
+- Within a second of any change to the map, even while paused, each bead and flag is where its piece
+  is: in its town's square, or at its place on its road. The post itself stays paused.
 - The browser keeps the map after every change, including a town's drag, Undo, Redo and the choice
   of a map, and the page reopens on it. Parcels, Undo's history, speed, traffic and the view start
   afresh. A first visit opens Two empires.

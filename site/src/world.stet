@@ -16,6 +16,9 @@ pub const ticks_per_second = 60
 const warm_up_ticks = 12 * ticks_per_second
 const delivery_ticks: F32 = 110
 
+// After a change to the map, beads hurry to their places for this many sixtieths of a real second.
+const catch_up_rounds = 48.0
+
 // Whatever waits in a town is rewrapped at each chore, so it begins to follow within a second.
 claim chore_ticks <= ticks_per_second
 
@@ -33,6 +36,7 @@ pub type World {
   pub readonly edition: Int = 0,
   spotlight: Spotlight = Spotlight(),
   pressed: Mark? = none,
+  rounds_left: F64 = 0.0,
   rng: Rng = random.new(1),
 }
 
@@ -47,10 +51,11 @@ pub fn World.new(take atlas: Atlas, bustle: Int) -> World {
 }
 
 pub fn World.start_over(edit self, take atlas: Atlas, bustle: Int) {
-  self = World { ..World(atlas, bustle), edition: @edition + 1 }
+  self = World { ..World(atlas, bustle), edition: @edition + 1, rounds_left: catch_up_rounds }
 }
 
 pub fn World.redraw(edit self, take atlas: Atlas) {
+  if atlas != @service.atlas { @rounds_left = catch_up_rounds }
   @service.redraw(atlas)
   @edition += 1
 
@@ -58,8 +63,14 @@ pub fn World.redraw(edit self, take atlas: Atlas) {
   @flock.step(@service)
 }
 
+pub fn World.is_catching_up(self) -> Bool { @rounds_left > 0.0 }
+
 // Call this as real time passes, whether or not the post is paused.
-pub fn World.catch_up(edit self, _seconds: F64) {}
+pub fn World.catch_up(edit self, seconds: F64) {
+  before = @rounds_left.ceil().to_int_clamped()
+  @rounds_left = max(@rounds_left - seconds * ticks_per_second, 0.0)
+  for left in reverse @rounds_left.ceil().to_int_clamped()..before { @flock.hurry(@service, left) }
+}
 
 pub fn World.followed(self) -> read Trip? { @spotlight.trip(@service) }
 

@@ -2,7 +2,7 @@ import math { tau }
 import shading { Vec2, direction, vec2 }
 import ./map/kinds { Gauge }
 import ./map/presets { Preset }
-import ./map/samples { Valley }
+import ./map/samples { Valley, fullest_map }
 import ./post/dropping { tunnel_map }
 import ./post/report { Report }
 
@@ -373,4 +373,21 @@ test "a second after any change to the map, every bead is where its piece is, pa
     expect_beads_in_place(world, leeway: if is_paused { 0 } else { 120 })
     if is_paused { expect world.service.traffic.trips == before.traffic.trips }
   }
+}
+
+test "beads glide to their town, even from millions of units away, and then stay still" {
+  var world = World(each(tunnel_map(), fullest_map(9_000_000)), 5)
+  world.redraw(Preset.blank.atlas(ids_above: world.service.atlas.last_id))
+  world.catch_up(1.0 / 30.0)
+  towns = world.service.atlas.towns.values()
+  expect world.flock.strands.any((_, strand) => {
+    towns.all(town => (strand.beads[0].at - town.at).length() > 80)
+  })
+
+  world.catch_up(0.9)
+  expect_beads_in_place(world)
+
+  // A tap that leaves the map as it was doesn't set them off again.
+  world.redraw(copy world.service.atlas)
+  expect not world.is_catching_up()
 }

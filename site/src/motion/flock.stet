@@ -48,6 +48,25 @@ pub fn Flock.step(edit self, service: Service) {
   flourishes.fade(edit @flourishes)
 }
 
+// Moves the beads toward their places, and nothing else. A change to the map can leave one far from
+// its square, so it's drawn in quickly, and all the way when there are no rounds left.
+pub fn Flock.hurry(edit self, service: Service, rounds_left: Int) {
+  for trip in service.traffic.trips {
+    if edit @strands.get(trip.id) is some(strand) { strand.follow(trip, service) }
+  }
+
+  @jostle()
+  @fit_squares(service)
+  share = max(0.3, 1 / F32(rounds_left + 1))
+  for _, edit strand in @strands {
+    for edit bead in strand.beads {
+      town = bead.square else continue
+      outward = bead.at - service.atlas.towns[town].at
+      bead.at -= outward.normalize_or_zero() * (max(outward.length() - @squares[town], 0) * share)
+    }
+  }
+}
+
 pub data Body { trip: TripId, piece: Int, at: Vec2, radius: F32 }
 
 // Beads in a square make way for each other, and for those on the roads.

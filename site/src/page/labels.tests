@@ -23,9 +23,11 @@ test "while paused, a bead and its flag go back to the town that the card names"
   tab.click("Undo")
   wait(1s)
   expect is_flag_at(tab, 350.0, 540.0)
+
+  // These are just beside the line that marks the route.
   develop(tab)
-  expect [345.0, 350.0, 355.0, 360.0].any(x => color_at(tab, x, 540.0).r > 150)
-  expect is_like(color_at(tab, 700.0, 540.0), 0x343b54)
+  expect [345.0, 350.0, 355.0, 360.0].any(x => color_at(tab, x, 548.0).r > 150)
+  expect is_like(color_at(tab, 700.0, 548.0), 0x343b54)
 
   wait(2s)
   expect tab.texts(css(".parcel h2")) == ["Being sorted in Ashby"]

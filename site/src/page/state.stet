@@ -51,7 +51,7 @@ pub fn send(text: Message, from: TownId, to: TownId) { @current.send_and_follow(
 
 // A hidden tab gets no frames, so a long gap counts as a short one.
 pub fn pass_time(seconds: F64) {
-  @current.catch_up(seconds)
+  if @current.is_catching_up() { @current.catch_up(seconds) }
   if @is_paused { return }
 
   @unspent += min(seconds, 0.1) * ticks_per_second * @speed.rate
