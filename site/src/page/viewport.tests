@@ -180,3 +180,38 @@ test "on the smallest phones, Put back can be tapped, and covers neither the too
   tab.tap("Look")
   expect not tab.is_visible("Put back")
 }
+
+// Taps the canvas at a place on the map, as it's first shown in this window.
+fn tap_map(tab: BrowserTab, window: BoundingBox, across: F64, down: F64) {
+  Placement { x, y, scale } = fitted(window.width, window.height)
+  tab.finger_down(css("canvas"), x + across * scale, y + down * scale)
+  tab.finger_up()
+}
+
+// Each notice is whole and in the window, and clear of the controls, the card and the hint.
+fn expect_notices_clear(tab: BrowserTab, window: BoundingBox) {
+  notices = tab.bounding_boxes(css(".toast"))
+  others = tab.bounding_boxes(css(".sidebar .panel, .toolbar > *, [role=menuitem]"))
+  expect not tab.overflows_horizontally(css(".toast"))
+  for k, notice in notices {
+    expect lies_within(notice, window) and lies_within(notice, tab.bounding_box(css(".toasts")))
+    for other in others + notices[..k] { expect not notice.overlaps(other) }
+  }
+}
+
+test "on a phone, three misses with Drop give one warning, and Pause can be tapped" {
+  set_time_limit(5m)
+  tab = open_quiet("Open country", has_touch_screen: true)
+  window = resize_to(tab, each((390, 844), (320, 568), (568, 320)))
+  tab.tap("Drop")
+  for _ in 0..3 {
+    tap_map(tab, window, 200.0, 600.0)
+    wait(300ms)
+  }
+
+  expect tab.count(css(".toast")) == 1
+  expect tab.is_visible("Only a piece that's on a road can be dropped.")
+  expect_notices_clear(tab, window)
+  tab.tap("Pause")
+  expect tab.is_visible("Play")
+}
