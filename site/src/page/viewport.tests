@@ -190,12 +190,12 @@ fn tap_map(tab: BrowserTab, window: BoundingBox, across: F64, down: F64) {
 
 // Each notice is whole and in the window, and clear of the controls, the card and the hint.
 fn expect_notices_clear(tab: BrowserTab, window: BoundingBox) {
-  notices = tab.bounding_boxes(css(".toast"))
+  boxes = tab.bounding_boxes(css(".toast"))
   others = tab.bounding_boxes(css(".sidebar .panel, .toolbar > *, [role=menuitem]"))
   expect not tab.overflows_horizontally(css(".toast"))
-  for k, notice in notices {
+  for k, notice in boxes {
     expect lies_within(notice, window) and lies_within(notice, tab.bounding_box(css(".toasts")))
-    for other in others + notices[..k] { expect not notice.overlaps(other) }
+    for other in others + boxes[..k] { expect not notice.overlaps(other) }
   }
 }
 
@@ -214,4 +214,68 @@ test "on a phone, three misses with Drop give one warning, and Pause can be tapp
   expect_notices_clear(tab, window)
   tab.tap("Pause")
   expect tab.is_visible("Play")
+}
+
+// These are the page's longest, and a few more.
+const notices: List<Text> = [
+  "A parcel goes from a town to a town.",
+  "Only a piece that's on a road can be dropped.",
+  "Countries nest no more than five deep.",
+  "This map couldn't be kept, so a reload will lose your changes.",
+  "Borders can't cross. Draw inside a country, beside it or all the way around it.",
+  "A road has closed, since the wrappers alone would fill it. Widen it to open it again.",
+]
+
+// Gives each of those twice over, but for the two that a change to the map gives, and then leaves
+// the tallest toolbar in hand.
+fn open_on_many_notices(has_touch_screen: Bool) -> BrowserTab {
+  tab = open_quiet("The onion", has_touch_screen: has_touch_screen)
+  tab.set_storage_full(true)
+  for (tool, places) in [
+    ("Send", [(0.0, 200.0)].list()),
+    ("Drop", [(0.0, 200.0)].list()),
+    ("Country", [(800.0, 540.0)].list()),
+    ("Country", [(0.0, 600.0), (800.0, 600.0), (800.0, 750.0), (0.0, 750.0)].list()),
+    ("Road", [(945.0, 540.0)].list()),
+  ] {
+    tab.click(tool)
+    for _ in 0..2 { stroke(tab, places) }
+  }
+
+  tab
+}
+
+test "in any window, however many notices there are, those that show cover no control" {
+  set_time_limit(10m)
+  tab = open_on_many_notices(each(false, true))
+
+  // These lie on both sides of the sizes at which the layout changes.
+  for width in [320, 567, 568, 800, 801, 1081] {
+    for height in [320, 401, 568, 641, 680, 1100] {
+      if max(width, height) < 568 { continue }
+      window = resize_to(tab, (width, height))
+      tab.press("r")  // This brings its hint back.
+      expect tab.is_visible(notices[5])
+      expect_notices_clear(tab, window)
+      tab.click("Maps")
+      expect_notices_clear(tab, window)
+      tab.press("escape")
+    }
+  }
+}
+
+test "in the smallest window, each notice shows for five seconds, and never twice at once" {
+  set_time_limit(5m)
+  tab = open_on_many_notices(true)
+  window = resize_to(tab, (568, 320))
+  var seen = List<Text>()
+  while tab.count(css(".toast")) > 0 {
+    showing = notices.filter(notice => tab.is_visible(notice))
+    expect tab.count(css(".toast")) == showing.size and seen.size < 100
+    expect_notices_clear(tab, window)
+    seen.append(showing)
+    wait(1s)
+  }
+
+  for notice in notices { expect seen.count(other => other == notice) >= 5 }
 }
