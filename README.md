@@ -103,6 +103,9 @@ buds into separately wrapped pieces, which wait for each other at the next town.
 - In any window from 320 by 568 or 568 by 320 upward, the card shows its heading and the outermost
   address, and the rest is reached by scrolling it. It goes back to its top for each new parcel. It
   covers neither the controls nor the map as first shown.
+- In those windows, warnings and notices lie over the top of the map, and cover no control. Three
+  show at once, or two in a window under 680 high, and older ones wait until there's room. One
+  that's repeated is shown only once at a time, and its time starts again.
 
 ## What's proved
 

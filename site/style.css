@@ -44,9 +44,12 @@ canvas.looking { cursor: grab; }
 .tool[aria-pressed="true"] { background: var(--ink); color: var(--chalk); }
 .gauge { width: 20px; border-radius: 2px; background: currentColor; }
 .hint { margin: 0 8px; padding: 2px 12px; border-radius: 12px; font-size: 13px; text-align: center; background: #10293ae0; color: var(--chalk); }
-.toasts { --toasts-inset: 1rem 1rem auto auto; }
 .toolbar .draft { gap: 8px; padding-left: 14px; }
 .draft input { width: 17ch; font: 700 16px var(--letters); text-transform: uppercase; }
+
+/* Notices lie over the top of the map, where there are no controls. */
+.toasts { --toasts-inset: 1rem 1rem auto auto; }
+.toast :is(button:not(.toast-dismiss), kbd) { display: none; }
 
 .help { width: 40rem; background: var(--chalk); }
 .help h2 { outline: none; font: 700 20px var(--font-heading); }
@@ -59,6 +62,8 @@ canvas.looking { cursor: grab; }
   .sidebar .panel { padding: 8px 10px; gap: 5px; }
   h1 { font-size: 17px; }
   .sidebar :is(.lede, .tally) { display: none; }
+  .toasts { --toasts-inset: 2px 6px auto auto; max-width: calc(100% - 12px); }
+  .toast { margin: 4px 0 0; padding: 4px 4px 4px 10px; gap: 4px; font-size: 13px; line-height: 16px; }
 }
 
 /* A narrow window that's on its side has a slimmer sidebar. viewport.stet fits the map beside it. */
@@ -68,17 +73,23 @@ canvas.looking { cursor: grab; }
   .controls button { padding-inline: 4px; font-size: 13px; }
   .controls .segmented button { flex: auto; }
   .toolbar { left: 248px; }
+  .toasts { max-width: calc(100% - 260px); }
 }
 
 /* Any other narrow window has it as a strip along the top. */
 @media (max-width: 567.9px), (max-width: 800px) and (orientation: portrait) {
   .sidebar { inset: 0 0 auto; width: auto; max-height: 40%; }
   .toolbar { left: 0; }
+  .toasts { --toasts-inset: calc(40% - 4px) 6px auto; width: auto; }
+
+  /* The menu of maps hangs below a short strip. */
+  main:has([role="menu"]) .toasts { --toasts-inset: max(40% - 4px, var(--menu-foot, 294px)) 6px auto; }
 }
 
 /* The shortest strips give the title's room to the card. Screen readers still find it. */
 @media (max-width: 567.9px) and (max-height: 640px), (max-height: 640px) and (orientation: portrait) {
   h1 { position: absolute; opacity: 0; pointer-events: none; }
+  main { --menu-foot: 272px; }
 }
 
 /* The tools run out of room beside the sidebar a little sooner, and a touch screen's are larger. */

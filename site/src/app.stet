@@ -2,11 +2,11 @@
 import browser
 import gpu
 import graphics
-import widgets/toasts { ToastList }
 import widgets/tooltips { Tooltips }
 import ./page/hand
 import ./page/help { Help }
 import ./page/labels { Labels }
+import ./page/notices { Notices }
 import ./page/sidebar { Sidebar }
 import ./page/state
 import ./page/toolbar { Toolbar }
@@ -67,7 +67,7 @@ view Page() {
       <p class="alert no-gpu">"This page needs a browser that has WebGPU."</p>
     }
     <Help/>
-    <ToastList/>
+    <Notices/>
     <Tooltips/>
   </main>
 }

@@ -1,13 +1,13 @@
 // The tool that's in hand, and what the pointer does with it.
 import shading { Vec2 }
 import extra/gestures { Pointers }
-import widgets/toasts
 import ../map/drafting
 import ../map/kinds { Gauge }
 import ../picture/lines { Line }
 import ../picture/sketches
 import ../post/message { longest_message, read_message }
 import ../rules/ids { TownId }
+import ./notices
 import ./state
 import ./viewport
 
@@ -170,7 +170,7 @@ fn use_tool(stroke: [Vec2]) {
 }
 
 fn send_along(stroke: [Vec2]) {
-  text = read_message(@draft) else return toasts.show(
+  text = read_message(@draft) else return notices.show(
     "Write 1 to {longest_message} letters, with no accents.",
     kind: :warning,
   )
@@ -178,6 +178,6 @@ fn send_along(stroke: [Vec2]) {
   service = state.current.service
   ends =
     [stroke[0], stroke[stroke.size - 1]].filter_map(end => drafting.town_near(service.atlas, end))
-  [from, to] = ends else return toasts.show("A parcel goes from a town to a town.", kind: :warning)
+  [from, to] = ends else return notices.show("A parcel goes from a town to a town.", kind: :warning)
   state.send(text, from, if to == from { service.network.farthest_from(from) } else { to })
 }

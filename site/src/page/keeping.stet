@@ -1,9 +1,9 @@
 // The map that the browser keeps for the next visit. It's read only as the page opens, so each tab
 // carries on with its own.
-import widgets/toasts
 import ../map/atlas { Atlas }
 import ../map/kept
 import ../map/presets { Preset }
+import ./notices
 
 const key = "map"
 
@@ -30,4 +30,4 @@ pub fn keep(atlas: Atlas) {
   warn("This map couldn't be kept, so a reload will lose your changes.")
 }
 
-fn warn(text: Str) { toasts.show(text, kind: :warning, duration: warning_time) }
+fn warn(text: Str) { notices.show(text, kind: :warning, duration: warning_time) }

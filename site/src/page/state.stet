@@ -1,6 +1,5 @@
 // The one world that the page shows, with its clock and its history.
 import shading { Vec2 }
-import widgets/toasts
 import ../map/atlas { Atlas, Refusal }
 import ../map/presets { Preset }
 import ../map/revisions { Revisions }
@@ -8,6 +7,7 @@ import ../post/message { Message }
 import ../rules/ids { TownId }
 import ../world { World, ticks_per_second }
 import ./keeping
+import ./notices
 import ./viewport
 
 const usual_bustle = 5
@@ -41,7 +41,7 @@ pub fn press_bead_at(point: Vec2) { @current.press_bead_at(point) }
 
 pub fn drop_pressed() {
   if not @current.drop_pressed() {
-    toasts.show("Only a piece that's on a road can be dropped.", kind: :warning)
+    notices.show("Only a piece that's on a road can be dropped.", kind: :warning)
   }
 }
 
@@ -79,13 +79,13 @@ fn redraw(take atlas: Atlas) {
 pub fn change_map(change: fn(edit Atlas) fails Refusal) {
   var atlas = copy @current.service.atlas
   @history.change(edit atlas, change) catch refusal {
-    return toasts.show(refusal.reason, kind: :warning)
+    return notices.show(refusal.reason, kind: :warning)
   }
 
   closed_before = closed_roads()
   redraw(atlas)
   if closed_roads() > closed_before {
-    toasts.show(
+    notices.show(
       "A road has closed, since the wrappers alone would fill it. Widen it to open it again."
     )
   }

@@ -25,6 +25,9 @@ var chosen: Placement? = none
 
 pub live placement = @chosen else fitted(@width, @height)
 
+// So many of the longest notices fit over the map, clear of the controls.
+pub live room_for_notices = if @height < 680.0 { 2 } else { 3 }
+
 pub fn resize(new_width: Int, new_height: Int) {
   (@width, @height) = (F64(max(new_width, 1)), F64(max(new_height, 1)))
 }

@@ -214,6 +214,18 @@ test "on a phone, three misses with Drop give one warning, and Pause can be tapp
   expect_notices_clear(tab, window)
   tab.tap("Pause")
   expect tab.is_visible("Play")
+
+  // A miss is told of for its whole time, even just after the warning was dismissed or shown.
+  tab.tap("Dismiss")
+  expect tab.count(css(".toast")) == 0
+  for _ in 0..2 {
+    tap_map(tab, window, 200.0, 600.0)
+    wait(4s)
+    expect tab.count(css(".toast")) == 1
+  }
+
+  wait(1500ms)
+  expect tab.count(css(".toast")) == 0
 }
 
 // These are the page's longest, and a few more.
@@ -226,12 +238,14 @@ const notices: List<Text> = [
   "A road has closed, since the wrappers alone would fill it. Widen it to open it again.",
 ]
 
-// Gives each of those twice over, but for the two that a change to the map gives, and then leaves
-// the tallest toolbar in hand.
+// Gives all of those in a rush, most of them twice, and the longest last. There's a card too, and
+// the tallest toolbar.
 fn open_on_many_notices(has_touch_screen: Bool) -> BrowserTab {
   tab = open_quiet("The onion", has_touch_screen: has_touch_screen)
   tab.set_storage_full(true)
   for (tool, places) in [
+    ("Send", [(330.0, 320.0)].list()),
+    ("Road", [(655.0, 540.0)].list()),
     ("Send", [(0.0, 200.0)].list()),
     ("Drop", [(0.0, 200.0)].list()),
     ("Country", [(800.0, 540.0)].list()),
@@ -255,10 +269,16 @@ test "in any window, however many notices there are, those that show cover no co
       if max(width, height) < 568 { continue }
       window = resize_to(tab, (width, height))
       tab.press("r")  // This brings its hint back.
-      expect tab.is_visible(notices[5])
+      expect tab.is_visible(notices[4]) and tab.is_visible(notices[5])
       expect_notices_clear(tab, window)
       tab.click("Maps")
       expect_notices_clear(tab, window)
+      tab.press("escape")
+
+      tab.click("What is this?")
+      tab.focus("Close")
+      close = tab.bounding_box("Close")
+      expect not tab.bounding_boxes(css(".toast")).any(notice => notice.overlaps(close))
       tab.press("escape")
     }
   }
