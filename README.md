@@ -107,6 +107,14 @@ buds into separately wrapped pieces, which wait for each other at the next town.
   show at once, or two in a window under 680 high, and older ones wait until there's room. One
   that's repeated is shown only once at a time, and its time starts again.
 
+### Limits
+
+- There are 15 names and colors for countries, so two can share one.
+- A name isn't something to tap. The tap goes to what's under it.
+- The first view and Reset the view show where the ready-made maps lie, whatever has been drawn.
+- Send, tapped on a town with no open road, delivers to that town.
+- Routes are measured between towns' rims.
+
 ## What's proved
 
 `stet prove` proves these of the post, which is the parcels and their journeys, apart from the
@@ -131,6 +139,10 @@ left out, since it discards the parcels that were on their way.
   three seconds later at Steady speed, or at once if its parcel goes back before then. It has the
   same letters and numbers, and its town's wrappers. Until it sets out it isn't moved or split, and
   the pieces don't rejoin unless they go back.
+- **Drop loses only a piece that has the pressed one's mark:** the same parcel, first letter, road
+  and time of joining the line for it. It loses that piece whenever it's on the road, and otherwise
+  changes nothing. That the mark stays with the pressed piece or its front part, until that leaves
+  the road, is only tested.
 - **Put back returns the latest dropped piece whose copy hasn't been made, and changes no other.**
   The piece has the letters, numbers and wrappers that it had, and is as far along its road.
 - Put back refuses that piece just when time has passed and it has no room, as the rules above say.
@@ -156,6 +168,9 @@ left out, since it discards the parcels that were on their way.
   so is each part of a road between two borders.
 - A new town or country is never taken for an earlier one, even after Undo, Redo or the choice of a
   map.
+- A loop that's accepted makes a country around just the towns that the smoothed loop is around, and
+  has passed the check that each lies within 60 of the other. That check's measuring is only tested,
+  and so is that a loop which only grazes a border is accepted.
 - A bare message of 12 letters fits every road.
 - A map has at most 30 countries, none too small and none crossing another. Two towns have at most
   one road, and each town has a name of its own from the list of 48. This holds of a kept map too,
@@ -163,7 +178,7 @@ left out, since it discards the parcels that were on their way.
   than five deep is only tested.
 
 The rules are written out in site/src/post, in story.stet, ticks.stet, redraws.stet and losses.stet,
-and in `Network.is_of` and `Revisions`.
+and in `Mark.is_on`, `draw_country`, `Network.is_of` and `Revisions`.
 
 ### Where the proofs stop
 
@@ -203,12 +218,18 @@ by side. map/survey.tests measures a map again with geometry and routing of its 
 - That a road has the right countries even where a border is drawn along it.
 - That borders are kept apart and don't nest too deeply, even if a loop is repeated exactly, and the
   other refusals of the drawing tools.
+- That random ovals' borders lie within 60 of their smoothed loops as the survey measures them, and
+  that a loop which strays too far is gray.
 - That a map comes back from a reload just as it was drawn, and that parcels have the same stories
   on it. That the page keeps it after every kind of change, and what two tabs do.
 - That a kept map is refused if it's nested too deeply, crowds its towns or is spoiled in some other
   way, and that one that opens doesn't crash the page, up to the fullest and the farthest.
 - That each split's line has the letters and wrappers of the piece that was cut, on changing maps.
-- That the card and the controls are in reach in small windows, with a mouse or a touch screen.
+- That the card and the controls are in reach in small windows, with a mouse or a touch screen, and
+  that notices can be read there, cover no control and aren't doubled.
+- That a press goes to the town whose square it's on, whatever its size, and that another tool or a
+  second finger cancels a press.
+- That every bead is in its place a second after a change to the map, and the post stays paused.
 - That a tap acts on the bead, road or border under it, that dropping and putting back aren't kept
   or undone, and that Undo and Redo bring back what was there.
 - That a bead which is put back shows where it was, that the card follows it, and that a reload or
@@ -228,7 +249,7 @@ Start with site/src/world.stet. Beside it are these folders.
 | post | Journeys, queues, senders and reports, and the rules that they're proved to keep |
 | motion | The beads that follow the post smoothly |
 | picture | The shaders |
-| page | The controls, the labels, the card, and keeping the map in the browser |
+| page | The controls, the labels, the card, the notices, and keeping the map in the browser |
 
 The page uses Stet's look, icons, menus, dialog, toasts, tooltips, shortcuts, gestures and undo. It
 leaves out extra/zoomable, which is for a picture that has edges. This map has none, and the same
