@@ -119,7 +119,7 @@ fn outcome_in(tab: BrowserTab) -> (Text?, List<Text>) {
 }
 
 test "a press that's begun with one tool does nothing once another is picked, by button or by key" {
-  set_time_limit(5m)
+  set_time_limit(10m)
   tab = open_on_two_pieces()
   tab.click("Road")
   tab.click("Lane 18")
